@@ -1,0 +1,19 @@
+// What the scenario tests do as each kind of caller.
+import json
+import server/scenarios { Reply, TestClient, anonymous, as_user }
+
+pub const admin_settings: List<Text> = ["ADMIN_NAME=root", "ADMIN_PASSWORD=root password"]
+
+pub fn sign_up(name: Str) -> TestClient {
+  as_user(name).with_login(anonymous().post("/join", "name={name}&password={name}+password", :form))
+}
+
+pub fn log_in(name: Str) -> TestClient {
+  as_user(name)
+    .with_login(anonymous().post("/login", "name={name}&password={name}+password", :form))
+}
+
+// Sends names to /registry/add or /registry/remove.
+pub fn change_registry(client: TestClient, verb: Str, names: List<Text>) -> Reply {
+  client.post("/registry/{verb}", json.object().put("names", names).finish())
+}

@@ -1,0 +1,29 @@
+// The routes for the names that exist, and so can't be given out.
+import json { Json }
+import server/http { Request, Response }
+import server/verbs { Verbs }
+import ./access { Admin }
+import ./names { NameList }
+import ./state { database }
+
+// For a route whose body holds a NameList.
+pub const bulk = http.Options { max_body: 2_000_000, cpu: 20s, time_limit: 60s }
+
+pub fn add_routes(edit router: http.Router<Text>) {
+  router.with(bulk, group => group.write("POST /registry/add", add))
+}
+
+data Batch is Json { names: NameList }
+data Changed is Json { changed: Int }
+
+// A name that's already there is left as it is, so an import can be run again.
+fn add(caller: Admin, request: Request, batch: Batch) -> Response {
+  database.write(request, caller, (state, _) => {
+    size_before = state.registry.size()
+    for name in batch.names {
+      if not state.registry.has(name) { state.registry.insert(name, :imported) }
+    }
+
+    http.json_of(200, Changed { changed: state.registry.size() - size_before })
+  })
+}
