@@ -19,3 +19,14 @@ test "an admin imports names, which survive a crash" {
     expect change_registry(admin, "add", ["react", "svelte"]).int_at("changed") == 1
   })
 }
+
+test "anyone can ask which existing names look like a name" {
+  with_server(() => {
+    _ = change_registry(log_in("root"), "add", ["react", "re-act", "raect", "preact"])
+    expect anonymous().get("/names/react").body
+      == `{"name":"react","exists":true,"lookalikes":["raect","re-act"]}`
+
+    expect anonymous().get("/names/reatc").body
+      == `{"name":"reatc","exists":false,"lookalikes":["re-act","react"]}`
+  })
+}

@@ -1,16 +1,27 @@
 // The routes for the names that exist, and so can't be given out.
 import json { Json }
-import server/http { Request, Response }
+import server/http { Anyone, Request, Response }
 import server/verbs { Verbs }
 import ./access { Admin }
-import ./names { NameList }
+import ./names { Name, NameList }
 import ./state { database }
 
 // For a route whose body holds a NameList.
 pub const bulk = http.Options { max_body: 2_000_000, cpu: 20s, time_limit: 60s }
 
 pub fn add_routes(edit router: http.Router<Text>) {
+  router.read("GET /names/:name", show)
   router.with(bulk, group => group.write("POST /registry/add", add))
+}
+
+data NameView is Json { name: Text, exists: Bool, lookalikes: List<Text> }
+
+fn show(_: Anyone, request: Request, name: Name) -> NameView {
+  database.read(request, state => NameView {
+    name,
+    exists: state.registry.has(name),
+    lookalikes: state.listed_lookalikes(name).filter(other => other != name).keys().sorted(),
+  })
 }
 
 data Batch is Json { names: NameList }

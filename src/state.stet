@@ -1,16 +1,55 @@
 // The stored data, and the rules that it follows.
+import codec
 import server/saved_state { Tx }
 import server/store
 import ./access { Role }
+import ./lookalikes { are_confusable, shape_of, shapes_like }
 
 // How a name came to be in the registry.
 pub type Listing = imported
 
+pub data RegistryIndexes { shape: store.Index<Text> }
+
+pub RegistryIndexes is store.Indexes<Text, Listing> {
+  fn add_keys(edit self, name: Text, _listing: Listing) { @shape.add(codec.hex(shape_of(name))) }
+}
+
 pub type State {
-  pub registry: store.Table<Text, Listing> = store.Table(),  // by name
+  // By name.
+  pub registry: store.Table<Text, Listing, store.InMemory, RegistryIndexes> = store.Table(),
 }
 
 pub State is store.Tables
+
+// Returns the names in the registry that can be confused with this one, which may be among them.
+pub fn State.listed_lookalikes(self, name: Str) -> Set<Text> {
+  claim every other: Text {
+    result.has(other) == (@registry.row(other) is not none and are_confusable(name, other))
+  }
+
+  var found = Set<Text>()
+  shapes = shapes_like(shape_of(name))
+  for done, shape in shapes {
+    invariant every other: Text {
+      found.has(other) == (@registry.row(other) is not none and shapes[..done].has(shape_of(other)))
+    }
+
+    found.extend(@listed_with_shape(shape))
+  }
+
+  found
+}
+
+fn State.listed_with_shape(self, shape: [u8]) -> List<Text> {
+  claim every name: Text {
+    result.has(name) == (@registry.row(name) is not none and shape_of(name) == shape)
+  } by {
+    codec.hex_round_trip(shape)
+    codec.hex_round_trip(shape_of(name))
+  }
+
+  @registry.all_with_key(it => it.shape, codec.hex(shape)).keys()
+}
 
 pub const database = saved_state.Database<State>.new()
 
