@@ -1,0 +1,22 @@
+// A claim as the settlement sees it. It's called a bid in the code, where `claim` is a keyword.
+
+// A claim with no evidence is unproven, as is one whose evidence shows nothing.
+pub table Grade | tier: Size {
+  strong        | 1
+  moderate      | 2
+  weak          | 3
+  unproven      | 4
+}
+
+// Bids compare by their fields in this order, and the lesser is the stronger. A publisher has one
+// lot for a whole round, so `rank` only decides between two of their own bids. Nothing here says
+// when the claim was sent.
+pub data Bid {
+  tier: Size,  // of its grade
+  lot: Text,
+  publisher: Text,
+  rank: Size,  // The publisher's first choice is 0.
+  name: Text,
+}
+
+pub Bid is Ordered

@@ -1,0 +1,56 @@
+import ./bids { Grade }
+
+// Makes a publisher's bids from their choices. Lots go in the order of the publishers' names.
+fn wants(publisher: Str, choices: [(Str, Grade)]) -> List<Bid> {
+  List.filled_by(choices.size, rank => {
+    Bid { tier: choices[rank].1.tier, lot: publisher, publisher, rank, name: choices[rank].0 }
+  })
+}
+
+// Tells how each bid ends, by publisher and then by preference.
+fn told(lists: [List<Bid>], quota: Size = 1, taken: Taken = Map()) -> List<Text> {
+  decisions = settle(lists.flat_map(list => copy list), quota, taken)
+  decisions.sorted_by(it => (it.bid.publisher[..], it.bid.rank)).map(decision => {
+    ending = match decision.verdict {
+      :awarded => "won"
+      :existing_name(name) => "is like {name}"
+      :rival(at) => "lost to {decisions[at].bid.publisher} {decisions[at].bid.name}"
+      :quota_full => "over quota"
+    }
+
+    "{decision.bid.publisher} {decision.bid.name} {ending}"
+  })
+}
+
+expect told([]).is_empty()
+
+test "better evidence wins, and the lot breaks a tie" {
+  expect told([wants("ann", [("vue", :weak)]), wants("bo", [("v-ue", :moderate)])])
+    == ["ann vue lost to bo v-ue", "bo v-ue won"]
+
+  expect told([wants("bo", [("vue", :weak)]), wants("ann", [("vue", :weak)])])
+    == ["ann vue won", "bo vue lost to ann vue"]
+}
+
+test "two names that only resemble the same third are both granted" {
+  (ann, cy) = (wants("ann", [("bac", :strong)]), wants("cy", [("acb", :weak)]))
+  expect told([ann, wants("bo", [("abc", :moderate)]), cy])
+    == ["ann bac won", "bo abc lost to ann bac", "cy acb won"]
+}
+
+test "a bid that an existing name blocks is nobody's rival, and uses no quota" {
+  lists = [wants("ann", [("abc", :strong), ("vue", :weak)]), wants("bo", [("acb", :weak)])]
+  expect told(lists, taken: Map.of_pairs([("abc", "bac")]))
+    == ["ann abc is like bac", "ann vue won", "bo acb won"]
+}
+
+test "a bid that's over its quota is nobody's rival" {
+  ann = wants("ann", [("x", :strong), ("y", :strong), ("z", :strong)])
+  expect told([ann, wants("bo", [("z", :unproven)])], quota: 2)
+    == ["ann x won", "ann y won", "ann z over quota", "bo z won"]
+}
+
+test "a publisher gets one of their own lookalikes, by evidence and then by preference" {
+  expect told([wants("ann", [("ab", :weak), ("a-b", :strong), ("a.b", :strong)])], quota: 3)
+    == ["ann ab lost to ann a-b", "ann a-b won", "ann a.b lost to ann a-b"]
+}
