@@ -1,7 +1,8 @@
 // Decides who gets which name, and why each other bid loses.
 import ./bids { Bid }
-import ./links { link }
+import ./links { Links, link }
 import ./lookalikes { are_confusable }
+import ./preferences { Fate }
 
 pub type Verdict =
   | awarded
@@ -24,7 +25,10 @@ pub fn settle(bids: [Bid], quota: Size, taken: Taken) -> List<Decision> {
     if decision.verdict is :quota_full { award_count(result, decision.bid.publisher) == quota }
   }
 
-  decide(bids.sorted(), quota, taken)
+  in_order = bids.sorted()
+  links = link(in_order.map(bid => bid.name))
+  at_start = in_order.map(bid => if taken.has(bid.name) { Fate.blocked } else { Fate.undecided })
+  decide(in_order, links, preferences.resolve(in_order, links, quota, at_start), quota, taken)
 }
 
 // No award can be confused with another, or with an existing name.
@@ -53,8 +57,9 @@ pub spec fn is_truly_blocked(decisions: [Decision], at: Int, taken: Taken) -> Bo
   }
 }
 
-// Goes down the bids, and awards each one that nothing blocks.
-fn decide(bids: [Bid], quota: Size, taken: Taken) -> List<Decision> {
+// Goes down the bids, and awards each one that nothing blocks and that wasn't given up.
+fn decide(bids: [Bid], links: Links, fates: [Fate], quota: Size, taken: Taken) -> List<Decision> {
+  proved require links.describes(bids.map(bid => bid.name))
   claim result.size == bids.size and every at, decision in result { decision.bid == bids[at] }
   claim awards_are_distinct(result, taken)
   claim every publisher: Text { award_count(result, publisher) <= quota }
@@ -63,7 +68,6 @@ fn decide(bids: [Bid], quota: Size, taken: Taken) -> List<Decision> {
     if decision.verdict is :quota_full { award_count(result, decision.bid.publisher) == quota }
   }
 
-  links = link(bids.map(bid => bid.name))
   var decisions = List<Decision>(), won = Map<Text, Int>()
 
   // For each node, the first award that it can be confused with.
@@ -82,16 +86,13 @@ fn decide(bids: [Bid], quota: Size, taken: Taken) -> List<Decision> {
     }
 
     invariant every done in 0..at { is_truly_blocked(decisions, done, taken) }
-    invariant every decision in decisions {
-      if decision.verdict is :quota_full { award_count(decisions, decision.bid.publisher) == quota }
-    }
 
     node = links.node_of[at]
     verdict: Verdict = if taken.get(bid.name) is some(name) {
       :existing_name(name)
     } else if blockers[node] is some(rival) {
       :rival(rival)
-    } else if (won.get(bid.publisher) else 0) == quota {
+    } else if fates[at] is :given_up or (won.get(bid.publisher) else 0) == quota {
       :quota_full
     } else {
       :awarded
@@ -103,6 +104,13 @@ fn decide(bids: [Bid], quota: Size, taken: Taken) -> List<Decision> {
     }
 
     decisions.push(Decision { bid, verdict })
+  }
+
+  // Whatever filled a quota may have come later than the bid that gave way to it.
+  if decisions.any(
+    it => it.verdict is :quota_full and (won.get(it.bid.publisher) else 0) != quota
+  ) {
+    panic("a bid is only given up by a publisher whose quota ends up full")
   }
 
   decisions

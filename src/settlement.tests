@@ -54,3 +54,46 @@ test "a publisher gets one of their own lookalikes, by evidence and then by pref
   expect told([wants("ann", [("ab", :weak), ("a-b", :strong), ("a.b", :strong)])], quota: 3)
     == ["ann ab lost to ann a-b", "ann a-b won", "ann a.b lost to ann a-b"]
 }
+
+test "a claim is revived when its only rival wins a name that they prefer" {
+  ann = wants("ann", [("vue", :unproven), ("react", :strong)])
+  expect told([ann, wants("bo", [("raect", :weak)])])
+    == ["ann vue won", "ann react over quota", "bo raect won"]
+}
+
+test "a publisher who loses their first choice keeps the full strength of their second" {
+  ann = wants("ann", [("vue", :unproven), ("react", :strong)])
+  expect told([ann, wants("bo", [("raect", :moderate)]), wants("cy", [("vue", :weak)])])
+    == ["ann vue lost to cy vue", "ann react won", "bo raect lost to ann react", "cy vue won"]
+}
+
+test "a revived claim can block another, which revives a third" {
+  ann = wants("ann", [("vue", :unproven), ("bacd", :strong)])
+  (bo, cy) = (wants("bo", [("abcd", :moderate)]), wants("cy", [("abdc", :weak)]))
+  expect told([ann, bo, cy, wants("di", [("adbc", :unproven)])]) == [
+    "ann vue won",
+    "ann bacd over quota",
+    "bo abcd won",
+    "cy abdc lost to bo abcd",
+    "di adbc won",
+  ]
+}
+
+test "when each would rather have the other's name, evidence decides" {
+  ann = wants("ann", [("x", :weak), ("y", :strong)])
+  expect told([ann, wants("bo", [("y", :weak), ("x", :strong)])])
+    == ["ann x lost to bo x", "ann y won", "bo y lost to ann y", "bo x won"]
+}
+
+test "when no result can honor both evidence and preference, evidence wins" {
+  ann = wants("ann", [("bac", :weak), ("acb", :strong)])
+  expect told([ann, wants("bo", [("abc", :moderate)])])
+    == ["ann bac over quota", "ann acb won", "bo abc lost to ann acb"]
+}
+
+test "a publisher who only waits on others' circle still gets their first choice" {
+  ann = wants("ann", [("acb", :unproven), ("vue", :strong)])
+  bo = wants("bo", [("x", :weak), ("bac", :moderate)])
+  cy = wants("cy", [("bac", :weak), ("x", :moderate)])
+  expect told([ann, bo, cy, wants("di", [("abc", :weak)])]).has("ann acb won")
+}
