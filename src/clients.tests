@@ -17,3 +17,13 @@ pub fn log_in(name: Str) -> TestClient {
 pub fn change_registry(client: TestClient, verb: Str, names: List<Text>) -> Reply {
   client.post("/registry/{verb}", json.object().put("names", names).finish())
 }
+
+pub fn try_to_open(client: TestClient, names: List<Text>, quota: Int, lasts: Duration) -> Reply {
+  terms = json.object().put("title", "Spring").put("quota", quota)
+  client.post("/rounds", terms.put("deadline", Clock.now() + lasts).put("names", names).finish())
+}
+
+// Opens a round that takes claims for an hour, and returns its path.
+pub fn open_round(admin: TestClient, names: List<Text>, quota: Int = 1) -> Text {
+  "/rounds/{try_to_open(admin, names, quota, 1h).text_at("id")}"
+}

@@ -1,6 +1,6 @@
 // These tests run the real server on a simulated network, disk and clock.
-import server/scenarios { anonymous, kill, start }
-import ./clients { admin_settings, change_registry, log_in, sign_up }
+import server/scenarios { anonymous, kill, start, wait }
+import ./clients { admin_settings, change_registry, log_in, open_round, sign_up, try_to_open }
 
 with scenarios
 
@@ -28,5 +28,41 @@ test "anyone can ask which existing names look like a name" {
 
     expect anonymous().get("/names/reatc").body
       == `{"name":"reatc","exists":false,"lookalikes":["re-act","react"]}`
+  })
+}
+
+test "a round shows its terms and names to anyone, but not its seed" {
+  with_server(() => {
+    round = open_round(log_in("root"), ["vue", "react", "vue", "ember"], quota: 2)
+    shown = anonymous().get(round)
+    expect shown.int_at("quota") == 2 and shown.text_at("phase") == "claiming"
+    expect shown.text_at("seed_hash").size == 64 and not shown.contains(`"seed"`)
+    expect anonymous().get("/rounds").json_at("items.0") == shown.body
+
+    page = anonymous().get("{round}/names?limit=2")
+    expect page.json_at("items") == `["ember","react"]`
+    expect anonymous().get("{round}/names?from={page.text_at("next")}").body
+      == `{"items":["vue"],"next":null}`
+
+    expect anonymous().get("/rounds/nope/names").status() == 404
+    wait(1h)
+    expect anonymous().get(round).text_at("phase") == "grading"
+    expect not anonymous().get(round).contains(`"seed"`)
+  })
+}
+
+test "a round needs an admin, sound terms, and names that have been freed" {
+  with_server(() => {
+    admin = log_in("root")
+    expect try_to_open(sign_up("ann"), ["vue"], 1, 1h).status() == 403
+    expect try_to_open(admin, [], 1, 1h).status() == 400
+    expect try_to_open(admin, ["vue"], 0, 1h).text_at("field") == "quota"
+    expect try_to_open(admin, ["vue"], 1, 0s).text_at("field") == "deadline"
+
+    _ = change_registry(admin, "add", ["vue"])
+    refused = try_to_open(admin, ["react", "vue"], 1, 1h)
+    expect refused.text_at("error") == "name_exists" and refused.text_at("field") == "names[1]"
+    expect change_registry(admin, "remove", ["vue", "react"]).int_at("changed") == 1
+    expect try_to_open(admin, ["react", "vue"], 1, 1h).status() == 201
   })
 }

@@ -11,7 +11,10 @@ pub const bulk = http.Options { max_body: 2_000_000, cpu: 20s, time_limit: 60s }
 
 pub fn add_routes(edit router: http.Router<Text>) {
   router.read("GET /names/:name", show)
-  router.with(bulk, group => group.write("POST /registry/add", add))
+  router.with(bulk, group => {
+    group.write("POST /registry/add", add)
+    group.write("POST /registry/remove", remove)
+  })
 }
 
 data NameView is Json { name: Text, exists: Bool, lookalikes: List<Text> }
@@ -36,5 +39,14 @@ fn add(caller: Admin, request: Request, batch: Batch) -> Response {
     }
 
     http.json_of(200, Changed { changed: state.registry.size() - size_before })
+  })
+}
+
+// Frees names that were abandoned, so that a round can release them.
+fn remove(caller: Admin, request: Request, batch: Batch) -> Response {
+  database.write(request, caller, (state, _) => {
+    size_before = state.registry.size()
+    for name in batch.names { state.registry.remove(name) }
+    http.json_of(200, Changed { changed: size_before - state.registry.size() })
   })
 }

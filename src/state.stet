@@ -1,9 +1,11 @@
-// The stored data, and the rules that it follows.
+// The stored data. rules.stet says how it may change.
 import codec
+import error
 import server/saved_state { Tx }
 import server/store
-import ./access { Role }
 import ./lookalikes { are_confusable, shape_of, shapes_like }
+import ./round { Round }
+import ./rules { guard_rules }
 
 // How a name came to be in the registry.
 pub type Listing = imported
@@ -14,12 +16,22 @@ pub RegistryIndexes is store.Indexes<Text, Listing> {
   fn add_keys(edit self, name: Text, _listing: Listing) { @shape.add(codec.hex(shape_of(name))) }
 }
 
+pub data Released {}
+
 pub type State {
   // By name.
   pub registry: store.Table<Text, Listing, store.InMemory, RegistryIndexes> = store.Table(),
+
+  // By id.
+  pub rounds: store.Table<Text, Round> = store.Table(),
+
+  // By round and name.
+  pub released: store.Table<(Text, Text), Released> = store.Table(),
 }
 
 pub State is store.Tables
+
+pub fn State.round(self, id: Str) -> Round { error.found(@rounds.get(id)) }
 
 // Returns the names in the registry that can be confused with this one, which may be among them.
 pub fn State.listed_lookalikes(self, name: Str) -> Set<Text> {
@@ -56,13 +68,5 @@ pub const database = saved_state.Database<State>.new()
 pub State is saved_state.Stored {
   keeps_members = true
 
-  // This runs after every change, whichever route made it. If a rule is broken, nothing is saved.
-  fn rules(before: State, after: State, edit tx: Tx) {
-    // A new table won't compile until it's listed here.
-    State { registry } = after
-
-    only_admins =
-      tx.role >= Role.admin.level or registry.all_changes(before.registry, (_, _, _) => false)
-    tx.guard_rule("only an admin changes the registry", only_admins)
-  }
+  fn rules(before: State, after: State, edit tx: Tx) { guard_rules(before, after, edit tx) }
 }

@@ -1,0 +1,86 @@
+// The routes that open a round and show its terms.
+import error
+import json { Json }
+import server/http { Anyone, Created, Reply, Request, Response }
+import server/verbs { Verbs }
+import ./access { Admin }
+import ./names { NameList }
+import ./paging { Listed, Wanted, listed }
+import ./registry
+import ./round { Phase, Quota, Round, Title }
+import ./state { Released, database }
+
+pub fn add_routes(edit router: http.Router<Text>) {
+  router.with(registry.bulk, group => group.write("POST /rounds", open))
+  router.read("GET /rounds", list)
+  router.read("GET /rounds/:id", show)
+  router.read("GET /rounds/:id/names", list_names)
+}
+
+pub data RoundView is Json {
+  id: Text,
+  title: Text,
+  quota: Int,
+  deadline: Moment,
+  phase: Phase,
+  seed_hash: Text,
+  seed: Text?,
+  closed_at: Moment?,
+}
+
+pub fn view(id: Str, round: Round, now: Moment) -> RoundView {
+  RoundView {
+    id,
+    title: round.title,
+    quota: round.quota,
+    deadline: round.deadline,
+    phase: round.phase(now),
+    seed_hash: round.seed_hash(),
+    seed: round.revealed_seed(),
+    closed_at: round.closed_at,
+  }
+}
+
+data NewRound is Json { title: Title, quota: Quota, deadline: Moment, names: NameList }
+
+fn open(caller: Admin, request: Request, new: NewRound) -> Response {
+  database.write(request, caller, (state, tx) => {
+    deadline = Moment.from_ms(new.deadline.ms())  // A change's time is in whole milliseconds too.
+    if deadline <= tx.now {
+      fail error.with_field(error.bad_request("must be in the future"), "deadline")
+    }
+
+    id = tx.new_id()
+    for at, name in new.names {
+      if state.registry.has(name) {
+        fail error.with_field(
+          error.conflict("is still in the registry", "name_exists"),
+          "names[{at}]",
+        )
+      }
+
+      state.released.put((id, name), Released {})
+    }
+
+    round = Round(new.title, new.quota, deadline)
+    state.rounds.insert(id, round)
+    Created(view(id, round, tx.now)).respond()
+  })
+}
+
+fn list(_: Anyone, request: Request, wanted: Wanted) -> Listed<RoundView> {
+  now = Clock.now()
+  database.read(request, state => {
+    rows = state.rounds.all().reversed()
+    listed(rows.page(wanted.from, wanted.limit, (id, round) => view(id, round, now)))
+  })
+}
+
+fn show(_: Anyone, id: Str) -> RoundView { view(id, database.state().round(id), Clock.now()) }
+
+fn list_names(_: Anyone, request: Request, id: Str, wanted: Wanted) -> Listed<Text> {
+  database.read(request, state => {
+    _ = state.round(id)
+    listed(state.released.all().under(id).page(wanted.from, wanted.limit, ((_, name), _) => name))
+  })
+}
