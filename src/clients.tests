@@ -27,3 +27,15 @@ pub fn try_to_open(client: TestClient, names: List<Text>, quota: Int, lasts: Dur
 pub fn open_round(admin: TestClient, names: List<Text>, quota: Int = 1) -> Text {
   "/rounds/{try_to_open(admin, names, quota, 1h).text_at("id")}"
 }
+
+data Choice is json.Json { name: Text, evidence: Text? }
+
+// Each choice is a name, or a name and its evidence, as in "vue: I wrote it".
+pub fn file_claims(publisher: TestClient, round: Str, choices: [Str]) -> Reply {
+  claims = choices.map(choice => {
+    (name, evidence) = choice.cut_text(": ")
+    Choice { name, evidence }
+  })
+
+  publisher.put("{round}/claims", json.object().put("claims", claims).finish())
+}

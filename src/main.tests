@@ -1,6 +1,9 @@
 // These tests run the real server on a simulated network, disk and clock.
 import server/scenarios { anonymous, kill, start, wait }
-import ./clients { admin_settings, change_registry, log_in, open_round, sign_up, try_to_open }
+import server/two_worlds
+import ./clients {
+  admin_settings, change_registry, file_claims, log_in, open_round, sign_up, try_to_open,
+}
 
 with scenarios
 
@@ -64,5 +67,52 @@ test "a round needs an admin, sound terms, and names that have been freed" {
     expect refused.text_at("error") == "name_exists" and refused.text_at("field") == "names[1]"
     expect change_registry(admin, "remove", ["vue", "react"]).int_at("changed") == 1
     expect try_to_open(admin, ["react", "vue"], 1, 1h).status() == 201
+  })
+}
+
+test "a publisher can replace or withdraw their claims until the deadline" {
+  with_server(() => {
+    round = open_round(log_in("root"), ["vue", "react", "ember"])
+    ann = sign_up("ann")
+    expect file_claims(ann, round, ["ember"]).status() == 204
+    expect file_claims(ann, round, []).status() == 204
+    expect ann.get("{round}/claims").body == `{"claims":[]}`
+
+    wait(59m)
+    expect file_claims(ann, round, ["vue: I wrote it", "react"]).status() == 204
+    wait(1m)
+    expect file_claims(ann, round, []).text_at("error") == "too_late"
+    filed = ann.get("{round}/claims")
+    expect filed.int_at("claims.size") == 2 and filed.text_at("claims.1.name") == "react"
+    expect filed.json_at("claims.0") == `{"name":"vue","evidence":"I wrote it"}`
+  })
+}
+
+test "a list that's refused leaves the earlier one in place" {
+  with_server(() => {
+    names = List.filled_by(51, i => "name{i}x")
+    round = open_round(log_in("root"), names + ["vue"])
+    ann = sign_up("ann")
+    expect file_claims(ann, round, names[..50].map(name => name[..])).status() == 204
+    expect file_claims(ann, round, names.map(name => name[..])).text_at("field") == "claims"
+    expect file_claims(ann, round, ["vue", "Vue"]).text_at("error") == "not_released"
+    expect file_claims(ann, round, ["vue", "vue"]).text_at("field") == "claims[1].name"
+    expect file_claims(ann, round, ["vue:  "]).text_at("field") == "claims[0].evidence"
+    expect file_claims(ann, "/rounds/nope", []).status() == 404
+    expect ann.get("{round}/claims").int_at("claims.size") == 50
+  })
+}
+
+test "before the deadline, not even an admin can tell that Ann has claimed anything" {
+  two_worlds.run(with_server, worlds => {
+    (admin, ann, bo) = (log_in("root"), sign_up("ann"), sign_up("bo"))
+    round = open_round(admin, ["vue", "react"])
+    _ = worlds.secretly(
+      owner: ann,
+      outsiders: [bo, admin, anonymous()],
+      () => file_claims(ann, round, ["vue: I wrote it"]),
+    )
+
+    _ = file_claims(bo, round, ["vue: no, I did"])
   })
 }

@@ -6,7 +6,7 @@ import ./state { State }
 
 pub fn guard_rules(before: State, after: State, edit tx: Tx) {
   // A new table won't compile until it's listed here.
-  State { registry, rounds, released } = after
+  State { registry, rounds, released, claims } = after
 
   only_admins = tx.role >= Role.admin.level
     or (registry.all_changes(before.registry, (_, _, _) => false)
@@ -18,4 +18,14 @@ pub fn guard_rules(before: State, after: State, edit tx: Tx) {
     and released.all_changes(before.released, ((id, _), _, _) => not before.rounds.has(id))
 
   tx.guard_rule("a round keeps its terms, its names and its seed", terms_are_fixed)
+
+  filed_in_time = claims.all_changes(before.claims, ((id, publisher, name), _, stored) => {
+    publisher == tx.user_id
+      and (stored is none or stored?.owner == some(publisher))
+      and released.has((id, name))
+      and before.rounds.get(id) is some(round)
+      and round.phase(tx.now) is :claiming
+  })
+
+  tx.guard_rule("only its publisher changes a claim, and only before the deadline", filed_in_time)
 }

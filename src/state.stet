@@ -1,6 +1,7 @@
 // The stored data. rules.stet says how it may change.
 import codec
 import error
+import server/private_rows { Private }
 import server/saved_state { Tx }
 import server/store
 import ./lookalikes { are_confusable, shape_of, shapes_like }
@@ -18,6 +19,14 @@ pub RegistryIndexes is store.Indexes<Text, Listing> {
 
 pub data Released {}
 
+pub type Evidence = Text where not it.is_blank() and it.size <= 2000, "must have 1 to 2,000 bytes"
+
+// When a claim was sent isn't kept, so nothing can depend on it. A first choice has rank 0.
+pub data Claim { rank: Size, evidence: Evidence? }
+
+// A round, a publisher and a name.
+pub type ClaimKey = (Text, Text, Text)
+
 pub type State {
   // By name.
   pub registry: store.Table<Text, Listing, store.InMemory, RegistryIndexes> = store.Table(),
@@ -27,6 +36,8 @@ pub type State {
 
   // By round and name.
   pub released: store.Table<(Text, Text), Released> = store.Table(),
+
+  pub claims: store.Table<ClaimKey, Private<Claim>> = store.Table(),
 }
 
 pub State is store.Tables
