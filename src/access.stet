@@ -1,6 +1,9 @@
 // Who may do what.
+import error
 import server/http { SignedIn }
 import server/private_rows { Private }
+import server/verbs
+import ./state { Claim, State }
 
 // Each role includes those before it. Whoever signs up is a publisher.
 pub table Role | level: Int {
@@ -9,7 +12,8 @@ pub table Role | level: Int {
   admin        | 2
 }
 
-// The first parameter of a route that's only for admins.
+// The first parameter of a route that needs one of those roles.
+pub type Moderator = verbs.HasRole<Text, 1>
 pub type Admin = http.Staff<Text>
 
 // Opens a row that was found under the caller's own id.
@@ -17,4 +21,34 @@ pub fn read_own<T: Copy + Owned>(caller: SignedIn<Text>, stored: Private<T>) -> 
   claim stored.owner == caller.id
 
   stored.read(private_rows.read_as(caller.id)) else panic("a row's key names its owner")
+}
+
+// The right to read everyone's claims in one round.
+pub check Unsealed { round: Text }
+
+pub fn unseal(state: State, id: Str, role: Int, now: Moment) -> Unsealed {
+  claim if succeeds { result.round == id and role >= Role.moderator.level }
+  claim if succeeds {
+    state.rounds.row(id) is some(round) and (now >= round.deadline or round.closed_at is not none)
+  }
+
+  if role < Role.moderator.level { fail error.forbidden() }
+  if state.round(id).phase(now) is :claiming {
+    fail error.conflict("claims are sealed until the deadline", "too_early")
+  }
+
+  Unsealed { round: id }
+}
+
+pub fn Unsealed.read(self, state: State, publisher: Str, name: Str) -> Claim? {
+  claim if result is not none { state.claims.row((@round, publisher, name)) is not none }
+
+  stored = try state.claims.get((@round, publisher, name))
+  stored.read(private_rows.read_as(publisher))
+}
+
+pub fn permit_grading(moderator: Str, publisher: Str) {
+  if moderator == publisher {
+    fail error.forbidden("nobody grades their own claim", "own_claim")
+  }
 }

@@ -1,11 +1,15 @@
-// Signing up and logging in.
+// Signing up, logging in, and appointing moderators.
+import error
+import json { Json }
 import server/http { Anyone, NoLimit, Request, Response, SignedIn }
 import server/members
 import server/verbs { Verbs }
+import ./access { Admin, Role }
 import ./state { database }
 
 pub fn add_routes(edit router: http.Router<Text>) {
   router.write("POST /logout", log_out)
+  router.write("PUT /members/:name/role", set_role)
 
   // These hash a password, so they get a longer time limit.
   router.with(members.slow, group => {
@@ -25,4 +29,15 @@ fn log_in(_: Anyone<NoLimit>, request: Request) -> Response {
 
 fn log_out(caller: SignedIn<Text>, request: Request) -> Response {
   members.log_out(request, caller, database)
+}
+
+data NewRole is Json { role: Role }
+
+// The library refuses to change another admin's role, or the caller's own.
+fn set_role(caller: Admin, request: Request, name: Str, new: NewRole) -> Response {
+  database.write(request, caller, (_, tx) => {
+    member = error.found(tx.members.by_name(name))
+    members.set_role(edit tx, member.id, new.role.level, members.as_staff(caller), database)
+    http.empty(204)
+  })
 }

@@ -8,9 +8,12 @@ pub fn sign_up(name: Str) -> TestClient {
   as_user(name).with_login(anonymous().post("/join", "name={name}&password={name}+password", :form))
 }
 
-pub fn log_in(name: Str) -> TestClient {
-  as_user(name)
-    .with_login(anonymous().post("/login", "name={name}&password={name}+password", :form))
+pub fn log_in(name: Str) -> TestClient { as_user(name).with_login(send_login(name)) }
+
+pub fn id_of(name: Str) -> Text { send_login(name).text_at("id") }
+
+fn send_login(name: Str) -> Reply {
+  anonymous().post("/login", "name={name}&password={name}+password", :form)
 }
 
 // Sends names to /registry/add or /registry/remove.
@@ -38,4 +41,15 @@ pub fn file_claims(publisher: TestClient, round: Str, choices: [Str]) -> Reply {
   })
 
   publisher.put("{round}/claims", json.object().put("claims", claims).finish())
+}
+
+pub fn set_role(admin: TestClient, member: Str, role: Str) -> Reply {
+  admin.put("/members/{member}/role", json.object().put("role", role).finish())
+}
+
+// Grades the first claim that's waiting.
+pub fn grade_next(moderator: TestClient, round: Str, grade: Str) -> Reply {
+  waiting = moderator.get("{round}/evidence?ungraded=true")
+  path = "{round}/evidence/{waiting.text_at("items.0.publisher")}/{waiting.text_at("items.0.name")}"
+  moderator.put(path, json.object().put("grade", grade).finish())
 }

@@ -13,19 +13,26 @@ import server/saved_state
 import ./access { Role }
 import ./accounts
 import ./claims
+import ./grading
 import ./registry
 import ./rounds
+import ./rules
 import ./state { database }
 
-// These are the only ways to look inside a publisher's rows. Each has a claim about whom it lets
-// in.
-claim never uses private_rows.read_as except [access.read_own]
+// A publisher's rows are only opened for that publisher, for a moderator once the deadline has
+// passed, or to check a change.
+claim never uses private_rows.read_as except [
+  access.read_own,
+  access.Unsealed.read,
+  rules.guard_rules,
+]
 
 fn add_routes(edit router: http.Router<Text>) {
   accounts.add_routes(edit router)
   registry.add_routes(edit router)
   rounds.add_routes(edit router)
   claims.add_routes(edit router)
+  grading.add_routes(edit router)
   router.health("/healthz", () => true)
 }
 

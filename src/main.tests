@@ -2,7 +2,8 @@
 import server/scenarios { anonymous, kill, start, wait }
 import server/two_worlds
 import ./clients {
-  admin_settings, change_registry, file_claims, log_in, open_round, sign_up, try_to_open,
+  admin_settings, change_registry, file_claims, grade_next, id_of, set_role, log_in, open_round,
+  sign_up, try_to_open,
 }
 
 with scenarios
@@ -104,6 +105,7 @@ test "a list that's refused leaves the earlier one in place" {
 }
 
 test "before the deadline, not even an admin can tell that Ann has claimed anything" {
+  set_time_limit(5m)
   two_worlds.run(with_server, worlds => {
     (admin, ann, bo) = (log_in("root"), sign_up("ann"), sign_up("bo"))
     round = open_round(admin, ["vue", "react"])
@@ -114,5 +116,47 @@ test "before the deadline, not even an admin can tell that Ann has claimed anyth
     )
 
     _ = file_claims(bo, round, ["vue: no, I did"])
+    anns_vue = "{round}/evidence/{id_of("ann")}/vue"
+    for outsider in [bo, admin] { _ = outsider.put(anns_vue, `{"grade":"weak"}`) }
+  })
+}
+
+test "a moderator grades evidence after the deadline, and sees no other claims" {
+  with_server(() => {
+    (admin, ann, mo) = (log_in("root"), sign_up("ann"), sign_up("mo"))
+    round = open_round(admin, ["vue", "react"])
+    _ = file_claims(ann, round, ["react", "vue: I wrote it"])
+    expect set_role(admin, "mo", "moderator").status() == 204
+    expect mo.get("{round}/evidence").text_at("error") == "too_early"
+
+    wait(1h)
+    expect ann.get("{round}/evidence").status() == 403
+    waiting = mo.get("{round}/evidence?ungraded=true")
+    expect waiting.int_at("items.size") == 1 and waiting.text_at("items.0.evidence") == "I wrote it"
+    expect waiting.text_at("items.0.publisher_name") == "ann"
+
+    anns = "{round}/evidence/{waiting.text_at("items.0.publisher")}"
+    expect mo.put("{anns}/react", `{"grade":"strong"}`).status() == 404
+    expect mo.put("{anns}/vue", `{"grade":"superb"}`).status() == 400
+    expect mo.put("{anns}/vue", `{"grade":"weak"}`).status() == 204
+    expect admin.put("{anns}/vue", `{"grade":"strong"}`).status() == 204
+    expect mo.get("{round}/evidence?ungraded=true").int_at("items.size") == 0
+    expect mo.get("{round}/evidence").text_at("items.0.grade") == "strong"
+  })
+}
+
+test "only an admin appoints a moderator, who can't grade their own claim" {
+  with_server(() => {
+    (admin, mo) = (log_in("root"), sign_up("mo"))
+    round = open_round(admin, ["vue"])
+    _ = file_claims(mo, round, ["vue: I wrote it"])
+    _ = set_role(admin, "mo", "moderator")
+    expect set_role(mo, "mo", "admin").status() == 403
+    expect set_role(admin, "nobody", "moderator").status() == 404
+
+    wait(1h)
+    expect grade_next(mo, round, "strong").text_at("error") == "own_claim"
+    _ = set_role(admin, "mo", "publisher")
+    expect mo.get("{round}/evidence").status() == 403
   })
 }

@@ -4,6 +4,7 @@ import error
 import server/private_rows { Private }
 import server/saved_state { Tx }
 import server/store
+import ./bids { Grade }
 import ./lookalikes { are_confusable, shape_of, shapes_like }
 import ./round { Round }
 import ./rules { guard_rules }
@@ -22,10 +23,26 @@ pub data Released {}
 pub type Evidence = Text where not it.is_blank() and it.size <= 2000, "must have 1 to 2,000 bytes"
 
 // When a claim was sent isn't kept, so nothing can depend on it. A first choice has rank 0.
-pub data Claim { rank: Size, evidence: Evidence? }
+pub data Claim { rank: Size, evidence: Evidence?, review: Review? = none }
+pub data Review { grade: Grade, moderator: Text }
+
+// Returns none if the claim is waiting for a moderator.
+pub fn Claim.grade(self) -> Grade? {
+  if @evidence is none { :unproven } else { @review?.grade }
+}
 
 // A round, a publisher and a name.
 pub type ClaimKey = (Text, Text, Text)
+
+// Both are by round.
+pub data ClaimIndexes { with_evidence: store.Index<Text>, ungraded: store.Index<Text> }
+
+pub ClaimIndexes is store.Indexes<ClaimKey, Private<Claim>> {
+  fn add_keys(edit self, key: ClaimKey, stored: Private<Claim>) {
+    if stored.read_for_index(@with_evidence).evidence is not none { @with_evidence.add(key.0) }
+    if stored.read_for_index(@ungraded).grade() is none { @ungraded.add(key.0) }
+  }
+}
 
 pub type State {
   // By name.
@@ -37,7 +54,7 @@ pub type State {
   // By round and name.
   pub released: store.Table<(Text, Text), Released> = store.Table(),
 
-  pub claims: store.Table<ClaimKey, Private<Claim>> = store.Table(),
+  pub claims: store.Table<ClaimKey, Private<Claim>, store.InMemory, ClaimIndexes> = store.Table(),
 }
 
 pub State is store.Tables

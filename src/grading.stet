@@ -1,0 +1,86 @@
+// The routes by which moderators read evidence and grade it, once the deadline has passed.
+import error
+import json { Json }
+import server/http { Request, Response }
+import server/private_rows { Private }
+import server/verbs { Verbs }
+import ./access { Moderator }
+import ./bids { Grade }
+import ./paging { Listed, Wanted, listed }
+import ./state { Review, database }
+
+pub fn add_routes(edit router: http.Router<Text>) {
+  router.read("GET /rounds/:id/evidence", list)
+  router.write("PUT /rounds/:id/evidence/:publisher/:name", grade)
+}
+
+data Filter is http.Query { ungraded: Bool = false }
+
+// This leaves out the claim's rank, which has no bearing on its evidence.
+data EvidenceView is Json {
+  publisher: Text,
+  publisher_name: Text?,
+  name: Text,
+  evidence: Text?,
+  grade: Grade?,
+  graded_by: Text?,
+}
+
+fn list(
+  moderator: Moderator,
+  request: Request,
+  id: Str,
+  filter: Filter,
+  wanted: Wanted,
+) -> Listed<EvidenceView> {
+  (now, people) = (Clock.now(), database.members())
+  database.read(request, state => {
+    unsealed = access.unseal(state, id, moderator.caller.role, now)
+    rows = if filter.ungraded {
+      state.claims.all_with_key(it => it.ungraded, id)
+    } else {
+      state.claims.all_with_key(it => it.with_evidence, id)
+    }
+
+    listed(rows.page(wanted.from, wanted.limit, (key, _) => {
+      (_, publisher, name) = key
+      filed = try unsealed.read(state, publisher, name)
+      EvidenceView {
+        publisher,
+        publisher_name: people.get(publisher)?.name,
+        name,
+        evidence: filed.evidence,
+        grade: filed.grade(),
+        graded_by: filed.review?.moderator,
+      }
+    }))
+  })
+}
+
+data NewGrade is Json { grade: Grade }
+
+// Any moderator may correct a grade until the round is closed.
+fn grade(
+  moderator: Moderator,
+  request: Request,
+  id: Str,
+  publisher: Str,
+  name: Str,
+  new: NewGrade,
+) -> Response {
+  database.write(request, moderator.caller, (state, tx) => {
+    unsealed = access.unseal(state, id, tx.role, tx.now)
+    access.permit_grading(tx.user_id, publisher)
+    if state.round(id).closed_at is not none {
+      fail error.conflict("the round is closed", "closed")
+    }
+
+    // A claim that has no evidence stays hidden, even from a moderator's guess.
+    var filed = error.found(unsealed.read(state, publisher, name))
+    if filed.evidence is none { fail error.not_found() }
+
+    filed.review = Review { grade: new.grade, moderator: tx.user_id }
+    state.claims.put((id, publisher, name), Private(publisher, filed))
+    http.empty(204)
+  })
+}
