@@ -1,13 +1,14 @@
-// The routes by which a publisher files their claims and reads them back.
+// The routes by which a publisher files their claims and learns how they ended.
 import error
 import json { Json }
 import server/http { Request, Response, SignedIn }
 import server/private_rows { Private }
 import server/verbs { Verbs }
 import ./access
+import ./bids { Grade }
 import ./names { Name }
 import ./round { most_claims }
-import ./state { Claim, Evidence, database }
+import ./state { Claim, Evidence, Outcome, database }
 
 pub fn add_routes(edit router: http.Router<Text>) {
   router.read("GET /rounds/:id/claims", list)
@@ -51,7 +52,7 @@ fn about_name(rank: Int, take refusal: error.Error) -> error.Error {
   error.with_field(refusal, "claims[{rank}].name")
 }
 
-data ClaimView is Json { name: Text, evidence: Text? }
+data ClaimView is Json { name: Text, evidence: Text?, grade: Grade?, outcome: Outcome? }
 data ClaimsView is Json { claims: List<ClaimView> }
 
 fn list(caller: SignedIn<Text>, request: Request, id: Str) -> ClaimsView {
@@ -60,6 +61,14 @@ fn list(caller: SignedIn<Text>, request: Request, id: Str) -> ClaimsView {
     rows = state.claims.all().under((id, caller.id)).to_list()
     var own = rows.map((((_, _, name), stored)) => (name, access.read_own(caller, stored)))
     own.sort_by(((_, filed)) => filed.rank)
-    ClaimsView { claims: own.map(((name, filed)) => ClaimView { name, evidence: filed.evidence }) }
+    outcomes = state.outcomes.get((id, caller.id)).map(stored => access.read_own(caller, stored))
+    claims = own.map(((name, filed)) => ClaimView {
+      name,
+      evidence: filed.evidence,
+      grade: filed.grade(),
+      outcome: outcomes.map(all => all.by_rank[filed.rank]),
+    })
+
+    ClaimsView { claims }
   })
 }

@@ -53,3 +53,20 @@ pub fn grade_next(moderator: TestClient, round: Str, grade: Str) -> Reply {
   path = "{round}/evidence/{waiting.text_at("items.0.publisher")}/{waiting.text_at("items.0.name")}"
   moderator.put(path, json.object().put("grade", grade).finish())
 }
+
+pub fn close_round(admin: TestClient, round: Str) -> Reply { admin.post("{round}/close", "") }
+
+// Grades each claim that's waiting as its evidence says, so "vue: weak" is graded weak.
+pub fn grade_all(moderator: TestClient, round: Str) {
+  loop {
+    waiting = moderator.get("{round}/evidence?ungraded=true")
+    if waiting.int_at("items.size") == 0 { return }
+    expect grade_next(moderator, round, waiting.text_at("items.0.evidence")).status() == 204
+  }
+}
+
+// How each of a publisher's claims ended, in their order of preference.
+pub fn outcomes(publisher: TestClient, round: Str) -> List<Text> {
+  filed = publisher.get("{round}/claims")
+  List.filled_by(filed.int_at("claims.size"), at => filed.text_at("claims.{at}.outcome.type"))
+}

@@ -71,9 +71,7 @@ fn grade(
   database.write(request, moderator.caller, (state, tx) => {
     unsealed = access.unseal(state, id, tx.role, tx.now)
     access.permit_grading(tx.user_id, publisher)
-    if state.round(id).closed_at is not none {
-      fail error.conflict("the round is closed", "closed")
-    }
+    state.round(id).require_not_closed()
 
     // A claim that has no evidence stays hidden, even from a moderator's guess.
     var filed = error.found(unsealed.read(state, publisher, name))

@@ -13,6 +13,7 @@ import server/saved_state
 import ./access { Role }
 import ./accounts
 import ./claims
+import ./closing
 import ./grading
 import ./registry
 import ./rounds
@@ -33,6 +34,7 @@ fn add_routes(edit router: http.Router<Text>) {
   rounds.add_routes(edit router)
   claims.add_routes(edit router)
   grading.add_routes(edit router)
+  closing.add_routes(edit router)
   router.health("/healthz", () => true)
 }
 
@@ -48,7 +50,10 @@ fn main() {
 
   // Check the settings first, since opening the data may upgrade it, and that can't be undone.
   http_config.validate(host)
-  with saved_state.Store = database.open() {
+
+  // Closing saves an outcome for every claim, and a limit on that would leave a round stuck.
+  with saved_state.Store =
+      database.open(saved_state.Options { max_change_bytes: system.no_limit }) {
     members.add_admin_from_env("ADMIN_NAME", "ADMIN_PASSWORD", database, role: Role.admin.level)
     cores.each(config.core_count(port), _ => {
       http.serve(

@@ -1,9 +1,12 @@
 // These tests run the real server on a simulated network, disk and clock.
+import codec
+import json
+import sha256
 import server/scenarios { anonymous, kill, start, wait }
 import server/two_worlds
 import ./clients {
-  admin_settings, change_registry, file_claims, grade_next, id_of, set_role, log_in, open_round,
-  sign_up, try_to_open,
+  admin_settings, change_registry, file_claims, grade_next, grade_all, close_round, outcomes, id_of,
+  set_role, log_in, open_round, sign_up, try_to_open,
 }
 
 with scenarios
@@ -117,7 +120,10 @@ test "before the deadline, not even an admin can tell that Ann has claimed anyth
 
     _ = file_claims(bo, round, ["vue: no, I did"])
     anns_vue = "{round}/evidence/{id_of("ann")}/vue"
-    for outsider in [bo, admin] { _ = outsider.put(anns_vue, `{"grade":"weak"}`) }
+    for outsider in [bo, admin] {
+      _ = outsider.put(anns_vue, `{"grade":"weak"}`)
+      _ = close_round(outsider, round)
+    }
   })
 }
 
@@ -158,5 +164,94 @@ test "only an admin appoints a moderator, who can't grade their own claim" {
     expect grade_next(mo, round, "strong").text_at("error") == "own_claim"
     _ = set_role(admin, "mo", "publisher")
     expect mo.get("{round}/evidence").status() == 403
+  })
+}
+
+test "closing awards the names, and tells each loser what blocked them" {
+  with_server(() => {
+    (admin, ann, bo, cy) = (log_in("root"), sign_up("ann"), sign_up("bo"), sign_up("cy"))
+    _ = change_registry(admin, "add", ["lodash"])
+    round = open_round(admin, ["l0dash", "vue", "react", "raect", "re-act"])
+    _ = file_claims(ann, round, ["l0dash: strong", "vue", "react: strong"])
+    _ = file_claims(bo, round, ["raect: weak"])
+    _ = file_claims(cy, round, ["re-act"])
+    wait(1h)
+    grade_all(admin, round)
+    expect close_round(admin, round).text_at("phase") == "closed"
+
+    expect outcomes(ann, round) == ["existing_name", "awarded", "quota_full"]
+    expect ann.get("{round}/claims").text_at("claims.0.outcome.name") == "lodash"
+    expect outcomes(bo, round) == ["awarded"]
+    expect cy.get("{round}/claims").json_at("claims.0.outcome")
+      == json.object()
+        .put("type", "rival")
+        .put("name", "raect")
+        .put("publisher", id_of("bo"))
+        .put("decided_by", "evidence")
+        .finish()
+  })
+}
+
+test "a round closes once, when its deadline has passed and all of its evidence is graded" {
+  with_server(() => {
+    (admin, ann, mo) = (log_in("root"), sign_up("ann"), sign_up("mo"))
+    _ = set_role(admin, "mo", "moderator")
+    round = open_round(admin, ["vue", "v-ue"], quota: 2)
+    _ = file_claims(ann, round, ["vue: weak", "v-ue: weak"])
+    expect close_round(admin, round).text_at("error") == "too_early"
+    wait(1h)
+    expect close_round(admin, round).text_at("error") == "ungraded"
+    grade_all(mo, round)
+    expect close_round(mo, round).status() == 403
+    expect close_round(admin, round).status() == 200
+    expect ann.get("{round}/claims").text_at("claims.1.outcome.decided_by") == "preference"
+
+    // It stays closed even if the clock goes back.
+    scenarios.move_clock(-30m)
+    expect close_round(admin, round).text_at("error") == "closed"
+    expect file_claims(ann, round, []).text_at("error") == "too_late"
+    regraded = mo.put("{round}/evidence/{id_of("ann")}/vue", `{"grade":"strong"}`)
+    expect regraded.text_at("error") == "closed"
+  })
+}
+
+fn hash(text: Str) -> Text { codec.hex(sha256.sha256(text)) }
+
+test "a tie goes to the lowest lot, which anyone can check, whoever claimed first" {
+  with_server(() => {
+    (admin, people) = (log_in("root"), ["ann", "bo", "cy", "di"].map(name => sign_up(name)))
+    round = open_round(admin, ["vue"])
+    promised = anonymous().get(round).text_at("seed_hash")
+    for person in each(people, people.reversed()) {
+      _ = file_claims(person, round, ["vue"])
+      wait(10m)
+    }
+
+    wait(20m)
+    _ = close_round(admin, round)
+    seed = anonymous().get(round).text_at("seed")
+    expect hash(seed) == promised
+
+    by_lot = people.sorted_by(person => hash("{seed}:{id_of(person.name)}"))
+    expect outcomes(by_lot[0], round) == ["awarded"]
+    for loser in by_lot[1..] {
+      expect loser.get("{round}/claims").text_at("claims.0.outcome.decided_by") == "lot"
+    }
+  })
+}
+
+test "an awarded name keeps its lookalikes out of other rounds and out of the registry" {
+  with_server(() => {
+    (admin, ann, bo) = (log_in("root"), sign_up("ann"), sign_up("bo"))
+    (first, second) = (open_round(admin, ["vue"]), open_round(admin, ["vue", "veu"]))
+    _ = file_claims(ann, first, ["vue"])
+    _ = file_claims(bo, second, ["vue", "veu"])
+    wait(1h)
+    for round in [first, second] { _ = close_round(admin, round) }
+    expect outcomes(bo, second) == ["existing_name", "existing_name"]
+
+    expect change_registry(admin, "add", ["vue"]).int_at("changed") == 0
+    expect change_registry(admin, "add", ["ember", "v.ue"]).text_at("field") == "names[1]"
+    expect anonymous().get("/names/ember").json_at("exists") == "false"
   })
 }

@@ -1,4 +1,5 @@
 // The routes for the names that exist, and so can't be given out.
+import error
 import json { Json }
 import server/http { Anyone, Request, Response }
 import server/verbs { Verbs }
@@ -34,8 +35,16 @@ data Changed is Json { changed: Int }
 fn add(caller: Admin, request: Request, batch: Batch) -> Response {
   database.write(request, caller, (state, _) => {
     size_before = state.registry.size()
-    for name in batch.names {
-      if not state.registry.has(name) { state.registry.insert(name, :imported) }
+    for at, name in batch.names {
+      if state.registry.has(name) { continue }
+      if state.has_awarded_lookalike(name) {
+        fail error.with_field(
+          error.conflict("is like an awarded name", "confusable"),
+          "names[{at}]",
+        )
+      }
+
+      state.registry.insert(name, :imported)
     }
 
     http.json_of(200, Changed { changed: state.registry.size() - size_before })

@@ -1,6 +1,7 @@
 // A round's terms and its lot. The seed is private, so no other module can learn it, or anyone's
 // lot, before the round is closed.
 import codec
+import error
 import sha256
 import server/store
 
@@ -29,6 +30,16 @@ pub fn Round.phase(self, now: Moment) -> Phase {
   if @closed_at is not none { :closed } else if now < @deadline { :claiming } else { :grading }
 }
 
+pub fn Round.require_not_closed(self) {
+  if @closed_at is not none { fail error.conflict("the round is closed", "closed") }
+}
+
+pub fn Round.close(edit self, now: Moment) {
+  require @closed_at is none and now >= @deadline
+
+  @closed_at = now
+}
+
 // Published from the start, to show that the seed wasn't chosen once the claims were known.
 pub fn Round.seed_hash(self) -> Text { hash(@seed) }
 
@@ -36,6 +47,14 @@ pub fn Round.revealed_seed(self) -> Text? {
   claim (result is none) == (@closed_at is none)
 
   if @closed_at is none { none } else { @seed }
+}
+
+// The lowest lot wins a tie. A publisher has one lot for the whole round, so claiming more
+// spellings of a name buys no more chances at it.
+pub fn Round.lot(self, publisher: Str) -> Text {
+  require @closed_at is not none
+
+  hash("{@seed}:{publisher}")
 }
 
 fn hash(text: Str) -> Text { codec.hex(sha256.sha256(text)) }

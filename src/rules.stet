@@ -3,11 +3,12 @@
 import server/private_rows
 import server/saved_state { Tx }
 import ./access { Role }
-import ./state { Claim, State }
+import ./round { Round }
+import ./state { Award, Claim, State }
 
 pub fn guard_rules(before: State, after: State, edit tx: Tx) {
   // A new table won't compile until it's listed here.
-  State { registry, rounds, released, claims } = after
+  State { registry, rounds, released, claims, outcomes } = after
 
   only_admins = tx.role >= Role.admin.level
     or (registry.all_changes(before.registry, (_, _, _) => false)
@@ -15,10 +16,44 @@ pub fn guard_rules(before: State, after: State, edit tx: Tx) {
 
   tx.guard_rule("only an admin changes the registry or a round", only_admins)
 
-  terms_are_fixed = rounds.all_old_rows(before.rounds, _ => false)
-    and released.all_changes(before.released, ((id, _), _, _) => not before.rounds.has(id))
+  terms_are_fixed = rounds.all_changes(before.rounds, (_, old_round, new_round) => {
+    match (old_round, new_round) {
+      (none, some(opened)) => opened.closed_at is none
+      (some(earlier), some(later)) => is_closing(earlier, later, tx.now)
+      (_, none) => false
+    }
+  })
 
-  tx.guard_rule("a round keeps its terms, its names and its seed", terms_are_fixed)
+  names_are_fixed =
+    released.all_changes(before.released, ((id, _), _, _) => not before.rounds.has(id))
+
+  tx.guard_rule(
+    "a round keeps its terms and its seed, and closes after its deadline",
+    terms_are_fixed,
+  )
+  tx.guard_rule("a round keeps its names", names_are_fixed)
+
+  are_distinct = registry.all_changes(before.registry, (name, _, listing) => match listing {
+    some(:awarded(_)) => after.listed_lookalikes(name).all(other => other == name)
+    some(:imported) => not after.has_awarded_lookalike(name)
+    none => true
+  })
+
+  tx.guard_rule("no awarded name is confusable with another name", are_distinct)
+
+  within_quota = registry.all_changes(before.registry, (name, _, listing) => {
+    some(:awarded(Award { round: id, publisher })) = listing else return true
+    closes(before, after, id)
+      and claims.has((id, publisher, name))
+      and rounds.get(id) is some(round)
+      and registry.count_by(it => it.winner, (id, publisher)) <= round.quota
+  })
+
+  tx.guard_rule("a name is awarded at closing, to a claimant, within their quota", within_quota)
+
+  results_are_final =
+    outcomes.all_changes(before.outcomes, ((id, _), _, _) => closes(before, after, id))
+  tx.guard_rule("a result is saved at closing, and never changes", results_are_final)
 
   // Only a yes or a no comes of reading the claims here.
   claims_are_honest = claims.all_changes(before.claims, (key, old_row, new_row) => {
@@ -40,6 +75,18 @@ pub fn guard_rules(before: State, after: State, edit tx: Tx) {
     "a claim is its publisher's until the deadline, and is then only graded, by someone else",
     claims_are_honest,
   )
+}
+
+fn is_closing(before: Round, after: Round, now: Moment) -> Bool {
+  if before.phase(now) is not :grading { return false }
+  var closed = before
+  closed.close(now)
+  after == closed
+}
+
+// Whether this is the change that closes the round.
+fn closes(before: State, after: State, id: Str) -> Bool {
+  before.rounds.get(id)?.closed_at is none and after.rounds.get(id)?.closed_at is not none
 }
 
 fn is_graded_by(tx: Tx, before: Claim?, after: Claim?) -> Bool {

@@ -1,6 +1,7 @@
 // The stored data. rules.stet says how it may change.
 import codec
 import error
+import json { Json }
 import server/private_rows { Private }
 import server/saved_state { Tx }
 import server/store
@@ -10,12 +11,16 @@ import ./round { Round }
 import ./rules { guard_rules }
 
 // How a name came to be in the registry.
-pub type Listing = imported
+pub type Listing = imported | awarded(Award)
+pub data Award { round: Text, publisher: Text }
 
-pub data RegistryIndexes { shape: store.Index<Text> }
+pub data RegistryIndexes { shape: store.Index<Text>, winner: store.Index<(Text, Text)> }
 
 pub RegistryIndexes is store.Indexes<Text, Listing> {
-  fn add_keys(edit self, name: Text, _listing: Listing) { @shape.add(codec.hex(shape_of(name))) }
+  fn add_keys(edit self, name: Text, listing: Listing) {
+    @shape.add(codec.hex(shape_of(name)))
+    if listing is :awarded(award) { @winner.add((award.round, award.publisher)) }
+  }
 }
 
 pub data Released {}
@@ -44,6 +49,15 @@ pub ClaimIndexes is store.Indexes<ClaimKey, Private<Claim>> {
   }
 }
 
+// How a claim ended, as its publisher is told.
+pub type Outcome = awarded | existing_name(ExistingName) | rival(Rival) | quota_full
+pub Outcome is Json { tag = :member("type") }
+
+pub data ExistingName { name: Text }
+pub data Rival { name: Text, publisher: Text, decided_by: Decider }
+pub type Decider = evidence | lot | preference
+pub data Outcomes { by_rank: List<Outcome> }
+
 pub type State {
   // By name.
   pub registry: store.Table<Text, Listing, store.InMemory, RegistryIndexes> = store.Table(),
@@ -55,17 +69,22 @@ pub type State {
   pub released: store.Table<(Text, Text), Released> = store.Table(),
 
   pub claims: store.Table<ClaimKey, Private<Claim>, store.InMemory, ClaimIndexes> = store.Table(),
+
+  // By round and publisher.
+  pub outcomes: store.Table<(Text, Text), Private<Outcomes>> = store.Table(),
 }
 
 pub State is store.Tables
 
 pub fn State.round(self, id: Str) -> Round { error.found(@rounds.get(id)) }
 
+pub spec fn State.is_listed_like(self, listed: Str, name: Str) -> Bool {
+  @registry.row(listed) is not none and are_confusable(name, listed)
+}
+
 // Returns the names in the registry that can be confused with this one, which may be among them.
 pub fn State.listed_lookalikes(self, name: Str) -> Set<Text> {
-  claim every other: Text {
-    result.has(other) == (@registry.row(other) is not none and are_confusable(name, other))
-  }
+  claim every other: Text { result.has(other) == @is_listed_like(other, name) }
 
   var found = Set<Text>()
   shapes = shapes_like(shape_of(name))
@@ -78,6 +97,10 @@ pub fn State.listed_lookalikes(self, name: Str) -> Set<Text> {
   }
 
   found
+}
+
+pub fn State.has_awarded_lookalike(self, name: Str) -> Bool {
+  @listed_lookalikes(name).any(other => @registry.get(other) is some(:awarded(_)))
 }
 
 fn State.listed_with_shape(self, shape: [u8]) -> List<Text> {

@@ -1,0 +1,109 @@
+// Closes a round: settles its claims, and saves the awards and what each publisher is told.
+import error
+import server/http { Request, Response }
+import server/private_rows { Private }
+import server/verbs { Verbs }
+import ./access { Admin, Unsealed }
+import ./bids { Bid }
+import ./round { Round }
+import ./rounds
+import ./settlement { Decision, Taken }
+import ./state { Award, ExistingName, Outcome, Outcomes, Rival, State, Decider, database }
+
+pub fn add_routes(edit router: http.Router<Text>) {
+  // A whole round is settled in one change, so it's never half closed, and no name can enter the
+  // registry between being checked and being awarded. Other writes wait for it.
+  router.with(http.Options { cpu: 60s, time_limit: 5m, memory: 8 << 30 }, group => {
+    group.write("POST /rounds/:id/close", close)
+  })
+}
+
+fn close(caller: Admin, request: Request, id: Str) -> Response {
+  database.write(request, caller, (state, tx) => {
+    unsealed = access.unseal(state, id, tx.role, tx.now)
+    var round = state.round(id)
+    round.require_not_closed()
+
+    // If an ungraded claim counted as unproven, whichever the moderators reached first would win.
+    waiting = state.claims.count_by(it => it.ungraded, id)
+    if waiting > 0 {
+      fail error.conflict("claims still to be graded: {waiting}", "ungraded")
+    }
+
+    round.close(tx.now)
+    bids = gather_bids(state, id, round, unsealed)
+    names = Set.of(bids.map(bid => bid.name)).keys().sorted()
+    decisions = settlement.settle(bids, round.quota, find_taken(state, names))
+    save_awards(edit state, id, decisions)
+    save_outcomes(edit state, id, decisions)
+    state.rounds.put(id, round)
+    http.json_of(200, rounds.view(id, round, tx.now))
+  })
+}
+
+fn gather_bids(state: State, id: Str, round: Round, unsealed: Unsealed) -> List<Bid> {
+  state.claims.all().under(id).keys().map(((_, publisher, name)) => {
+    filed = unsealed.read(state, publisher, name) else panic("a claim belongs to its publisher")
+    grade = filed.grade() else panic("every claim has been graded")
+    Bid { tier: grade.tier, lot: round.lot(publisher), publisher, rank: filed.rank, name }
+  })
+}
+
+fn find_taken(state: State, names: [Text]) -> Taken {
+  claim every name, existing in result { state.is_listed_like(existing, name) }
+  claim every name in names {
+    result.has(name) or every existing: Text { not state.is_listed_like(existing, name) }
+  }
+
+  var taken: Taken = Map()
+  for name in names {
+    if state.listed_lookalikes(name).keys().min() is some(existing) { taken[name] = existing }
+  }
+
+  taken
+}
+
+// From here on, an awarded name is an existing name to every other round.
+fn save_awards(edit state: State, id: Str, decisions: [Decision]) {
+  for Decision { bid, verdict } in decisions {
+    if verdict is :awarded {
+      state.registry.insert(bid.name, :awarded(Award { round: id, publisher: bid.publisher }))
+    }
+  }
+}
+
+fn save_outcomes(edit state: State, id: Str, decisions: [Decision]) {
+  var by_publisher = Map<Text, List<(Size, Outcome)>>()
+  for decision in decisions {
+    Bid { publisher, rank, .. } = decision.bid
+    by_publisher.get_or_insert(publisher, []).push((rank, outcome_of(decision, decisions)))
+  }
+
+  for publisher, ranked in by_publisher {
+    by_rank = ranked.sorted_by(it => it.0).map(it => it.1)
+    state.outcomes.insert((id, publisher), Private(publisher, Outcomes { by_rank }))
+  }
+}
+
+fn outcome_of(decision: Decision, decisions: [Decision]) -> Outcome {
+  match decision.verdict {
+    :awarded => :awarded
+    :existing_name(name) => :existing_name(ExistingName { name })
+    :quota_full => :quota_full
+    :rival(at) => {
+      winner = decisions[at].bid
+      decided_by = decider(winner, decision.bid)
+      :rival(Rival { name: winner.name, publisher: winner.publisher, decided_by })
+    }
+  }
+}
+
+fn decider(winner: Bid, loser: Bid) -> Decider {
+  if winner.tier != loser.tier {
+    :evidence
+  } else if winner.publisher != loser.publisher {
+    :lot
+  } else {
+    :preference
+  }
+}
