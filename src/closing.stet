@@ -5,10 +5,11 @@ import server/private_rows { Private }
 import server/verbs { Verbs }
 import ./access { Admin, Unsealed }
 import ./bids { Bid }
+import ./links
 import ./round { Round }
 import ./rounds
 import ./settlement { Decision, Taken }
-import ./state { Award, ExistingName, Outcome, Outcomes, Rival, State, Decider, database }
+import ./state { Award, ExistingName, Outcome, Outcomes, Rival, State, Tangle, Decider, database }
 
 pub fn add_routes(edit router: http.Router<Text>) {
   // A whole round is settled in one change, so it's never half closed, and no name can enter the
@@ -36,6 +37,7 @@ fn close(caller: Admin, request: Request, id: Str) -> Response {
     decisions = settlement.settle(bids, round.quota, find_taken(state, names))
     save_awards(edit state, id, decisions)
     save_outcomes(edit state, id, decisions)
+    save_tangles(edit state, id, names, decisions)
     state.rounds.put(id, round)
     http.json_of(200, rounds.view(id, round, tx.now))
   })
@@ -69,6 +71,15 @@ fn save_awards(edit state: State, id: Str, decisions: [Decision]) {
     if verdict is :awarded {
       state.registry.insert(bid.name, :awarded(Award { round: id, publisher: bid.publisher }))
     }
+  }
+}
+
+fn save_tangles(edit state: State, id: Str, claimed: [Text], decisions: [Decision]) {
+  awards = decisions.filter(decision => decision.verdict is :awarded)
+  winner_of = Map.of(awards, award => (award.bid.name, award.bid.publisher))
+  for names in links.tangles(claimed) {
+    winners: List<(Text, Text)> = names.filter_map(name => (name, try winner_of.get(name)))
+    state.tangles.insert((id, names[0]), Tangle { names, winners })
   }
 }
 

@@ -16,6 +16,7 @@ import ./claims
 import ./closing
 import ./grading
 import ./registry
+import ./results
 import ./rounds
 import ./rules
 import ./state { database }
@@ -35,6 +36,7 @@ fn add_routes(edit router: http.Router<Text>) {
   claims.add_routes(edit router)
   grading.add_routes(edit router)
   closing.add_routes(edit router)
+  results.add_routes(edit router)
   router.health("/healthz", () => true)
 }
 

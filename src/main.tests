@@ -255,3 +255,28 @@ test "an awarded name keeps its lookalikes out of other rounds and out of the re
     expect anonymous().get("/names/ember").json_at("exists") == "false"
   })
 }
+
+test "the public result shows each tangle and its winners, and no loser" {
+  with_server(() => {
+    (admin, ann, bo) = (log_in("root"), sign_up("ann"), sign_up("bo"))
+    round = open_round(admin, ["abc", "bac", "acb", "vue", "ember"], quota: 2)
+    _ = file_claims(ann, round, ["bac: strong", "acb", "vue"])
+    _ = file_claims(bo, round, ["abc: weak"])
+    wait(1h)
+    grade_all(admin, round)
+    expect anonymous().get("{round}/results").text_at("error") == "too_early"
+    _ = close_round(admin, round)
+
+    results = anonymous().get("{round}/results")
+    expect results.int_at("items.size") == 2 and not results.contains(id_of("bo"))
+    expect results.json_at("items.0.names") == `["abc","acb","bac"]`
+    expect results.int_at("items.0.awards.size") == 2
+    expect results.text_at("items.0.awards.0.name") == "acb"
+    expect results.text_at("items.0.awards.1.publisher_name") == "ann"
+    expect results.json_at("items.1") == `{"names":["vue"],"awards":[]}`
+
+    // It's a record of the round, whatever happens to the names later.
+    _ = change_registry(admin, "remove", ["acb"])
+    expect anonymous().get("{round}/results").body == results.body
+  })
+}

@@ -8,7 +8,7 @@ import ./state { Award, Claim, State }
 
 pub fn guard_rules(before: State, after: State, edit tx: Tx) {
   // A new table won't compile until it's listed here.
-  State { registry, rounds, released, claims, outcomes } = after
+  State { registry, rounds, released, claims, outcomes, tangles } = after
 
   only_admins = tx.role >= Role.admin.level
     or (registry.all_changes(before.registry, (_, _, _) => false)
@@ -51,8 +51,10 @@ pub fn guard_rules(before: State, after: State, edit tx: Tx) {
 
   tx.guard_rule("a name is awarded at closing, to a claimant, within their quota", within_quota)
 
-  results_are_final =
-    outcomes.all_changes(before.outcomes, ((id, _), _, _) => closes(before, after, id))
+  results_are_final = outcomes.all_changes(
+    before.outcomes,
+    ((id, _), _, _) => closes(before, after, id),
+  ) and tangles.all_changes(before.tangles, ((id, _), _, _) => closes(before, after, id))
   tx.guard_rule("a result is saved at closing, and never changes", results_are_final)
 
   // Only a yes or a no comes of reading the claims here.

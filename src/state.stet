@@ -58,6 +58,9 @@ pub data Rival { name: Text, publisher: Text, decided_by: Decider }
 pub type Decider = evidence | lot | preference
 pub data Outcomes { by_rank: List<Outcome> }
 
+// Claimed names that a chain of lookalikes joins. Each winner is a name and its publisher.
+pub data Tangle { names: List<Text>, winners: List<(Text, Text)> }
+
 pub type State {
   // By name.
   pub registry: store.Table<Text, Listing, store.InMemory, RegistryIndexes> = store.Table(),
@@ -72,6 +75,9 @@ pub type State {
 
   // By round and publisher.
   pub outcomes: store.Table<(Text, Text), Private<Outcomes>> = store.Table(),
+
+  // By round and first name.
+  pub tangles: store.Table<(Text, Text), Tangle> = store.Table(),
 }
 
 pub State is store.Tables

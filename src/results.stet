@@ -1,0 +1,30 @@
+// The public result of a round: which names were contested together, and who got them. It doesn't
+// say who lost.
+import error
+import json { Json }
+import server/http { Anyone, Request }
+import server/verbs { Verbs }
+import ./paging { Listed, Wanted, listed }
+import ./state { database }
+
+pub fn add_routes(edit router: http.Router<Text>) { router.read("GET /rounds/:id/results", list) }
+
+data AwardView is Json { name: Text, publisher: Text, publisher_name: Text? }
+data TangleView is Json { names: List<Text>, awards: List<AwardView> }
+
+fn list(_: Anyone, request: Request, id: Str, wanted: Wanted) -> Listed<TangleView> {
+  people = database.members()
+  database.read(request, state => {
+    if state.round(id).closed_at is none {
+      fail error.conflict("the round isn't closed", "too_early")
+    }
+
+    listed(state.tangles.all().under(id).page(wanted.from, wanted.limit, (_, tangle) => {
+      awards = tangle.winners.map(((name, publisher)) => {
+        AwardView { name, publisher, publisher_name: people.get(publisher)?.name }
+      })
+
+      TangleView { names: tangle.names, awards }
+    }))
+  })
+}
