@@ -1,0 +1,130 @@
+// These tests break each rule on purpose. The routes never do, so nothing else would notice if a
+// rule were weakened.
+import server/private_rows { Private }
+import ./state { Outcomes, Released, Review, Tangle }
+
+const early = Moment.from_seconds(99)
+const deadline = Moment.from_seconds(100)
+
+// In round "r", whose quota is 1, Ann has claimed three names. One is like an existing name.
+fn sample() -> State {
+  var state = State {}
+  state.registry.put("lodash", :imported)
+  state.rounds.put("r", Round("Spring", 1, deadline))
+  for name in ["vue", "react", "l0dash"] {
+    state.released.put(("r", name), Released {})
+    put_claim(edit state, "ann", name)
+  }
+
+  state
+}
+
+fn put_claim(edit state: State, publisher: Str, name: Str, rank: Size = 0, graded_by: Str? = none) {
+  review = graded_by.map(moderator => Review { grade: :strong, moderator })
+  state.claims.put(("r", publisher, name), Private(publisher, Claim {
+    rank,
+    evidence: "mine",
+    review,
+  }))
+}
+
+fn close_with(edit state: State, awards: [(Str, Str)]) {
+  _ = state.rounds.update("r", round => round.close(deadline))
+  for (publisher, name) in awards {
+    state.registry.put(name, :awarded(Award { round: "r", publisher }))
+  }
+}
+
+fn allows(before: State, user: Str, role: Role, now: Moment, change: fn(edit State)) -> Bool {
+  var after = copy before, tx = saved_state.fake_tx(user, now, role: role.level)
+  change(edit after)
+  saved_state.run_rules(before, after, edit tx)
+  tx.broken_rule is none
+}
+
+fn admin_may(before: State, change: fn(edit State)) -> Bool {
+  allows(before, "root", :admin, deadline, change)
+}
+
+test "only an admin changes the registry or a round" {
+  expect admin_may(sample(), state => state.registry.remove("lodash"))
+  expect not allows(sample(), "mo", :moderator, deadline, state => state.registry.remove("lodash"))
+  expect not allows(sample(), "mo", :moderator, deadline, state => close_with(edit state, []))
+}
+
+test "a round keeps its names and its seed, and doesn't close early" {
+  expect not admin_may(sample(), state => state.rounds.put("r", Round("Spring", 1, deadline)))
+  expect not admin_may(sample(), state => state.rounds.remove("r"))
+  expect not admin_may(sample(), state => state.released.put(("r", "ember"), Released {}))
+  expect not allows(sample(), "root", :admin, early, state => close_with(edit state, []))
+}
+
+test "an award is distinct, claimed, within its quota and made at closing" {
+  expect admin_may(sample(), state => close_with(edit state, [("ann", "vue")]))
+  expect not admin_may(sample(), state => close_with(edit state, [("ann", "l0dash")]))
+  expect not admin_may(sample(), state => close_with(edit state, [("bo", "vue")]))
+  expect not admin_may(sample(), state => close_with(edit state, [
+    ("ann", "vue"),
+    ("ann", "react"),
+  ]))
+  expect not admin_may(sample(), state => {
+    state.registry.put("vue", :awarded(Award { round: "r", publisher: "ann" }))
+  })
+}
+
+test "nothing undermines a closed round" {
+  var closed = sample()
+  close_with(edit closed, [("ann", "vue")])
+  expect admin_may(closed, state => state.registry.put("l0dash", :imported))
+  expect not admin_may(closed, state => state.registry.put("veu", :imported))
+  expect not admin_may(closed, state => put_claim(edit state, "ann", "vue", graded_by: "root"))
+  expect not admin_may(closed, state => state.tangles.put(("r", "a"), Tangle {
+    names: [],
+    winners: [],
+  }))
+
+  expect not admin_may(closed, state => {
+    state.outcomes.put(("r", "ann"), Private("ann", Outcomes { by_rank: [] }))
+  })
+}
+
+test "a publisher changes only their own claims, in time, and can't grade them" {
+  expect allows(sample(), "bo", :publisher, early, state => put_claim(edit state, "bo", "vue"))
+  expect not allows(
+    sample(),
+    "bo",
+    :publisher,
+    deadline,
+    state => put_claim(edit state, "bo", "vue"),
+  )
+  expect not allows(
+    sample(),
+    "bo",
+    :publisher,
+    early,
+    state => put_claim(edit state, "bo", "ember"),
+  )
+  expect not allows(
+    sample(),
+    "root",
+    :admin,
+    early,
+    state => state.claims.remove(("r", "ann", "vue")),
+  )
+  expect not allows(sample(), "ann", :moderator, each(early, deadline), state => {
+    put_claim(edit state, "ann", "vue", graded_by: "ann")
+  })
+}
+
+test "a moderator changes only a claim's grade, in their own name" {
+  (role, rank, grader, is_allowed) = each(
+    (Role.moderator, 0, "mo", true),
+    (Role.publisher, 0, "mo", false),
+    (Role.moderator, 1, "mo", false),
+    (Role.moderator, 0, "root", false),
+  )
+
+  expect is_allowed == allows(sample(), "mo", role, deadline, state => {
+    put_claim(edit state, "ann", "vue", rank, grader)
+  })
+}
