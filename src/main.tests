@@ -2,6 +2,9 @@
 import codec
 import json
 import sha256
+import tasks
+import server/access_test { Customer }
+import server/request_search
 import server/scenarios { anonymous, kill, start, wait }
 import server/two_worlds
 import ./clients {
@@ -279,4 +282,97 @@ test "the public result shows each tangle and its winners, and no loser" {
     _ = change_registry(admin, "remove", ["acb"])
     expect anonymous().get("{round}/results").body == results.body
   })
+}
+
+test "two rounds that close at once, during an import, never yield two lookalikes" {
+  with_server(() => {
+    (admin, ann) = (log_in("root"), sign_up("ann"))
+    paths = ["vue", "v-ue"].map(name => {
+      round = open_round(admin, [name])
+      _ = file_claims(ann, round, [name])
+      round
+    })
+
+    wait(1h)
+    statuses = simulate(only: [], () => tasks.map_index(4, i => {
+      if i < 3 {
+        close_round(admin, paths[i % 2]).status()
+      } else {
+        change_registry(admin, "add", ["v.ue"]).status()
+      }
+    }))
+
+    expect [statuses[0], statuses[2]].sorted() == [200, 409] and statuses[1] == 200
+    expect anonymous().get("/names/v_ue").int_at("lookalikes.size") == 1
+  })
+}
+
+test "whatever fails, a list of claims is saved whole, and is kept once it's acknowledged" {
+  with_server(() => {
+    round = open_round(log_in("root"), ["vue", "react"])
+    people = [sign_up("ann"), sign_up("bo")]
+    replies =
+      simulate(() => tasks.map_index(2, i => file_claims(people[i], round, ["vue", "react"])))
+    for i, reply in replies {
+      saved = people[i].get("{round}/claims").int_at("claims.size")
+      expect saved == 2 or (saved == 0 and reply.end is not :status(204))
+    }
+  })
+}
+
+test "whatever fails, a round is closed wholly or not at all" {
+  with_server(() => {
+    (admin, ann) = (log_in("root"), sign_up("ann"))
+    round = open_round(admin, ["vue", "react"])
+    _ = file_claims(ann, round, ["vue", "react"])
+    wait(1h)
+    reply = simulate(() => close_round(admin, round))
+
+    is_closed = anonymous().get(round).text_at("phase") == "closed"
+    expect is_closed or reply.end is not :status(200)
+    expect anonymous().get("/names/vue").json_at("exists") == "{is_closed}"
+    expect close_round(admin, round).status() == if is_closed { 409 } else { 200 }
+    expect outcomes(ann, round) == ["awarded", "quota_full"]
+  })
+}
+
+// Takes a publisher through one whole round, and leaves them with a claim in another that's open.
+fn set_up_publisher(name: Str) -> Customer {
+  (admin, publisher, spare) = (log_in("root"), sign_up(name), log_in(name))
+  _ = change_registry(admin, "remove", ["vue"])  // An earlier publisher may have won it.
+  past = open_round(admin, ["vue", "veu"])
+  _ = file_claims(publisher, past, ["vue: {name} wrote it", "veu"])
+  wait(1h)
+  moderator = sign_up("{name}mod")
+  _ = set_role(admin, "{name}mod", "moderator")
+  _ = grade_next(moderator, past, "weak")
+  _ = close_round(admin, past)
+  _ = file_claims(publisher, open_round(admin, ["react"]), ["react: {name} wrote it"])
+  Customer {
+    people: [publisher],
+    staff: [admin, moderator],
+    staff_only: [
+      "POST /rounds", "/rounds/:id/close", "/rounds/:id/evidence/*", "/registry/*", "/members/*",
+    ],
+    leavers: [(spare, spare.new_request("POST", "/logout", ""))],
+  }
+}
+
+test "each route keeps publishers apart" {
+  set_time_limit(5m)
+
+  // Rounds, their results and the registry are public. Only the claims in a round are private.
+  access_test.run(with_server, set_up_publisher, [
+    :shared_input("/rounds/:id/claims", "id"),
+    :shared("GET /rounds"),
+    :shared("GET /rounds/:id"),
+    :shared("GET /rounds/:id/names"),
+    :shared("GET /rounds/:id/results"),
+    :shared("GET /names/:name"),
+  ])
+}
+
+test "no sequence of requests breaks a rule" (seed: request_search.Seed) {
+  set_time_limit(5m)
+  request_search.run(with_server, seed, set_up_publisher)
 }
