@@ -2,10 +2,14 @@
 
 ## Open questions for the owner
 - **Who counts as one publisher?** Here it's one account, and anyone may sign up. So someone with
-  many accounts has many quotas and many lots. Only the registry can tie an account to a person.
+  many accounts has many quotas and many lots, and can delay a closing with evidence that has to be
+  graded. Only the registry can tie an account to a person.
 - **Evidence or preference, when both can't be honored?** Say that Ann may have one name, and wants
   `a` (weak evidence) more than `b` (strong), while Bo's middling `c` looks like both. Giving Ann `a`
-  wrongs Bo, and giving Bo `c` wrongs Ann. Evidence wins here, so Ann gets `b`.
+  wrongs Bo, and giving Bo `c` wrongs Ann. Evidence wins here, so Ann gets `b`. Any circle of
+  claims that wait for each other is broken that way, with no search for a kinder result. So where
+  lookalikes form chains, a publisher's quota is sometimes filled by a lower choice even though some
+  other result would have wronged nobody. Nobody ever loses to a weaker claim while they have room.
 - **Which names look alike?** The spec gives three kinds of difference and no list. README.md has
   the list that was chosen. Names are ASCII, so lookalikes from other alphabets are refused outright.
 
@@ -17,4 +21,19 @@
    or my own full quota. A rival who dropped out doesn't block me, and nor does a name that merely
    resembles the same third name as mine.
 5. Nobody else sees my claims before the deadline, and nobody but me ever changes them.
-6. Nobody can know or steer the lot before the round is closed, and a result never changes.
+6. No user can know or steer the lot before the round is closed, and a result never changes.
+
+## Other rules
+- A claim with no evidence is `unproven`. Moderators never see it, or the rank of any claim.
+- Staff may claim names too, but nobody grades their own claim. Any moderator may change a grade
+  until the round is closed. An admin can't change an admin's role.
+- A publisher may claim two names that look alike, and gets at most one: the one with the better
+  grade, or else the one that they ranked higher.
+- If several things block a claim, the one that's named is an existing name (the first in ASCII
+  order), or else the strongest rival, or else the quota.
+- Results name the winners, and show which names were claimed. Who lost is never made public.
+- A round can't be edited or canceled, and can't release a name that's still in the registry. Two
+  rounds may release the same name, and it's then settled by whichever closes first.
+- An awarded name joins the registry. Existing names may look like each other, but an import that
+  has a lookalike of an awarded name is refused whole. Removing a name leaves past results as they were.
+- Accounts can't be deleted, since results refer to them.

@@ -1,4 +1,97 @@
 # Contested package name round
 
-An HTTP service that gathers sealed claims on released package names, and awards them by evidence
-and then by lot. SPEC.md describes it.
+An HTTP service that gives out released package names fairly. Publishers file sealed claims in order
+of preference, moderators grade their evidence of prior use, and at closing the names go by evidence
+and then by lot. No awarded name looks like another name in use, and each loser is told what blocked
+them.
+
+## Running it
+    stet build
+    ADMIN_NAME=root ADMIN_PASSWORD='a long password' tmp/main
+
+It listens on `HOST` (127.0.0.1) and `PORT` (8080), and keeps its data in the folder `DATA` (data).
+The two admin settings create the first admin. Here's a whole round, from another terminal:
+
+    api=127.0.0.1:8080
+    field() { python3 -c "import json, sys; print(json.load(sys.stdin)['$1'])"; }
+    root=$(curl -s $api/login --json '{"name": "root", "password": "a long password"}' | field token)
+    joined=$(curl -s $api/join --json '{"name": "ann", "password": "another password"}')
+    ann=$(echo "$joined" | field token) ann_id=$(echo "$joined" | field id)
+
+    curl -s $api/registry/add --oauth2-bearer $root --json '{"names": ["lodash"]}'
+    round=$api/rounds/$(curl -s $api/rounds --oauth2-bearer $root --json '{"title": "Spring",
+      "quota": 1, "names": ["l0dash", "left-pad", "vue"],
+      "deadline": "'$(date -u -d '+10 seconds' +%FT%TZ)'"}' | field id)
+    curl -s -X PUT $round/claims --oauth2-bearer $ann --json '{"claims": [{"name": "l0dash"},
+      {"name": "left-pad", "evidence": "Our tool has had this name since 2019."}, {"name": "vue"}]}'
+
+    sleep 10
+    curl -s -X PUT $round/evidence/$ann_id/left-pad --oauth2-bearer $root --json '{"grade": "strong"}'
+    curl -s -X POST $round/close --oauth2-bearer $root
+    curl -s $round/claims --oauth2-bearer $ann
+
+Ann gets `left-pad`, and is told that `lodash` blocked her first choice and her quota her third.
+
+## Routes
+| Route | Who | What |
+|-|-|-|
+| `POST /join`, `/login` | anyone | Takes `{name, password}`, and returns an `id` and a bearer `token` |
+| `POST /logout` | signed in | Ends the session |
+| `PUT /members/:name/role` | admin | Takes `{role}`: `publisher`, `moderator` or `admin` |
+| `POST /registry/add`, `/registry/remove` | admin | Takes `{names}`, which now exist or are now free |
+| `GET /names/:name` | anyone | Whether it exists, and the existing names that look like it |
+| `POST /rounds` | admin | Takes `{title, quota, deadline, names}` |
+| `GET /rounds`, `/rounds/:id` | anyone | Terms, `phase` (`claiming`, `grading` or `closed`), `seed_hash`, and once closed, `seed` |
+| `GET /rounds/:id/names` | anyone | The released names |
+| `PUT /rounds/:id/claims` | signed in | Replaces your list with `{claims: [{name, evidence?}]}`, first choice first. An empty list withdraws |
+| `GET /rounds/:id/claims` | signed in | Your claims, with their `grade` and, once closed, their `outcome` |
+| `GET /rounds/:id/evidence` | moderator | After the deadline, the claims that have evidence. `?ungraded=true` shows those that are waiting |
+| `PUT /rounds/:id/evidence/:publisher/:name` | moderator | Takes `{grade}`: `strong`, `moderate`, `weak` or `unproven`. `:publisher` is an id |
+| `POST /rounds/:id/close` | admin | Settles the round, once the deadline has passed and all evidence is graded |
+| `GET /rounds/:id/results` | anyone | Each tangle of claimed lookalikes, with its `names` and `awards` |
+
+An outcome's `type` is `awarded`, `existing_name` (with that `name`), `quota_full`, or `rival`, with
+the winning `name`, its `publisher`, and whether it was `decided_by` `evidence`, `lot` or, against
+your own claim, `preference`. A list is `{items, next}`, and takes `?limit=` and `?from=NEXT`. A
+refusal is `{error, message, field?}`. `GET /healthz` says whether the server is up.
+
+A name has up to 64 ASCII letters, digits and `-_.`, with no separator at either end. A round or an
+import has up to 20,000 names, and a publisher up to 50 claims a round, each with up to 2,000 bytes
+of evidence. Closing 250,000 claims took under 4 s and about 300 MB. Other writes wait for it.
+
+## How a round is settled
+**Two names are confusable** if they're the same after ignoring separators and case and treating
+`0 o`, `1 i l`, `5 s`, `m rn` and `w vv` as alike, or if one swap of neighboring characters then
+makes them so. `bac` and `acb` are each confusable with `abc`, but not with each other.
+
+**One claim is stronger than another** if it has a better grade, or else if its publisher has the
+lower lot. A lot is the SHA-256 of the text `SEED:PUBLISHER_ID`, in hex. The seed's own SHA-256 is
+published when the round opens, and the seed when it closes, so anyone can check a draw.
+
+**Claims drop out** if they look like an existing name or a stronger claim that has won, or if their
+publisher is sure to fill their quota with names that they ranked higher. A claim that drops out
+blocks nobody, so those behind it are revived. If claims end up waiting for each other in a circle,
+the strongest in the circle wins. NOTES.md says what that can cost.
+
+## What's proved, and what isn't
+Proved, for any claims that are given to the settlement:
+- No two awards are confusable, and none is a name that was found to look like an existing one. That
+  search of the registry misses no lookalike, and finds nothing else.
+- No publisher gets more than their quota.
+- A claim that loses to a rival loses to one that's at least as strong, confusable and awarded. One
+  that loses to an existing name is confusable with it.
+- The order in which the claims are given makes no difference.
+
+It's also proved that a stored claim is opened only for its publisher, to check a change, or given a
+moderator's role and a round that's past its deadline or closed.
+
+Checked at run time: a publisher who is told that their quota is full does have that many awards.
+Each change to the stored data is also refused if it would leave an awarded name confusable with
+another, exceed a quota, alter a round's terms or result, or change a claim out of turn.
+
+Only tested:
+- Which characters are ignored or count as alike. The proofs take that table as given.
+- That preferences are honored, which is compared with plain models on crowded random rounds.
+- The lot, that the seed stays secret until closing, and the tangles.
+- That the routes pass the right claims, grades, roles and times to the proved code, and report its
+  answer. Those tests include crashes, races and a round of 20,000 names.
