@@ -24,13 +24,11 @@ pub fn guard_rules(before: State, after: State, edit tx: Tx) {
     }
   })
 
+  tx.guard_rule("a round keeps its terms and its seed, and doesn't close early", terms_are_fixed)
+
   names_are_fixed =
     released.all_changes(before.released, ((id, _), _, _) => not before.rounds.has(id))
 
-  tx.guard_rule(
-    "a round keeps its terms and its seed, and closes after its deadline",
-    terms_are_fixed,
-  )
   tx.guard_rule("a round keeps its names", names_are_fixed)
 
   are_distinct = registry.all_changes(before.registry, (name, _, listing) => match listing {
