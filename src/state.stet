@@ -112,9 +112,6 @@ pub fn State.has_awarded_lookalike(self, name: Str) -> Bool {
 fn State.listed_with_shape(self, shape: [u8]) -> List<Text> {
   claim every name: Text {
     result.has(name) == (@registry.row(name) is not none and shape_of(name) == shape)
-  } by {
-    codec.hex_round_trip(shape)
-    codec.hex_round_trip(shape_of(name))
   }
 
   @registry.all_with_key(it => it.shape, codec.hex(shape)).keys()
