@@ -331,6 +331,9 @@ test "whatever fails, a round is closed wholly or not at all" {
     is_closed = anonymous().get(round).text_at("phase") == "closed"
     expect is_closed or reply.end is not :status(200)
     expect anonymous().get("/names/vue").json_at("exists") == "{is_closed}"
+
+    // One of the faults sets the clock back, and the deadline then has to come round again.
+    while anonymous().get(round).text_at("phase") == "claiming" { wait(1h) }
     expect close_round(admin, round).status() == if is_closed { 409 } else { 200 }
     expect outcomes(ann, round) == ["awarded", "quota_full"]
   })
