@@ -9,7 +9,8 @@
   wrongs Bo, and giving Bo `c` wrongs Ann. Evidence wins here, so Ann gets `b`. Any circle of
   claims that wait for each other is broken that way, with no search for a kinder result. So where
   lookalikes form chains, a publisher's quota is sometimes filled by a lower choice even though some
-  other result would have wronged nobody. Nobody ever loses to a weaker claim while they have room.
+  other result would have wronged nobody. The choice that's passed over may even be one that nobody
+  else claimed. Nobody ever loses to a weaker claim while they have room.
 - **Which names look alike?** The spec gives three kinds of difference and no list. README.md has
   the list that was chosen. Names are ASCII, so lookalikes from other alphabets are refused outright.
 
@@ -22,6 +23,8 @@
    resembles the same third name as mine.
 5. Nobody else sees my claims before the deadline, and nobody but me ever changes them.
 6. No user can know or steer the lot before the round is closed, and a result never changes.
+7. I'm never given a lower choice in place of one that was open to me, unless the lower one was in a
+   circle, as above.
 
 ## Other rules
 - A claim with no evidence is `unproven`. Moderators never see it, or the rank of any claim.

@@ -91,6 +91,17 @@ test "when no result can honor both evidence and preference, evidence wins" {
     == ["ann bac over quota", "ann acb won", "bo abc lost to ann acb"]
 }
 
+test "a circle's winner can crowd out a higher choice that nobody else claimed" {
+  ann = wants("ann", [("bac", :weak), ("b-ac", :weak), ("vue", :weak), ("acb", :strong)])
+  expect told([ann, wants("bo", [("abc", :moderate)])], quota: 2) == [
+    "ann bac won",
+    "ann b-ac lost to ann bac",
+    "ann vue over quota",
+    "ann acb won",
+    "bo abc lost to ann acb",
+  ]
+}
+
 test "a publisher who only waits on others' circle still gets their first choice" {
   ann = wants("ann", [("acb", :unproven), ("vue", :strong)])
   bo = wants("bo", [("x", :weak), ("bac", :moderate)])
