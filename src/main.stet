@@ -17,6 +17,7 @@ import ./closing
 import ./grading
 import ./registry
 import ./results
+import ./round
 import ./rounds
 import ./rules
 import ./state { database }
@@ -28,6 +29,9 @@ claim never uses private_rows.read_as except [
   access.Unsealed.read,
   rules.guard_rules,
 ]
+
+// A closed round tells its seed and its lots, and so would a closed copy of an open one.
+claim never uses round.Round.close except [closing.close, rules.guard_rules]
 
 fn add_routes(edit router: http.Router<Text>) {
   accounts.add_routes(edit router)

@@ -5,7 +5,7 @@ import sha256
 import tasks
 import server/access_test { Customer }
 import server/request_search
-import server/scenarios { anonymous, kill, start, wait }
+import server/scenarios { Reply, TestClient, anonymous, kill, start, wait }
 import server/two_worlds
 import ./clients {
   admin_settings, change_registry, file_claims, grade_next, grade_all, close_round, outcomes, id_of,
@@ -240,6 +240,71 @@ test "a tie goes to the lowest lot, which anyone can check, whoever claimed firs
     for loser in by_lot[1..] {
       expect loser.get("{round}/claims").text_at("claims.0.outcome.decided_by") == "lot"
     }
+  })
+}
+
+test "rounds with the same terms get different seeds, even across a restart" {
+  with_server(() => {
+    admin = log_in("root")
+    terms = `{"title":"Spring","quota":1,"deadline":"2030-01-01T00:00:00Z","names":["vue"]}`
+    hashes = List.filled_by(6, i => {
+      if i == 3 {
+        kill()
+        start([])
+      }
+
+      admin.post("/rounds", terms).text_at("seed_hash")
+    })
+
+    expect Set.of(hashes).size == 6
+  })
+}
+
+// What each client is sent by every GET route, including any that's added later.
+fn read_everything(clients: [TestClient], path_values: [Text]) -> List<Reply> {
+  routes = scenarios.served_routes().filter(route => route.0 == "GET")
+  paths = routes.flat_map(route => scenarios.fill_in_path(route.1, path_values))
+  clients.flat_map(client => paths.map(path => client.get(path)))
+}
+
+test "no reply or log has the seed or a lot until the round is closed" {
+  with_server(() => {
+    (admin, ann, since) = (log_in("root"), sign_up("ann"), scenarios.checkpoint())
+    opened = try_to_open(admin, ["vue"], 1, 1h)
+    (id, everyone) = (opened.text_at("id"), [admin, ann, anonymous()])
+    round = "/rounds/{id}"
+    var replies: List<Reply> = [opened, file_claims(ann, round, ["vue: weak"])]
+    for _ in 0..2 {
+      replies.push(close_round(admin, round))  // It's too early, and then there's a claim to grade.
+      replies.extend(read_everything(everyone, [id, "vue"]))
+      wait(1h)
+    }
+
+    replies.push(grade_next(admin, round, "weak"))
+    replies.extend(read_everything(everyone, [id, "vue"]))
+    seed = close_round(admin, round).text_at("seed")
+    for secret in [seed, hash("{seed}:{id_of("ann")}")] {
+      expect not replies.any(reply => reply.contains(secret))
+      expect since.places_reached(secret).is_empty()
+    }
+
+    expect read_everything([anonymous()], [id]).any(reply => reply.contains(seed))
+  })
+}
+
+test "whatever fails, a round whose seed anyone has seen is closed" {
+  with_server(() => {
+    admin = log_in("root")
+    round = open_round(admin, ["vue"])
+    wait(1h)
+    bodies = simulate(() => tasks.map_index(3, i => {
+      if i == 0 { return close_round(admin, round).body }
+      wait(3ms * i)
+      anonymous().get(round).body + anonymous().get("/rounds").body
+    }))
+
+    is_closed = anonymous().get(round).text_at("phase") == "closed"
+    expect is_closed or not bodies.any(body => body.contains(`"seed"`))
   })
 }
 

@@ -23,6 +23,9 @@ pub type Round {
 pub Round is store.Row
 
 pub fn Round.new(take title: Title, quota: Quota, deadline: Moment) -> Round {
+  // The seed is 256 bits that were drawn for this round, with nothing else mixed in.
+  claim any Random.bytes(count) returned drawn { count == 32 and result.seed == codec.hex(drawn) }
+
   Round { title, quota, deadline, seed: codec.hex(Random.bytes(32)) }
 }
 
@@ -41,7 +44,11 @@ pub fn Round.close(edit self, now: Moment) {
 }
 
 // Published from the start, to show that the seed wasn't chosen once the claims were known.
-pub fn Round.seed_hash(self) -> Text { hash(@seed) }
+pub fn Round.seed_hash(self) -> Text {
+  claim result == codec.hex(sha256.sha256(@seed))
+
+  hash(@seed)
+}
 
 pub fn Round.revealed_seed(self) -> Text? {
   claim (result is none) == (@closed_at is none)

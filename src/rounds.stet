@@ -41,6 +41,13 @@ pub fn view(id: Str, round: Round, now: Moment) -> RoundView {
   }
 }
 
+// Until a round is closed, all that's shown of its seed is the hash.
+pub proof fn seed_is_hidden(id: Str, a: Round, b: Round, now: Moment) {
+  require a.closed_at is none and b.closed_at is none
+  require (a.title, a.quota, a.deadline) == (b.title, b.quota, b.deadline)
+  claim if a.seed_hash() == b.seed_hash() { view(id, a, now) == view(id, b, now) }
+}
+
 data NewRound is Json { title: Title, quota: Quota, deadline: Moment, names: NameList }
 
 fn open(caller: Admin, request: Request, new: NewRound) -> Response {
