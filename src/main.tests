@@ -154,6 +154,58 @@ test "a moderator grades evidence after the deadline, and sees no other claims" 
   })
 }
 
+// Ann files one list or the other, and the outsiders mustn't be able to tell which, whether they
+// look during grading or after closing. Bo has the best claim on react.
+fn expect_hidden(outsider: Str, one_list: [Str], other_list: [Str]) {
+  is_closed = each(false, true)
+  two_worlds.run(
+    with_server,
+    worlds => {
+      (admin, ann, bo) = (log_in("root"), sign_up("ann"), sign_up("bo"))
+      round = open_round(admin, ["ember", "react", "vue"], quota: 2)
+      _ = file_claims(bo, round, ["react: strong"])
+      _ = worlds.secretly_either(
+        owner: ann,
+        outsiders: [log_in(outsider)],
+        () => file_claims(ann, round, one_list),
+        () => file_claims(ann, round, other_list),
+      )
+
+      // Times are public, so they mustn't follow the admin's work.
+      end_of_grading = Clock.now() + 2h
+      wait(1h)
+      _ = admin.get("{round}/evidence?limit=1")
+      _ = admin.get("{round}/evidence?limit=1&ungraded=true")
+      _ = close_round(admin, round)  // The refusal counts the claims that are waiting.
+      anns_react = "{round}/evidence/{id_of("ann")}/react"
+      for guesser in [bo, admin] { _ = guesser.put(anns_react, `{"grade":"weak"}`) }
+
+      if is_closed { grade_all(admin, round) }
+      wait(end_of_grading - Clock.now())
+      if is_closed { expect close_round(admin, round).status() == 200 }
+    },
+    // The scene tries this route itself, since its inputs have too many combinations to make up.
+    except: ["PUT /rounds/:id/evidence/:publisher/:name"],
+  )
+}
+
+// An admin can do all that a moderator can.
+test "staff can't tell how Ann ranked her claims" {
+  set_time_limit(5m)
+  expect_hidden("root", ["vue: weak", "ember: weak"], ["ember: weak", "vue: weak"])
+}
+
+test "staff can't tell that Ann has a losing claim with no evidence" {
+  set_time_limit(5m)
+  expect_hidden("root", ["react", "vue: weak"], ["vue: weak"])
+}
+
+// The winner can see all that the public can.
+test "not even the winner can tell that Ann lost" {
+  set_time_limit(5m)
+  expect_hidden("bo", ["react: moderate"], [])
+}
+
 test "only an admin appoints a moderator, who can't grade their own claim" {
   with_server(() => {
     (admin, mo) = (log_in("root"), sign_up("mo"))
