@@ -3,7 +3,7 @@ import error
 import server/http { SignedIn }
 import server/private_rows { Private }
 import server/verbs
-import ./state { Claim, State }
+import ./state { Claim, Evidence, Review, State }
 
 // Each role includes those before it. Whoever signs up is a publisher.
 pub table Role | level: Int {
@@ -45,6 +45,29 @@ pub fn Unsealed.read(self, state: State, publisher: Str, name: Str) -> Claim? {
 
   stored = try state.claims.get((@round, publisher, name))
   stored.read(private_rows.read_as(publisher))
+}
+
+// All that a moderator is told of a claim. Its rank has no bearing on its evidence.
+pub data Submission { evidence: Evidence, review: Review? }
+
+// To a moderator, a claim with no evidence is just like one that was never made.
+pub fn Unsealed.read_evidence(self, state: State, publisher: Str, name: Str) -> Submission? {
+  filed = try @read(state, publisher, name)
+  Submission { evidence: try filed.evidence, review: filed.review }
+}
+
+pub fn Unsealed.set_review(
+  self,
+  edit state: State,
+  publisher: Str,
+  name: Str,
+  take review: Review,
+) {
+  var filed = error.found(@read(state, publisher, name))
+  if filed.evidence is none { fail error.not_found() }
+
+  filed.review = review
+  state.claims.put((@round, publisher, name), Private(publisher, filed))
 }
 
 pub fn permit_grading(moderator: Str, publisher: Str) {

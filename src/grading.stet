@@ -1,8 +1,6 @@
 // The routes by which moderators read evidence and grade it, once the deadline has passed.
-import error
 import json { Json }
 import server/http { Request, Response }
-import server/private_rows { Private }
 import server/verbs { Verbs }
 import ./access { Moderator }
 import ./bids { Grade }
@@ -16,12 +14,11 @@ pub fn add_routes(edit router: http.Router<Text>) {
 
 data Filter is http.Query { ungraded: Bool = false }
 
-// This leaves out the claim's rank, which has no bearing on its evidence.
 data EvidenceView is Json {
   publisher: Text,
   publisher_name: Text?,
   name: Text,
-  evidence: Text?,
+  evidence: Text,
   grade: Grade?,
   graded_by: Text?,
 }
@@ -44,14 +41,14 @@ fn list(
 
     listed(rows.page(wanted.from, wanted.limit, (key, _) => {
       (_, publisher, name) = key
-      filed = try unsealed.read(state, publisher, name)
+      submitted = try unsealed.read_evidence(state, publisher, name)
       EvidenceView {
         publisher,
         publisher_name: people.get(publisher)?.name,
         name,
-        evidence: filed.evidence,
-        grade: filed.grade(),
-        graded_by: filed.review?.moderator,
+        evidence: submitted.evidence,
+        grade: submitted.review?.grade,
+        graded_by: submitted.review?.moderator,
       }
     }))
   })
@@ -72,13 +69,8 @@ fn grade(
     unsealed = access.unseal(state, id, tx.role, tx.now)
     access.permit_grading(tx.user_id, publisher)
     state.round(id).require_not_closed()
-
-    // A claim that has no evidence stays hidden, even from a moderator's guess.
-    var filed = error.found(unsealed.read(state, publisher, name))
-    if filed.evidence is none { fail error.not_found() }
-
-    filed.review = Review { grade: new.grade, moderator: tx.user_id }
-    state.claims.put((id, publisher, name), Private(publisher, filed))
+    review = Review { grade: new.grade, moderator: tx.user_id }
+    unsealed.set_review(edit state, publisher, name, review)
     http.empty(204)
   })
 }

@@ -20,6 +20,7 @@ import ./results
 import ./round
 import ./rounds
 import ./rules
+import ./secrecy
 import ./state { database }
 
 // A publisher's rows are only opened for that publisher, for a moderator once the deadline has
@@ -28,6 +29,13 @@ claim never uses private_rows.read_as except [
   access.read_own,
   access.Unsealed.read,
   rules.guard_rules,
+]
+
+// Only the settlement gets other people's claims whole, with their ranks.
+claim never uses access.Unsealed.read except [
+  access.Unsealed.read_evidence,
+  access.Unsealed.set_review,
+  closing.close,
 ]
 
 // A closed round tells its seed and its lots, and so would a closed copy of an open one.

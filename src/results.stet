@@ -3,28 +3,32 @@
 import error
 import json { Json }
 import server/http { Anyone, Request }
+import server/members
 import server/verbs { Verbs }
 import ./paging { Listed, Wanted, listed }
-import ./state { database }
+import ./state { State, database }
 
 pub fn add_routes(edit router: http.Router<Text>) { router.read("GET /rounds/:id/results", list) }
 
-data AwardView is Json { name: Text, publisher: Text, publisher_name: Text? }
-data TangleView is Json { names: List<Text>, awards: List<AwardView> }
+pub data AwardView is Json { name: Text, publisher: Text, publisher_name: Text? }
+pub data TangleView is Json { names: List<Text>, awards: List<AwardView> }
 
 fn list(_: Anyone, request: Request, id: Str, wanted: Wanted) -> Listed<TangleView> {
   people = database.members()
-  database.read(request, state => {
-    if state.round(id).closed_at is none {
-      fail error.conflict("the round isn't closed", "too_early")
-    }
+  database.read(request, state => page(state, people, id, wanted))
+}
 
-    listed(state.tangles.all().under(id).page(wanted.from, wanted.limit, (_, tangle) => {
-      awards = tangle.winners.map(((name, publisher)) => {
-        AwardView { name, publisher, publisher_name: people.get(publisher)?.name }
-      })
+// secrecy.stet proves that this says nothing about the losers, so keep the route's logic here.
+pub fn page(state: State, people: members.Members, id: Str, wanted: Wanted) -> Listed<TangleView> {
+  if state.round(id).closed_at is none {
+    fail error.conflict("the round isn't closed", "too_early")
+  }
 
-      TangleView { names: tangle.names, awards }
-    }))
-  })
+  listed(state.tangles.all().under(id).page(wanted.from, wanted.limit, (_, tangle) => {
+    awards = tangle.winners.map(((name, publisher)) => {
+      AwardView { name, publisher, publisher_name: people.get(publisher)?.name }
+    })
+
+    TangleView { names: tangle.names, awards }
+  }))
 }

@@ -1,0 +1,79 @@
+// Proofs of what stays secret after the deadline. Each changes a secret in the stored data, and
+// compares what an outsider is told before and after, including any refusal. Nothing calls them.
+import error
+import server/members
+import server/private_rows { Private }
+import ./access { Submission, Unsealed }
+import ./paging { Wanted }
+import ./results
+import ./state { Claim, ClaimKey, Outcomes, Review, State }
+
+type Answer<T> = replied(T) | refused(error.Error)
+
+fn answer<T>(ask: fn() -> T fails error.Error) -> Answer<T> {
+  :replied(ask() catch refusal { return :refused(refusal) })
+}
+
+// Any claim that a moderator may look up and try to grade, whether or not it exists.
+pub data Guess { publisher: Text, name: Text, review: Review }
+
+// What the moderator is shown, how their grading ends, and what they're shown then.
+fn told(state: State, unsealed: Unsealed, guess: Guess) -> (Submission?, Answer<()>, Submission?) {
+  Guess { publisher, name, review } = guess
+  var graded = copy state
+
+  // allow(lost-edit): it's a dry run, so that both runs start from the same rows.
+  ending = answer(() => unsealed.set_review(edit graded, publisher, name, review))
+  shown = unsealed.read_evidence(state, publisher, name)
+  (shown, ending, unsealed.read_evidence(graded, publisher, name))
+}
+
+pub fn rank_is_hidden(
+  edit state: State,
+  unsealed: Unsealed,
+  guess: Guess,
+  key: ClaimKey,
+  filed: Claim,
+  other_rank: Size,
+) -> ProofOnly<Bool> fails nothing {
+  claim result
+
+  state.claims.put(key, Private(key.1, filed))
+  before = told(state, unsealed, guess)
+  state.claims.put(key, Private(key.1, Claim { ..filed, rank: other_rank }))
+  after = told(state, unsealed, guess)
+  proof_only(identical(before, after))
+}
+
+pub fn claim_without_evidence_is_hidden(
+  edit state: State,
+  unsealed: Unsealed,
+  guess: Guess,
+  key: ClaimKey,
+  rank: Size,
+) -> ProofOnly<Bool> fails nothing {
+  claim result
+
+  state.claims.remove(key)
+  before = told(state, unsealed, guess)
+  state.claims.put(key, Private(key.1, Claim { rank, evidence: none }))
+  after = told(state, unsealed, guess)
+  proof_only(identical(before, after))
+}
+
+// The public result would be the same if everyone's claims and outcomes were different.
+pub fn results_ignore_claims(
+  edit state: State,
+  other: State,
+  people: members.Members,
+  id: Str,
+  wanted: Wanted,
+) -> ProofOnly<Bool> fails nothing {
+  claim result
+
+  before = answer(() => results.page(state, people, id, wanted))
+  state.claims = copy other.claims
+  state.outcomes = copy other.outcomes
+  after = answer(() => results.page(state, people, id, wanted))
+  proof_only(identical(before, after))
+}
