@@ -1,16 +1,19 @@
 // These tests run the real server on a simulated network, disk and clock.
 import codec
 import json
+import random
 import sha256
 import tasks
 import server/access_test { Customer }
 import server/request_search
 import server/scenarios { Reply, TestClient, anonymous, kill, start, wait }
 import server/two_worlds
+import ./bids { Bid, Grade }
 import ./clients {
   admin_settings, change_registry, file_claims, grade_next, grade_all, close_round, outcomes, id_of,
   set_role, log_in, open_round, sign_up, try_to_open,
 }
+import ./plain { beats, chained, clash, play }
 
 with scenarios
 
@@ -399,6 +402,108 @@ test "the public result shows each tangle and its winners, and no loser" {
     _ = change_registry(admin, "remove", ["acb"])
     expect anonymous().get("{round}/results").body == results.body
   })
+}
+
+// What a bid's publisher should be told, given the winners from the strongest down.
+fn expected_outcome(bid: Bid, won: [Bid], existing: [Text]) -> Text {
+  if existing.sorted().first_where(name => clash(name, bid.name)) is some(name) {
+    return json.object().put("type", "existing_name").put("name", name).finish()
+  }
+
+  if won.has(bid) { return `{"type":"awarded"}` }
+  rival = won.first_where(other => beats(other, bid)) else return `{"type":"quota_full"}`
+  on_a_tie = if rival.publisher == bid.publisher { "preference" } else { "lot" }
+  json.object()
+    .put("type", "rival")
+    .put("name", rival.name)
+    .put("publisher", rival.publisher)
+    .put("decided_by", if rival.tier < bid.tier { "evidence" } else { on_a_tie })
+    .finish()
+}
+
+// Files a random list, and returns it. A claim's evidence is the grade that it's going to get.
+fn file_at_random(edit rng: random.Rng, publisher: TestClient, round: Str) -> List<(Text, Grade)> {
+  var names = copy chained
+  rng.shuffle(edit names)
+  list = names[..rng.below(6)].map(name => (copy name, Grade.all[rng.below(4)]))
+  choices = list.map(((name, grade)) => {
+    if grade is :unproven and rng.below(2) == 0 { copy name } else { "{name}: {grade.name}" }
+  })
+
+  expect file_claims(publisher, round, choices.map(it => it[..])).status() == 204
+  list
+}
+
+test "two overlapping rounds tell everyone just what the plain model does" (seed: u64) {
+  set_time_limit(5m)
+  with_server(() => {
+    (admin, people) = (log_in("root"), ["ann", "bo", "cy", "di"].map(name => sign_up(name)))
+    var rng = random.new(seed), existing: List<Text> = ["ca-bd", "c-abd"]
+    _ = change_registry(admin, "add", existing)
+    quotas = [1 + rng.below(2), 1 + rng.below(3)]
+    paths = quotas.map(quota => open_round(admin, chained, quota))
+
+    // Each list replaces an earlier one.
+    for person in people.reversed() { _ = file_at_random(edit rng, person, paths[0]) }
+    lists = paths.map(round => people.map(person => file_at_random(edit rng, person, round)))
+    wait(1h)
+    for number, round in paths {
+      grade_all(admin, round)
+      lot_seed = close_round(admin, round).text_at("seed")
+      var bids = List<Bid>()
+      for at, person in people {
+        publisher = id_of(person.name)
+        for rank, (name, grade) in lists[number][at] {
+          bids.push(Bid {
+            tier: grade.tier,
+            lot: hash("{lot_seed}:{publisher}"),
+            publisher,
+            rank,
+            name,
+          })
+        }
+      }
+
+      free = bids.filter(bid => not existing.any(name => clash(name, bid.name)))
+      won = play(free, quotas[number], Map()).won.sorted()
+      for person in people {
+        (told, publisher) = (person.get("{round}/claims"), id_of(person.name))
+        own = bids.filter(bid => bid.publisher == publisher)
+        expect told.int_at("claims.size") == own.size
+        for bid in own {
+          expect told.text_at("claims.{bid.rank}.name") == bid.name
+          expect told.json_at("claims.{bid.rank}.outcome") == expected_outcome(bid, won, existing)
+        }
+      }
+
+      expect_published(round, bids, won)
+      existing.extend(won.map(bid => bid.name))
+      for name in chained {
+        expect anonymous().get("/names/{name}").json_at("exists") == "{existing.has(name)}"
+      }
+    }
+  })
+}
+
+data PublicAward is json.Json { name: Text, publisher: Text }
+data PublicTangle is json.Json { names: List<Text>, awards: List<PublicAward> }
+
+// The public result has each claimed name once, in a tangle with its lookalikes, and each award.
+fn expect_published(round: Str, bids: [Bid], won: [Bid]) {
+  tangles = json.decode<List<PublicTangle>>(anonymous().get("{round}/results").json_at("items"))
+  claimed = Set.of(bids.map(bid => bid.name)).keys().sorted()
+  expect tangles.flat_map(tangle => copy tangle.names).sorted() == claimed
+  for PublicTangle { names, awards } in tangles {
+    var linked: List<Text> = [names[0]]
+    for _ in claimed {
+      linked = claimed.filter(name => linked.any(other => clash(name, other)))
+    }
+
+    expect names == linked
+
+    winners = won.filter(bid => names.has(bid.name)).sorted_by(bid => bid.name[..])
+    expect awards == winners.map(bid => PublicAward { name: bid.name, publisher: bid.publisher })
+  }
 }
 
 test "two rounds that close at once, during an import, never yield two lookalikes" {

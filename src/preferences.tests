@@ -1,27 +1,11 @@
 // Crowded random rounds, set against plain models that share no code with the settlement.
 import random
+import ./plain { beats, chained, clash, is_preferred, play }
 import ./settlement { Decision, Taken }
 
 type Quota = Size where 1 <= it <= 3
 
-const chained: List<Text> = [
-  "abcd", "ab-cd", "bacd", "acbd", "abdc", "badc", "adbc", "cabd", "x", "y",
-]
-
 const unlike: List<Text> = ["a", "b", "c", "d", "e", "f", "g"]
-
-// This is enough for the names above.
-fn clash(a: Str, b: Str) -> Bool {
-  var letters = a.replace("-", "").into_bytes()
-  wanted = b.replace("-", "").into_bytes()
-  for at in 1..letters.size {
-    letters.swap(at - 1, at)
-    if letters == wanted { return true }
-    letters.swap(at - 1, at)
-  }
-
-  letters == wanted
-}
 
 fn random_bids(seed: u64, names: [Text], tiers: Size) -> List<Bid> {
   var rng = random.new(seed), bids = List<Bid>()
@@ -97,63 +81,6 @@ test "other people's unrelated claims change nothing" (seed: u64, other_seed: u6
   others = random_bids(other_seed, unlike, 4).map(it => Bid { ..it, publisher: "q{it.publisher}" })
   together = winners(settlement.settle(others + bids, quota, Map()))
   expect together.filter(bid => bids.has(bid)) == winners(settlement.settle(bids, quota, Map()))
-}
-
-fn beats(bid: Bid, other: Bid) -> Bool { bid < other and clash(bid.name, other.name) }
-
-fn is_preferred(bid: Bid, other: Bid) -> Bool {
-  bid.publisher == other.publisher and bid.rank < other.rank
-}
-
-// The steps at the top of preferences.stet, one bid at a time, with no queues and no list of whom
-// to look at again. `left` goes from the strongest to the weakest.
-type Model { quota: Size, left: List<Bid>, won: List<Bid> = [], has_met_circle: Bool = false }
-
-fn Model.leads(self, bid: Bid) -> Bool { not @left.any(other => beats(other, bid)) }
-
-fn Model.room(self, bid: Bid) -> Int { @quota - @won.count(it => it.publisher == bid.publisher) }
-
-fn Model.is_surplus(self, bid: Bid) -> Bool {
-  @left.count(other => is_preferred(other, bid) and @leads(other)) >= @room(bid)
-}
-
-fn Model.is_sure(self, bid: Bid) -> Bool {
-  @leads(bid) and @left.count(other => is_preferred(other, bid)) < @room(bid)
-}
-
-// The circle that the strongest bid is in, or is waiting for.
-fn Model.circle(self) -> List<Bid> {
-  var path: List<Bid> = [@left[0]]
-  loop {
-    bid = path[path.size - 1]
-    next = @left.first_where(other => beats(other, bid))
-      else @left.filter(it => is_preferred(it, bid) and not @leads(it)).min_by(it => it.rank)
-      else panic("a bid that waits for nothing is sure")
-
-    if path.find(next) is some(at) { return copy path[at..] }
-    path.push(next)
-  }
-}
-
-fn Model.award(edit self, bid: Bid) {
-  @won.push(bid)
-  @left.retain(other => not clash(other.name, bid.name))
-}
-
-fn play(bids: [Bid], quota: Size, taken: Taken) -> Model {
-  var model = Model { quota, left: bids.filter(bid => not taken.has(bid.name)).sorted() }
-  while not model.left.is_empty() {
-    if model.left.find_where(bid => model.is_surplus(bid)) is some(at) {
-      _ = model.left.remove(at)
-    } else if model.left.find_where(bid => model.is_sure(bid)) is some(at) {
-      model.award(model.left[at])
-    } else {
-      model.has_met_circle = true
-      model.award(model.circle().sorted()[0])
-    }
-  }
-
-  model
 }
 
 test "with chains and mixed grades, the winners are the plain model's" (seed: u64, quota: Quota) {

@@ -121,7 +121,10 @@ def check(round_path, seed, publishers, existing):
                 assert outcome["name"] in existing
             elif outcome["type"] == "rival":
                 assert winners[outcome["name"]] == outcome["publisher"]
-                assert strength[outcome["publisher"], outcome["name"]] < strength[id, name]
+                theirs, ours = strength[outcome["publisher"], outcome["name"]], strength[id, name]
+                assert theirs < ours
+                deciders = [why for why, a, b in zip(["evidence", "lot", "preference"], theirs, ours) if a != b]
+                assert outcome["decided_by"] == deciders[0]
             elif outcome["type"] == "quota_full":
                 assert held[id] == QUOTA
     print(dict(endings))
