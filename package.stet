@@ -8,3 +8,5 @@ limits src/main.stet
   may edit ($DATA or data) including $MORE_DATA
   // A round's seed has to come from the system, and not from a stand-in that someone could predict.
   nobody may use Random.implement
+  // The rules in src/rules.stet are proved for every change, with no exceptions.
+  nobody may use saved_state.Tx.skip_proof

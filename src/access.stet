@@ -16,6 +16,11 @@ pub table Role | level: Int {
 pub type Moderator = verbs.HasRole<Text, 1>
 pub type Admin = http.Staff<Text>
 
+// The route has tested this already, but only a test inside a change is known to the rules' proofs.
+pub fn require_admin(role: Int) {
+  if role < Role.admin.level { fail error.forbidden() }
+}
+
 // Opens a row that was found under the caller's own id.
 pub fn read_own<T: Copy + Owned>(caller: SignedIn<Text>, stored: Private<T>) -> T {
   claim stored.owner == caller.id

@@ -8,7 +8,7 @@ import ./access
 import ./bids { Grade }
 import ./names { Name }
 import ./round { most_claims }
-import ./state { Claim, Evidence, Outcome, database }
+import ./state { Claim, ClaimKey, Evidence, Outcome, State, database }
 
 pub fn add_routes(edit router: http.Router<Text>) {
   router.read("GET /rounds/:id/claims", list)
@@ -31,21 +31,48 @@ fn file(caller: SignedIn<Text>, request: Request, id: Str, filing: Filing) -> Re
       fail error.conflict("the deadline has passed", "too_late")
     }
 
-    _ = state.claims.remove_range(:under((id, tx.user_id)))
-    for rank, Choice { name, evidence } in filing.claims {
-      if not state.released.has((id, name)) {
-        fail about_name(rank, error.bad_request("isn't in this round", "not_released"))
-      }
-
-      if state.claims.has((id, tx.user_id, name)) {
-        fail about_name(rank, error.bad_request("is listed twice", "repeated_name"))
-      }
-
-      state.claims.insert((id, tx.user_id, name), Private(tx.user_id, Claim { rank, evidence }))
-    }
-
+    replace_claims(edit state, id, tx.user_id, filing.claims)
     http.empty(204)
   })
+}
+
+fn replace_claims(edit state: State, id: Str, publisher: Str, choices: [Choice]) {
+  // Each choice is stored with its place in the list as its rank, and no earlier claim is left.
+  claim if succeeds {
+    every rank, choice in choices {
+      state.filed(id, publisher, choice.name) == some(Claim { rank, evidence: choice.evidence })
+    }
+  }
+
+  claim if succeeds {
+    every name: Text {
+      state.claims.row((id, publisher, name)) is none
+        or any choice in choices { choice.name == name }
+    }
+  }
+
+  // Only released names are claimed, and nobody else's claims are touched.
+  claim if succeeds {
+    every choice in choices { state.released.row((id, choice.name)) is not none }
+  }
+
+  claim every key: ClaimKey {
+    (key.0 == id and key.1 == publisher)
+      or identical(state.claims.row(key), (old state).claims.row(key))
+  }
+
+  _ = state.claims.remove_range(:under((id, publisher)))
+  for rank, Choice { name, evidence } in choices {
+    if not state.released.has((id, name)) {
+      fail about_name(rank, error.bad_request("isn't in this round", "not_released"))
+    }
+
+    if state.claims.has((id, publisher, name)) {
+      fail about_name(rank, error.bad_request("is listed twice", "repeated_name"))
+    }
+
+    state.claims.insert((id, publisher, name), Private(publisher, Claim { rank, evidence }))
+  }
 }
 
 fn about_name(rank: Int, take refusal: error.Error) -> error.Error {

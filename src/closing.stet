@@ -21,6 +21,7 @@ pub fn add_routes(edit router: http.Router<Text>) {
 
 fn close(caller: Admin, request: Request, id: Str) -> Response {
   database.write(request, caller, (state, tx) => {
+    access.require_admin(tx.role)
     unsealed = access.unseal(state, id, tx.role, tx.now)
     var round = state.round(id)
     round.require_not_closed()

@@ -19,7 +19,6 @@ import ./registry
 import ./results
 import ./round
 import ./rounds
-import ./rules
 import ./secrecy
 import ./state { database }
 
@@ -28,7 +27,7 @@ import ./state { database }
 claim never uses private_rows.read_as except [
   access.read_own,
   access.Unsealed.read,
-  rules.guard_rules,
+  state.State.rules,
 ]
 
 // Only the settlement gets other people's claims whole, with their ranks.
@@ -39,7 +38,7 @@ claim never uses access.Unsealed.read except [
 ]
 
 // A closed round tells its seed and its lots, and so would a closed copy of an open one.
-claim never uses round.Round.close except [closing.close, rules.guard_rules]
+claim never uses round.Round.close except [closing.close, state.State.rules]
 
 fn add_routes(edit router: http.Router<Text>) {
   accounts.add_routes(edit router)

@@ -33,7 +33,8 @@ data Changed is Json { changed: Int }
 
 // A name that's already there is left as it is, so an import can be run again.
 fn add(caller: Admin, request: Request, batch: Batch) -> Response {
-  database.write(request, caller, (state, _) => {
+  database.write(request, caller, (state, tx) => {
+    access.require_admin(tx.role)
     size_before = state.registry.size()
     for at, name in batch.names {
       if state.registry.has(name) { continue }
@@ -53,7 +54,8 @@ fn add(caller: Admin, request: Request, batch: Batch) -> Response {
 
 // Frees names that were abandoned, so that a round can release them.
 fn remove(caller: Admin, request: Request, batch: Batch) -> Response {
-  database.write(request, caller, (state, _) => {
+  database.write(request, caller, (state, tx) => {
+    access.require_admin(tx.role)
     size_before = state.registry.size()
     for name in batch.names { state.registry.remove(name) }
     http.json_of(200, Changed { changed: size_before - state.registry.size() })

@@ -52,6 +52,7 @@ data NewRound is Json { title: Title, quota: Quota, deadline: Moment, names: Nam
 
 fn open(caller: Admin, request: Request, new: NewRound) -> Response {
   database.write(request, caller, (state, tx) => {
+    access.require_admin(tx.role)
     deadline = Moment.from_ms(new.deadline.ms())  // A change's time is in whole milliseconds too.
     if deadline <= tx.now {
       fail error.with_field(error.bad_request("must be in the future"), "deadline")

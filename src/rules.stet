@@ -1,80 +1,90 @@
 // The rules that every change to the stored data has to pass, whichever route makes it. If one is
 // broken, nothing is saved. Routes refuse a bad request themselves, so these are for their bugs.
-import server/private_rows
-import server/saved_state { Tx }
-import ./access { Role }
-import ./round { Round }
-import ./state { Award, Claim, State }
+part of state
 
-pub fn guard_rules(before: State, after: State, edit tx: Tx) {
-  // A new table won't compile until it's listed here.
-  State { registry, rounds, released, claims, outcomes, tangles } = after
+pub State is saved_state.Stored {
+  keeps_members = true
 
-  only_admins = tx.role >= Role.admin.level
-    or (registry.all_changes(before.registry, (_, _, _) => false)
-      and rounds.all_changes(before.rounds, (_, _, _) => false))
+  fn rules(before: State, after: State, edit tx: Tx) {
+    // A new table won't compile until it's listed here.
+    State { registry, rounds, released, claims, outcomes, tangles } = after
 
-  tx.guard_rule("only an admin changes the registry or a round", only_admins)
+    only_admins = tx.role >= Role.admin.level
+      or (registry.all_changes(before.registry, (_, _, _) => false)
+        and rounds.all_changes(before.rounds, (_, _, _) => false))
 
-  terms_are_fixed = rounds.all_changes(before.rounds, (_, old_round, new_round) => {
-    match (old_round, new_round) {
-      (none, some(opened)) => opened.closed_at is none
-      (some(earlier), some(later)) => is_closing(earlier, later, tx.now)
-      (_, none) => false
-    }
-  })
+    kept_only_admins = tx.keeps_rule("only an admin changes the registry or a round", only_admins)
+    proved require kept_only_admins
 
-  tx.guard_rule("a round keeps its terms and its seed, and doesn't close early", terms_are_fixed)
+    terms_are_fixed = rounds.all_changes(before.rounds, (_, old_round, new_round) => {
+      match (old_round, new_round) {
+        (none, some(opened)) => opened.closed_at is none
+        (some(earlier), some(later)) => is_closing(earlier, later, tx.now)
+        (_, none) => false
+      }
+    })
 
-  names_are_fixed =
-    released.all_changes(before.released, ((id, _), _, _) => not before.rounds.has(id))
+    kept_terms_are_fixed = tx.keeps_rule(
+      "a round keeps its terms and its seed, and doesn't close early",
+      terms_are_fixed,
+    )
+    proved require kept_terms_are_fixed
 
-  tx.guard_rule("a round keeps its names", names_are_fixed)
+    names_are_fixed =
+      released.all_changes(before.released, ((id, _), _, _) => not before.rounds.has(id))
 
-  are_distinct = registry.all_changes(before.registry, (name, _, listing) => match listing {
-    some(:awarded(_)) => after.listed_lookalikes(name).all(other => other == name)
-    some(:imported) => not after.has_awarded_lookalike(name)
-    none => true
-  })
+    kept_names_are_fixed = tx.keeps_rule("a round keeps its names", names_are_fixed)
+    proved require kept_names_are_fixed
 
-  tx.guard_rule("no awarded name is confusable with another name", are_distinct)
+    are_distinct = registry.all_changes(before.registry, (name, _, listing) => match listing {
+      some(:awarded(_)) => after.listed_lookalikes(name).all(other => other == name)
+      some(:imported) => not after.has_awarded_lookalike(name)
+      none => true
+    })
 
-  within_quota = registry.all_changes(before.registry, (name, _, listing) => {
-    some(:awarded(Award { round: id, publisher })) = listing else return true
-    closes(before, after, id)
-      and claims.has((id, publisher, name))
-      and rounds.get(id) is some(round)
-      and registry.count_by(it => it.winner, (id, publisher)) <= round.quota
-  })
+    tx.guard_rule("no awarded name is confusable with another name", are_distinct)
 
-  tx.guard_rule("a name is awarded at closing, to a claimant, within their quota", within_quota)
+    within_quota = registry.all_changes(before.registry, (name, _, listing) => {
+      some(:awarded(Award { round: id, publisher })) = listing else return true
+      closes(before, after, id)
+        and claims.has((id, publisher, name))
+        and rounds.get(id) is some(round)
+        and registry.count_by(it => it.winner, (id, publisher)) <= round.quota
+    })
 
-  results_are_final = outcomes.all_changes(
-    before.outcomes,
-    ((id, _), _, _) => closes(before, after, id),
-  ) and tangles.all_changes(before.tangles, ((id, _), _, _) => closes(before, after, id))
-  tx.guard_rule("a result is saved at closing, and never changes", results_are_final)
+    tx.guard_rule("a name is awarded at closing, to a claimant, within their quota", within_quota)
 
-  // Only a yes or a no comes of reading the claims here.
-  claims_are_honest = claims.all_changes(before.claims, (key, old_row, new_row) => {
-    (id, publisher, name) = key
-    reader = private_rows.read_as(publisher)
-    old_claim: Claim? = old_row?.read(reader)
-    new_claim: Claim? = new_row?.read(reader)
-    round = before.rounds.get(id) else return false
-    if not released.has((id, name)) or (new_row is not none and new_claim is none) { return false }
+    results_are_final = outcomes.all_changes(
+      before.outcomes,
+      ((id, _), _, _) => closes(before, after, id),
+    ) and tangles.all_changes(before.tangles, ((id, _), _, _) => closes(before, after, id))
+    kept_results_are_final =
+      tx.keeps_rule("a result is saved at closing, and never changes", results_are_final)
+    proved require kept_results_are_final
 
-    match round.phase(tx.now) {
-      :claiming => publisher == tx.user_id and new_claim?.review is none
-      :grading => publisher != tx.user_id and is_graded_by(tx, old_claim, new_claim)
-      :closed => false
-    }
-  })
+    // Only a yes or a no comes of reading the claims here.
+    claims_are_honest = claims.all_changes(before.claims, (key, old_row, new_row) => {
+      (id, publisher, name) = key
+      reader = private_rows.read_as(publisher)
+      old_claim: Claim? = old_row?.read(reader)
+      new_claim: Claim? = new_row?.read(reader)
+      round = before.rounds.get(id) else return false
+      if old_row is none and not released.has((id, name)) { return false }
+      if new_row is not none and new_claim is none { return false }
 
-  tx.guard_rule(
-    "a claim is its publisher's until the deadline, and is then only graded, by someone else",
-    claims_are_honest,
-  )
+      match round.phase(tx.now) {
+        :claiming => publisher == tx.user_id and new_claim?.review is none
+        :grading => publisher != tx.user_id and is_graded_by(tx, old_claim, new_claim)
+        :closed => false
+      }
+    })
+
+    kept_claims_are_honest = tx.keeps_rule(
+      "a claim is its publisher's until the deadline, and is then only graded, by someone else",
+      claims_are_honest,
+    )
+    proved require kept_claims_are_honest
+  }
 }
 
 fn is_closing(before: Round, after: Round, now: Moment) -> Bool {

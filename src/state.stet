@@ -1,14 +1,16 @@
 // The stored data. rules.stet says how it may change.
+part rules
+
 import codec
 import error
 import json { Json }
 import server/private_rows { Private }
 import server/saved_state { Tx }
 import server/store
+import ./access { Role }
 import ./bids { Grade }
 import ./lookalikes { are_confusable, shape_of, shapes_like }
 import ./round { Round }
-import ./rules { guard_rules }
 
 // How a name came to be in the registry.
 pub type Listing = imported | awarded(Award)
@@ -84,6 +86,10 @@ pub State is store.Tables
 
 pub fn State.round(self, id: Str) -> Round { error.found(@rounds.get(id)) }
 
+pub spec fn State.filed(self, id: Str, publisher: Str, name: Str) -> Claim? {
+  @claims.row((id, publisher, name))?.read(private_rows.read_as(publisher))
+}
+
 pub spec fn State.is_listed_like(self, listed: Str, name: Str) -> Bool {
   @registry.row(listed) is not none and are_confusable(name, listed)
 }
@@ -118,9 +124,3 @@ fn State.listed_with_shape(self, shape: [u8]) -> List<Text> {
 }
 
 pub const database = saved_state.Database<State>.new()
-
-pub State is saved_state.Stored {
-  keeps_members = true
-
-  fn rules(before: State, after: State, edit tx: Tx) { guard_rules(before, after, edit tx) }
-}
