@@ -29,7 +29,7 @@ pub fn read_own<T: Copy + Owned>(caller: SignedIn<Text>, stored: Private<T>) -> 
 }
 
 // The right to read everyone's claims in one round.
-pub check Unsealed { round: Text }
+pub check Unsealed { pub readonly round: Text }
 
 pub fn unseal(state: State, id: Str, role: Int, now: Moment) -> Unsealed {
   claim if succeeds { result.round == id and role >= Role.moderator.level }
@@ -46,7 +46,7 @@ pub fn unseal(state: State, id: Str, role: Int, now: Moment) -> Unsealed {
 }
 
 pub fn Unsealed.read(self, state: State, publisher: Str, name: Str) -> Claim? {
-  claim if result is not none { state.claims.row((@round, publisher, name)) is not none }
+  claim result == state.filed(@round, publisher, name)
 
   stored = try state.claims.get((@round, publisher, name))
   stored.read(private_rows.read_as(publisher))

@@ -8,7 +8,7 @@ import ./bids { Bid }
 import ./links
 import ./round { Round }
 import ./rounds
-import ./settlement { Decision, Taken }
+import ./settlement { Decision, Taken, award_count }
 import ./state { Award, ExistingName, Outcome, Outcomes, Rival, State, Tangle, Decider, database }
 
 pub fn add_routes(edit router: http.Router<Text>) {
@@ -33,23 +33,78 @@ fn close(caller: Admin, request: Request, id: Str) -> Response {
     }
 
     round.close(tx.now)
-    bids = gather_bids(state, id, round, unsealed)
-    names = Set.of(bids.map(bid => bid.name)).keys().sorted()
-    decisions = settlement.settle(bids, round.quota, find_taken(state, names))
-    save_awards(edit state, id, decisions)
-    save_outcomes(edit state, id, decisions)
-    save_tangles(edit state, id, names, decisions)
+    settle_round(edit state, id, round, unsealed)
     state.rounds.put(id, round)
     http.json_of(200, rounds.view(id, round, tx.now))
   })
 }
 
+fn settle_round(edit state: State, id: Str, round: Round, unsealed: Unsealed) {
+  require unsealed.round == id
+  claim every name: Text {
+    state.registry.row(name) == (old state).registry.row(name) or is_sound_award(state, id, name)
+  }
+
+  claim every other: Text {
+    every publisher: Text {
+      state.award_count(other, publisher) - (old state).award_count(other, publisher)
+        <= if other == id { round.quota } else { 0 }
+    }
+  }
+
+  // Other rounds' results are left alone.
+  claim every key: (Text, Text) {
+    key.0 == id
+      or (state.outcomes.row(key) == (old state).outcomes.row(key)
+        and state.tangles.row(key) == (old state).tangles.row(key))
+  }
+
+  bids = gather_bids(state, id, round, unsealed)
+  names = Set.of(bids.map(bid => bid.name)).keys().sorted()
+  taken = find_taken(state, names)
+  decisions = settlement.settle(bids, round.quota, taken)
+  prove every it in decisions { bids.has(it.bid) and names.has(it.bid.name) }
+  proof settlement.awards_differ(decisions, taken)
+  save_awards(edit state, id, decisions)
+  save_outcomes(edit state, id, decisions)
+  save_tangles(edit state, id, names, decisions)
+}
+
+// Whether this round gave the name to one of its claimants, and no other name is like it.
+spec fn is_sound_award(state: State, id: Str, name: Str) -> Bool {
+  state.registry.row(name) is some(:awarded(award))
+    and award.round == id
+    and state.claims.row((id, award.publisher, name)) is not none
+    and every other: Text {
+      if state.is_listed_like(other, name) { other == name }
+    }
+}
+
 fn gather_bids(state: State, id: Str, round: Round, unsealed: Unsealed) -> List<Bid> {
+  require unsealed.round == id
+  claim every bid in result { is_bid_for(bid, state, id, round) }
+  claim every publisher: Text {
+    every name: Text {
+      if state.claims.row((id, publisher, name)) is not none {
+        any bid in result { bid.publisher == publisher and bid.name == name }
+      }
+    }
+  }
+
   state.claims.all().under(id).keys().map(((_, publisher, name)) => {
     filed = unsealed.read(state, publisher, name) else panic("a claim belongs to its publisher")
     grade = filed.grade() else panic("every claim has been graded")
     Bid { tier: grade.tier, lot: round.lot(publisher), publisher, rank: filed.rank, name }
   })
+}
+
+// Whether this bid has the rank and the grade of a stored claim, and its publisher's lot.
+spec fn is_bid_for(bid: Bid, state: State, id: Str, round: Round) -> Bool {
+  state.filed(id, bid.publisher, bid.name) is some(filed)
+    and bid.rank == filed.rank
+    and filed.grade() is some(grade)
+    and bid.tier == grade.tier
+    and bid.lot == round.lot(bid.publisher)
 }
 
 fn find_taken(state: State, names: [Text]) -> Taken {
@@ -68,7 +123,30 @@ fn find_taken(state: State, names: [Text]) -> Taken {
 
 // From here on, an awarded name is an existing name to every other round.
 fn save_awards(edit state: State, id: Str, decisions: [Decision]) {
-  for Decision { bid, verdict } in decisions {
+  claim every it in decisions {
+    if it.verdict is :awarded { state.is_awarded(id, it.bid.publisher, it.bid.name) }
+  }
+
+  claim every name: Text {
+    state.registry.row(name) == (old state).registry.row(name)
+      or any it in decisions { it.verdict is :awarded and it.bid.name == name }
+  }
+
+  claim every round: Text {
+    every publisher: Text {
+      state.award_count(round, publisher) - (old state).award_count(round, publisher)
+        == if round == id { award_count(decisions, publisher) } else { 0 }
+    }
+  }
+
+  for done, Decision { bid, verdict } in decisions {
+    invariant every round: Text {
+      every publisher: Text {
+        state.award_count(round, publisher) - (old state).award_count(round, publisher)
+          == if round == id { award_count(decisions[..done], publisher) } else { 0 }
+      }
+    }
+
     if verdict is :awarded {
       state.registry.insert(bid.name, :awarded(Award { round: id, publisher: bid.publisher }))
     }
@@ -76,6 +154,10 @@ fn save_awards(edit state: State, id: Str, decisions: [Decision]) {
 }
 
 fn save_tangles(edit state: State, id: Str, claimed: [Text], decisions: [Decision]) {
+  claim every key: (Text, Text) {
+    key.0 == id or state.tangles.row(key) == (old state).tangles.row(key)
+  }
+
   awards = decisions.filter(decision => decision.verdict is :awarded)
   winner_of = Map.of(awards, award => (award.bid.name, award.bid.publisher))
   for names in links.tangles(claimed) {
@@ -85,6 +167,10 @@ fn save_tangles(edit state: State, id: Str, claimed: [Text], decisions: [Decisio
 }
 
 fn save_outcomes(edit state: State, id: Str, decisions: [Decision]) {
+  claim every key: (Text, Text) {
+    key.0 == id or state.outcomes.row(key) == (old state).outcomes.row(key)
+  }
+
   var by_publisher = Map<Text, List<(Size, Outcome)>>()
   for decision in decisions {
     Bid { publisher, rank, .. } = decision.bid

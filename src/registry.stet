@@ -5,7 +5,7 @@ import server/http { Anyone, Request, Response }
 import server/verbs { Verbs }
 import ./access { Admin }
 import ./names { Name, NameList }
-import ./state { database }
+import ./state { State, database }
 
 // For a route whose body holds a NameList.
 pub const bulk = http.Options { max_body: 2_000_000, cpu: 20s, time_limit: 60s }
@@ -36,20 +36,44 @@ fn add(caller: Admin, request: Request, batch: Batch) -> Response {
   database.write(request, caller, (state, tx) => {
     access.require_admin(tx.role)
     size_before = state.registry.size()
-    for at, name in batch.names {
-      if state.registry.has(name) { continue }
-      if state.has_awarded_lookalike(name) {
-        fail error.with_field(
-          error.conflict("is like an awarded name", "confusable"),
-          "names[{at}]",
-        )
-      }
-
-      state.registry.insert(name, :imported)
-    }
-
+    import_names(edit state, batch.names)
     http.json_of(200, Changed { changed: state.registry.size() - size_before })
   })
+}
+
+fn import_names(edit state: State, names: [Name]) {
+  claim only_imports(old state, state)
+  claim every id: Text {
+    every publisher: Text {
+      state.award_count(id, publisher) == (old state).award_count(id, publisher)
+    }
+  }
+
+  for at, name in names {
+    invariant only_imports(old state, state)
+    invariant every id: Text {
+      every publisher: Text {
+        state.award_count(id, publisher) == (old state).award_count(id, publisher)
+      }
+    }
+
+    if state.registry.has(name) { continue }
+    if state.has_awarded_lookalike(name) {
+      fail error.with_field(error.conflict("is like an awarded name", "confusable"), "names[{at}]")
+    }
+
+    state.registry.insert(name, :imported)
+  }
+}
+
+// Whether each name that differs is newly imported, and isn't like any award.
+spec fn only_imports(before: State, after: State) -> Bool {
+  every name: Text {
+    after.registry.row(name) == before.registry.row(name)
+      or (before.registry.row(name) is none
+        and after.registry.row(name) is some(:imported)
+        and not before.has_award_like(name))
+  }
 }
 
 // Frees names that were abandoned, so that a round can release them.

@@ -42,17 +42,30 @@ pub State is saved_state.Stored {
       none => true
     })
 
-    tx.guard_rule("no awarded name is confusable with another name", are_distinct)
+    kept_are_distinct =
+      tx.keeps_rule("no awarded name is confusable with another name", are_distinct)
+    proved require kept_are_distinct
 
-    within_quota = registry.all_changes(before.registry, (name, _, listing) => {
+    go_to_claimants = registry.all_changes(before.registry, (name, _, listing) => {
       some(:awarded(Award { round: id, publisher })) = listing else return true
-      closes(before, after, id)
-        and claims.has((id, publisher, name))
-        and rounds.get(id) is some(round)
+      closes(before, after, id) and claims.has((id, publisher, name))
+    })
+
+    kept_go_to_claimants =
+      tx.keeps_rule("a name is awarded at closing, to a claimant", go_to_claimants)
+    proved require kept_go_to_claimants
+
+    within_quota = registry.all_changes(before.registry, (_, _, listing) => {
+      some(:awarded(Award { round: id, publisher })) = listing else return true
+      rounds.get(id) is some(round)
         and registry.count_by(it => it.winner, (id, publisher)) <= round.quota
     })
 
-    tx.guard_rule("a name is awarded at closing, to a claimant, within their quota", within_quota)
+    // The guard counts by an index, and the proof counts the rows themselves.
+    tx.guard_rule("nobody is awarded more than their quota", within_quota)
+    if not tx.skips_proof {
+      proved require if before.keeps_quotas() { after.keeps_quotas() }
+    }
 
     results_are_final = outcomes.all_changes(
       before.outcomes,
@@ -86,6 +99,19 @@ pub State is saved_state.Stored {
     proved require kept_claims_are_honest
   }
 }
+
+// Nobody holds more of a round's awards than its quota, and nobody holds any until it's closed.
+spec fn State.keeps_quotas(self) -> Bool {
+  every id: Text {
+    every publisher: Text { @award_count(id, publisher) <= @most_awards(id) }
+  }
+}
+
+spec fn State.most_awards(self, id: Str) -> Int {
+  if @rounds.row(id) is some(round) and round.closed_at is not none { round.quota } else { 0 }
+}
+
+pub proof fn new_server_keeps_quotas() { claim State {}.keeps_quotas() }
 
 fn is_closing(before: Round, after: Round, now: Moment) -> Bool {
   if before.phase(now) is not :grading { return false }

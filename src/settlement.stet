@@ -1,7 +1,7 @@
 // Decides who gets which name, and why each other bid loses.
 import ./bids { Bid }
 import ./links { Links, link }
-import ./lookalikes { are_confusable }
+import ./lookalikes { are_confusable, shape_of }
 import ./preferences { Fate }
 
 pub type Verdict =
@@ -137,6 +137,24 @@ spec fn is_blocker(blocker: Size?, name: Str, decisions: [Decision]) -> Bool {
 
 spec fn blocks(decision: Decision, name: Str) -> Bool {
   decision.verdict is :awarded and are_confusable(decision.bid.name, name)
+}
+
+// `awards_are_distinct` only looks at earlier decisions, which is enough since likeness is mutual.
+pub proof fn awards_differ(decisions: [Decision], taken: Taken) {
+  require awards_are_distinct(decisions, taken)
+  claim every a in 0..decisions.size {
+    every b in 0..decisions.size {
+      if decisions[b].verdict is :awarded and blocks(decisions[a], decisions[b].bid.name) { a == b }
+    }
+  }
+
+  prove every a in decisions {
+    every b in decisions {
+      are_confusable(a.bid.name, b.bid.name) == are_confusable(b.bid.name, a.bid.name)
+    }
+  } by {
+    lookalikes.likeness_is_mutual(shape_of(a.bid.name), shape_of(b.bid.name))
+  }
 }
 
 pub proof fn order_of_arrival_is_ignored(a: [Bid], b: [Bid], quota: Size, taken: Taken) {

@@ -90,6 +90,18 @@ pub spec fn State.filed(self, id: Str, publisher: Str, name: Str) -> Claim? {
   @claims.row((id, publisher, name))?.read(private_rows.read_as(publisher))
 }
 
+spec fn Listing.is_award(self, id: Str, publisher: Str) -> Bool {
+  self is :awarded(award) and award.round == id and award.publisher == publisher
+}
+
+pub spec fn State.is_awarded(self, id: Str, publisher: Str, name: Str) -> Bool {
+  @registry.row(name) is some(listing) and listing.is_award(id, publisher)
+}
+
+pub spec fn State.award_count(self, id: Str, publisher: Str) -> Int {
+  @registry.sum(listing => Int(listing.is_award(id, publisher)))
+}
+
 pub spec fn State.is_listed_like(self, listed: Str, name: Str) -> Bool {
   @registry.row(listed) is not none and are_confusable(name, listed)
 }
@@ -111,7 +123,15 @@ pub fn State.listed_lookalikes(self, name: Str) -> Set<Text> {
   found
 }
 
+pub spec fn State.has_award_like(self, name: Str) -> Bool {
+  any other: Text {
+    @is_listed_like(other, name) and @registry.row(other) is some(:awarded(_))
+  }
+}
+
 pub fn State.has_awarded_lookalike(self, name: Str) -> Bool {
+  claim result == @has_award_like(name)
+
   @listed_lookalikes(name).any(other => @registry.get(other) is some(:awarded(_)))
 }
 
