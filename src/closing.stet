@@ -1,11 +1,11 @@
 // Closes a round: settles its claims, and saves the awards and what each publisher is told.
 import error
 import server/http { Request, Response }
-import server/private_rows { Private }
 import server/verbs { Verbs }
 import ./access { Admin, Unsealed }
 import ./bids { Bid }
 import ./links
+import ./outcomes { is_bid_for }
 import ./round { Round }
 import ./rounds
 import ./settlement { Decision, Taken, award_count }
@@ -40,7 +40,18 @@ fn close(caller: Admin, request: Request, id: Str) -> Response {
 }
 
 fn settle_round(edit state: State, id: Str, round: Round, unsealed: Unsealed) {
-  require unsealed.round == id
+  require unsealed.round == id and round.closed_at is not none
+
+  // Every claim has an outcome, and it's true.
+  claim every publisher: Text {
+    every name: Text {
+      if (old state).claims.row((id, publisher, name)) is not none {
+        outcomes.is_truthful(old state, state, id, round, publisher, name)
+      }
+    }
+  }
+
+  // Only sound awards enter the registry, and no more of them than the quota.
   claim every name: Text {
     state.registry.row(name) == (old state).registry.row(name) or is_sound_award(state, id, name)
   }
@@ -66,8 +77,23 @@ fn settle_round(edit state: State, id: Str, round: Round, unsealed: Unsealed) {
   prove every it in decisions { bids.has(it.bid) and names.has(it.bid.name) }
   proof settlement.awards_differ(decisions, taken)
   save_awards(edit state, id, decisions)
-  save_outcomes(edit state, id, decisions)
+  outcomes.save(edit state, id, decisions)
   save_tangles(edit state, id, names, decisions)
+
+  prove every it in decisions { is_bid_for(it.bid, old state, id, round) }
+  prove every at in 0..decisions.size {
+    every earlier in 0..at { decisions[earlier].bid <= decisions[at].bid }
+  }
+
+  prove every it in decisions {
+    outcomes.is_truthful(old state, state, id, round, it.bid.publisher, it.bid.name)
+  } by {
+    cases it.verdict
+  }
+
+  prove every bid in bids {
+    any it in decisions { it.bid == bid }
+  }
 }
 
 // Whether this round gave the name to one of its claimants, and no other name is like it.
@@ -98,15 +124,6 @@ fn gather_bids(state: State, id: Str, round: Round, unsealed: Unsealed) -> List<
   })
 }
 
-// Whether this bid has the rank and the grade of a stored claim, and its publisher's lot.
-spec fn is_bid_for(bid: Bid, state: State, id: Str, round: Round) -> Bool {
-  state.filed(id, bid.publisher, bid.name) is some(filed)
-    and bid.rank == filed.rank
-    and filed.grade() is some(grade)
-    and bid.tier == grade.tier
-    and bid.lot == round.lot(bid.publisher)
-}
-
 fn find_taken(state: State, names: [Text]) -> Taken {
   claim every name, existing in result { state.is_listed_like(existing, name) }
   claim every name in names {
@@ -124,7 +141,10 @@ fn find_taken(state: State, names: [Text]) -> Taken {
 // From here on, an awarded name is an existing name to every other round.
 fn save_awards(edit state: State, id: Str, decisions: [Decision]) {
   claim every it in decisions {
-    if it.verdict is :awarded { state.is_awarded(id, it.bid.publisher, it.bid.name) }
+    if it.verdict is :awarded {
+      state.is_awarded(id, it.bid.publisher, it.bid.name)
+        and (old state).registry.row(it.bid.name) is none
+    }
   }
 
   claim every name: Text {
@@ -163,45 +183,5 @@ fn save_tangles(edit state: State, id: Str, claimed: [Text], decisions: [Decisio
   for names in links.tangles(claimed) {
     winners: List<(Text, Text)> = names.filter_map(name => (name, try winner_of.get(name)))
     state.tangles.insert((id, names[0]), Tangle { names, winners })
-  }
-}
-
-fn save_outcomes(edit state: State, id: Str, decisions: [Decision]) {
-  claim every key: (Text, Text) {
-    key.0 == id or state.outcomes.row(key) == (old state).outcomes.row(key)
-  }
-
-  var by_publisher = Map<Text, List<(Size, Outcome)>>()
-  for decision in decisions {
-    Bid { publisher, rank, .. } = decision.bid
-    by_publisher.get_or_insert(publisher, []).push((rank, outcome_of(decision, decisions)))
-  }
-
-  for publisher, ranked in by_publisher {
-    by_rank = ranked.sorted_by(it => it.0).map(it => it.1)
-    state.outcomes.insert((id, publisher), Private(publisher, Outcomes { by_rank }))
-  }
-}
-
-fn outcome_of(decision: Decision, decisions: [Decision]) -> Outcome {
-  match decision.verdict {
-    :awarded => :awarded
-    :existing_name(name) => :existing_name(ExistingName { name })
-    :quota_full => :quota_full
-    :rival(at) => {
-      winner = decisions[at].bid
-      decided_by = decider(winner, decision.bid)
-      :rival(Rival { name: winner.name, publisher: winner.publisher, decided_by })
-    }
-  }
-}
-
-fn decider(winner: Bid, loser: Bid) -> Decider {
-  if winner.tier != loser.tier {
-    :evidence
-  } else if winner.publisher != loser.publisher {
-    :lot
-  } else {
-    :preference
   }
 }

@@ -90,6 +90,11 @@ pub spec fn State.filed(self, id: Str, publisher: Str, name: Str) -> Claim? {
   @claims.row((id, publisher, name))?.read(private_rows.read_as(publisher))
 }
 
+pub spec fn State.told(self, id: Str, publisher: Str, rank: Int) -> Outcome? {
+  stored = try @outcomes.row((id, publisher))
+  (try stored.read(private_rows.read_as(publisher))).by_rank.get(rank)
+}
+
 spec fn Listing.is_award(self, id: Str, publisher: Str) -> Bool {
   self is :awarded(award) and award.round == id and award.publisher == publisher
 }
