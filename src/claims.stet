@@ -85,17 +85,31 @@ data ClaimsView is Json { claims: List<ClaimView> }
 fn list(caller: SignedIn<Text>, request: Request, id: Str) -> ClaimsView {
   database.read(request, state => {
     _ = state.round(id)
-    rows = state.claims.all().under((id, caller.id)).to_list()
-    var own = rows.map((((_, _, name), stored)) => (name, access.read_own(caller, stored)))
-    own.sort_by(((_, filed)) => filed.rank)
-    outcomes = state.outcomes.get((id, caller.id)).map(stored => access.read_own(caller, stored))
-    claims = own.map(((name, filed)) => ClaimView {
-      name,
-      evidence: filed.evidence,
-      grade: filed.grade(),
-      outcome: outcomes.map(all => all.by_rank[filed.rank]),
-    })
+    ClaimsView { claims: own_claims(state, caller, id) }
+  })
+}
 
-    ClaimsView { claims }
+fn own_claims(state: State, caller: SignedIn<Text>, id: Str) -> List<ClaimView> {
+  // Each is one of the caller's claims, beside its own grade and outcome, and none is left out.
+  claim every view in result {
+    state.filed(id, caller.id, view.name) is some(filed)
+      and view.evidence == filed.evidence
+      and view.grade == filed.grade()
+      and view.outcome == state.told(id, caller.id, filed.rank)
+  }
+
+  claim every name: Text {
+    state.filed(id, caller.id, name) is none or any view in result { view.name == name }
+  }
+
+  rows = state.claims.all().under((id, caller.id)).to_list()
+  var own = rows.map((((_, _, name), stored)) => (name, access.read_own(caller, stored)))
+  own.sort_by(((_, filed)) => filed.rank)
+  outcomes = state.outcomes.get((id, caller.id)).map(stored => access.read_own(caller, stored))
+  own.map(((name, filed)) => ClaimView {
+    name,
+    evidence: filed.evidence,
+    grade: filed.grade(),
+    outcome: outcomes.map(all => all.by_rank[filed.rank]),
   })
 }

@@ -63,11 +63,17 @@ fn settle_round(edit state: State, id: Str, round: Round, unsealed: Unsealed) {
     }
   }
 
-  // Other rounds' results are left alone.
+  // The public result names a publisher only beside a name that they were awarded.
   claim every key: (Text, Text) {
-    key.0 == id
-      or (state.outcomes.row(key) == (old state).outcomes.row(key)
-        and state.tangles.row(key) == (old state).tangles.row(key))
+    state.tangles.row(key) == (old state).tangles.row(key)
+      or (key.0 == id
+        and state.tangles.row(key) is some(tangle)
+        and every (name, publisher) in tangle.winners { state.is_awarded(id, publisher, name) })
+  }
+
+  // Other rounds' outcomes are left alone.
+  claim every key: (Text, Text) {
+    key.0 == id or state.outcomes.row(key) == (old state).outcomes.row(key)
   }
 
   bids = gather_bids(state, id, round, unsealed)
@@ -175,7 +181,14 @@ fn save_awards(edit state: State, id: Str, decisions: [Decision]) {
 
 fn save_tangles(edit state: State, id: Str, claimed: [Text], decisions: [Decision]) {
   claim every key: (Text, Text) {
-    key.0 == id or state.tangles.row(key) == (old state).tangles.row(key)
+    state.tangles.row(key) == (old state).tangles.row(key)
+      or (key.0 == id
+        and state.tangles.row(key) is some(tangle)
+        and every (name, publisher) in tangle.winners {
+          any it in decisions {
+            it.verdict is :awarded and it.bid.name == name and it.bid.publisher == publisher
+          }
+        })
   }
 
   awards = decisions.filter(decision => decision.verdict is :awarded)
