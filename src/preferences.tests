@@ -7,13 +7,13 @@ type Quota = Size where 1 <= it <= 3
 
 const unlike: List<Text> = ["a", "b", "c", "d", "e", "f", "g"]
 
-fn random_bids(seed: u64, names: [Text], tiers: Size) -> List<Bid> {
+fn random_bids(seed: u64, names: [Text], tiers: Size, longest_list: Size = 6) -> List<Bid> {
   var rng = random.new(seed), bids = List<Bid>()
   for number in 0..2 + rng.below(7) {
     var wanted = copy names
     rng.shuffle(edit wanted)
     lot = "{rng.below(10)}"
-    for rank, name in wanted[..1 + rng.below(6)] {
+    for rank, name in wanted[..1 + rng.below(longest_list)] {
       bids.push(Bid { tier: 1 + rng.below(tiers), lot, publisher: "p{number}", rank, name })
     }
   }
@@ -86,6 +86,14 @@ test "other people's unrelated claims change nothing" (seed: u64, other_seed: u6
 test "with chains and mixed grades, the winners are the plain model's" (seed: u64, quota: Quota) {
   (bids, taken) = (random_bids(seed, chained, 4), random_taken(seed))
   expect winners(settlement.settle(bids, quota, taken)) == play(bids, quota, taken).won.sorted()
+}
+
+test "so are those of long lists with a large quota" {
+  set_time_limit(120s)
+  (seed, quota) = (each(0..8), each(4, 7, 10))
+  names = chained + unlike + chained.map(name => "{name}z") + chained.map(name => "z{name}")
+  bids = random_bids(u64(seed), names, 4, longest_list: 30)
+  expect winners(settlement.settle(bids, quota, Map())) == play(bids, quota, Map()).won.sorted()
 }
 
 // The rest is about the harm, and doesn't look at how the settlement works. A bid is passed over if
