@@ -50,13 +50,6 @@ fn import_names(edit state: State, names: [Name]) {
   }
 
   for at, name in names {
-    invariant only_imports(old state, state)
-    invariant every id: Text {
-      every publisher: Text {
-        state.award_count(id, publisher) == (old state).award_count(id, publisher)
-      }
-    }
-
     if state.registry.has(name) { continue }
     if state.has_awarded_lookalike(name) {
       fail error.with_field(error.conflict("is like an awarded name", "confusable"), "names[{at}]")

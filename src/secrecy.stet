@@ -42,6 +42,11 @@ pub fn rank_is_hidden(
   before = told(state, unsealed, guess)
   state.claims.put(key, Private(key.1, Claim { ..filed, rank: other_rank }))
   after = told(state, unsealed, guess)
+
+  // Comparing one part at a time keeps the proof quick.
+  prove before.0 == after.0
+  prove identical(before.1, after.1)
+  prove before.2 == after.2
   proof_only(identical(before, after))
 }
 
