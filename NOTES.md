@@ -23,11 +23,12 @@
    resembles the same third name as mine.
 5. Nobody else sees my claims before the deadline, and nobody but me ever changes them.
 6. No user can know or steer the lot before the round is closed, and a result never changes.
-7. I'm never given a lower choice in place of one that was open to me, unless the lower one was in a
-   circle, as above.
+7. If no existing name or stronger award blocks a choice of mine, I'm not given a lower one in its
+   place, unless one of those lower choices won in a circle, as above.
 
 ## Other rules
-- A claim with no evidence is `unproven`. Moderators never see it, or the rank of any claim.
+- A claim with no evidence is `unproven`. Moderators never see it, or the rank of any claim, though
+  the public results do show its name.
 - Staff may claim names too, but nobody grades their own claim. Any moderator may change a grade
   until the round is closed. An admin can't change an admin's role.
 - A publisher may claim two names that look alike, and gets at most one: the one with the better

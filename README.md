@@ -57,7 +57,7 @@ refusal is `{error, message, field?}`. `GET /healthz` says whether the server is
 
 A name has up to 64 ASCII letters, digits and `-_.`, with no separator at either end. A round or an
 import has up to 20,000 names, and a publisher up to 50 claims a round, each with up to 2,000 bytes
-of evidence. Closing 250,000 claims took under 4 s and about 300 MB. Other writes wait for it.
+of evidence. Closing 250,000 claims took 3 to 6 s and about 300 MB. Other writes wait for it.
 
 ## How a round is settled
 **Two names are confusable** if they're the same after ignoring separators and case and treating
@@ -71,27 +71,56 @@ published when the round opens, and the seed when it closes, so anyone can check
 **Claims drop out** if they look like an existing name or a stronger claim that has won, or if their
 publisher is sure to fill their quota with names that they ranked higher. A claim that drops out
 blocks nobody, so those behind it are revived. If claims end up waiting for each other in a circle,
-the strongest in the circle wins. NOTES.md says what that can cost.
+the strongest in the circle wins, and uses up a place in its publisher's quota. NOTES.md says what
+that can cost.
 
 ## What's proved, and what isn't
-Proved, for any claims that are given to the settlement:
-- No two awards are confusable, and none is a name that was found to look like an existing one. That
-  search of the registry misses no lookalike, and finds nothing else.
-- No publisher gets more than their quota.
-- A claim that loses to a rival loses to one that's at least as strong, confusable and awarded. One
-  that loses to an existing name is confusable with it.
-- The order in which the claims are given makes no difference.
+The proofs take the store's word for what its tables do. They say nothing of a request that panics,
+which saves nothing, so it's only tested that a round can always be closed.
 
-It's also proved that a stored claim is opened only for its publisher, to check a change, or given a
-moderator's role and a round that's past its deadline or closed.
+**Proved of the stored data,** for every route, including any that's added later. Each of these is
+also checked at every change, in src/rules.stet.
+- No awarded name is confusable with another awarded name or an existing one.
+- Nobody holds more of a round's awards than its quota.
+- A name is awarded only as its round closes, and only to someone who claimed it.
+- Only an admin changes the registry or a round. A round keeps its terms, names and seed, doesn't
+  close early, and never changes its result.
+- Until the deadline, only its publisher changes a claim. From then until closing it can only be
+  graded, by a moderator who isn't its publisher.
 
-Checked at run time: a publisher who is told that their quota is full does have that many awards.
-Each change to the stored data is also refused if it would leave an awarded name confusable with
-another, exceed a quota, alter a round's terms or result, or change a claim out of turn.
+**Proved of what a publisher is told,** from the list that they file to the list that they get back:
+- Their claims are stored in the order that they gave, and each is shown with its own outcome.
+- Closing gives every claim an outcome, which is `awarded` just if they were given the name.
+- An existing name that's blamed was in the registry, and is confusable with theirs.
+- A rival that's blamed was awarded in this round, to the publisher who is named, and is confusable.
+  It had a better grade if `decided_by` is `evidence`. Otherwise it had the same grade, and a lot
+  that's no higher (`lot`) or a higher place in their own list (`preference`).
+- The settlement goes by each claim's name, publisher, rank, grade and lot, and the order in which
+  it's given them makes no difference.
 
-Only tested:
-- Which characters are ignored or count as alike. The proofs take that table as given.
-- That preferences are honored, which is compared with plain models on crowded random rounds.
-- The lot, that the seed stays secret until closing, and the tangles.
-- That the routes pass the right claims, grades, roles and times to the proved code, and report its
-  answer. Those tests include crashes, races and a round of 20,000 names.
+**Proved of secrets:**
+- A stored claim is opened only for its publisher, to check a change, or given a moderator's role
+  and a round that's past its deadline or closed.
+- When a moderator looks up or grades a claim, neither the answer nor a refusal depends on any rank,
+  or on whether a claim with no evidence exists.
+- The public results name a publisher only beside a name that they won. Reading them doesn't depend
+  on anyone's claims or outcomes. They do show which names were claimed.
+- A round's seed is 32 random bytes, drawn for that round. Until it's closed, its terms show no more
+  of the seed than its hash.
+
+**Checked at each closing,** which is refused otherwise: a publisher who is told that their quota is
+full does have that many awards, and each publisher's ranks have no gaps.
+
+**Only tested:**
+- Which characters are ignored or count as alike. The proofs take that table as given, and so too
+  the order of the grades, that no evidence means `unproven`, and how a lot is worked out.
+- Which of a publisher's claims give way to their quota, and so which claims are revived. The proofs
+  allow any choice. Crowded random rounds, with chains and mixed grades, have to match a plain model
+  exactly, and to pass over a higher choice only for one that's in a circle.
+- Which blocker is named if there are several, how names are grouped into tangles, and that the
+  results leave out no award. Random rounds on the whole server are compared with that model.
+- The rest of secrecy, such as the pages and counts of evidence, and the other routes. The same
+  scene is played with a secret and without it, and outsiders have to be sent the same bytes. Other
+  tests look for an open round's seed in replies and the log. Nothing checks how long a reply takes.
+- That sign-in finds the right caller and role, that valid requests are accepted, and that the routes
+  send the proved code's answers. Those tests include crashes, races and a round of 20,000 names.

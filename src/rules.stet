@@ -1,5 +1,6 @@
 // The rules that every change to the stored data has to pass, whichever route makes it. If one is
 // broken, nothing is saved. Routes refuse a bad request themselves, so these are for their bugs.
+// It's also proved that no route breaks one.
 part of state
 
 pub State is saved_state.Stored {
