@@ -225,6 +225,19 @@ test "only an admin appoints a moderator, who can't grade their own claim" {
   })
 }
 
+test "a member can be appointed, and dismissed, whatever name they signed up with" {
+  with_server(() => {
+    name = each("mo", "Mo.Smith", "mo@example.com")
+    (admin, member) = (log_in("root"), sign_up(name))
+    round = open_round(admin, ["vue"])
+    wait(1h)
+    expect set_role(admin, name, "moderator").status() == 204
+    expect member.get("{round}/evidence").status() == 200
+    expect set_role(admin, name, "publisher").status() == 204
+    expect member.get("{round}/evidence").status() == 403
+  })
+}
+
 test "closing awards the names, and tells each loser what blocked them" {
   with_server(() => {
     (admin, ann, bo, cy) = (log_in("root"), sign_up("ann"), sign_up("bo"), sign_up("cy"))
