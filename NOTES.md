@@ -42,4 +42,6 @@
   rounds may release the same name, and it's then settled by whichever closes first.
 - An awarded name joins the registry. Existing names may look like each other, but an import that
   has a lookalike of an awarded name is refused whole. Removing a name leaves past results as they were.
+- A member's name is whatever they typed. Even if it's an email address, nothing shows that it's
+  theirs, so an admin should ask someone which account they have before appointing it.
 - Accounts can't be deleted, since results refer to them.

@@ -36,7 +36,8 @@ data NewRole is Json { role: Role }
 // The library refuses to change another admin's role, or the caller's own.
 fn set_role(caller: Admin, request: Request, name: Str, new: NewRole) -> Response {
   database.write(request, caller, (_, tx) => {
-    member = error.found(tx.members.by_name(name))
+    // No mail is sent here, so a name that's an email address is never confirmed.
+    member = error.found(tx.members.any_by_name(name))
     members.set_role(edit tx, member.id, new.role.level, members.as_staff(caller), database)
     http.empty(204)
   })
