@@ -1,53 +1,24 @@
 #!/usr/bin/env python3
 # Takes the built server through a round of the most names, each of the greatest length, and checks
-# the result with its own idea of which names are confusable. PROGRAM is the server, and PORT is a
-# free port. The optional argument is the number of publishers, who each file the most claims.
+# the result with its own idea of which names are confusable. The optional argument is the number of
+# publishers, who each file the most claims.
 import collections
-import datetime
 import hashlib
-import http.client
-import json
-import os
 import random
-import subprocess
 import sys
 import time
+
+from served import call, join, log_in_as_admin, start, terms
 
 NAMES, LENGTH, CLAIMS, QUOTA = 20_000, 64, 50, 5
 PUBLISHERS = int(sys.argv[1]) if len(sys.argv) > 1 else 60
 GRADES = ["strong", "moderate", "weak", "unproven"]
-PASSWORD = "a long password"
 rng = random.Random(1)
-
-
-def connect(address="127.0.0.1"):
-    return http.client.HTTPConnection("127.0.0.1", int(os.environ["PORT"]), 300, (address, 0))
-
-
-def start():
-    global server, connection
-    settings = {**os.environ, "DATA": "data", "ADMIN_NAME": "root", "ADMIN_PASSWORD": PASSWORD}
-    with open("server.log", "a") as log:
-        server = subprocess.Popen([os.environ["PROGRAM"]], env=settings, stdout=subprocess.PIPE, stderr=log)
-    assert server.stdout.readline().startswith(b"ready"), "the server didn't start"
-    connection = connect()
-
-
-def call(method, path, body=None, member=None, over=None):
-    headers = {"Content-Type": "application/json"}
-    if member:
-        headers["Authorization"] = f"Bearer {member['token']}"
-    over = over or connection
-    over.request(method, path, None if body is None else json.dumps(body), headers)
-    reply = over.getresponse()
-    text = reply.read()
-    assert reply.status < 300, (method, path, reply.status, text)
-    return json.loads(text) if text else None
 
 
 def timed(method, path, body, member):
     began = time.monotonic()
-    reply = call(method, path, body, member, connect())
+    reply = call(method, path, body, member)
     print(f"{method} {path}: {time.monotonic() - began:.2f} s", flush=True)
     return reply
 
@@ -85,12 +56,6 @@ def make_names():
     released = list(released)
     existing = [name.replace("o", "0") for name in released[::40] if "o" in name]
     return released, existing + [random_name() for _ in range(NAMES - len(existing))]
-
-
-def join(number):
-    # The server limits the sign-ups from one address.
-    login = {"name": f"p{number}", "password": PASSWORD}
-    return call("POST", "/join", login, over=connect(f"127.0.0.{1 + number // 500}"))
 
 
 def check(round_path, seed, publishers, existing):
@@ -132,15 +97,14 @@ def check(round_path, seed, publishers, existing):
 
 
 def main():
+    global server
     released, existing = make_names()
-    admin = call("POST", "/login", {"name": "root", "password": PASSWORD})
+    admin = log_in_as_admin()
     publishers = [join(number) for number in range(PUBLISHERS)]
     timed("POST", "/registry/add", {"names": existing}, admin)
 
     deadline = time.time() + 15 + PUBLISHERS * 0.015
-    when = datetime.datetime.fromtimestamp(deadline, datetime.timezone.utc).isoformat()
-    terms = {"title": "Large", "quota": QUOTA, "deadline": when, "names": released}
-    round_path = "/rounds/" + timed("POST", "/rounds", terms, admin)["id"]
+    round_path = "/rounds/" + timed("POST", "/rounds", terms(released, QUOTA, deadline), admin)["id"]
     for number, publisher in enumerate(publishers):
         claims = [{"name": name} for name in rng.sample(released[: PUBLISHERS * 10], CLAIMS)]
 
@@ -159,14 +123,14 @@ def main():
     # The result is really on the disk.
     server.kill()
     server.wait()
-    start()
+    server = start()
     check(round_path, seed, publishers, set(existing))
     assert timed("POST", "/registry/remove", {"names": existing}, admin)["changed"] == NAMES
     server.terminate()
     assert server.wait(30) == 0
 
 
-start()
+server = start()
 try:
     main()
 finally:
