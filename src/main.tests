@@ -98,6 +98,14 @@ test "a publisher can replace or withdraw their claims until the deadline" {
   })
 }
 
+test "a list that's begun before the deadline and finished after it is too late" {
+  with_server(() => {
+    (round, ann) = (open_round(log_in("root"), ["vue"]), sign_up("ann"))
+    wait(1h - 5s)
+    expect file_claims(ann.with_slow_body(10s), round, ["vue"]).text_at("error") == "too_late"
+  })
+}
+
 test "a list that's refused leaves the earlier one in place" {
   with_server(() => {
     names = List.filled_by(51, i => "name{i}x")

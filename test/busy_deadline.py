@@ -1,12 +1,15 @@
 #!/usr/bin/env python3
-# Lets a round's deadline pass while admins' imports keep every other write waiting. A scene
-# can't do that, since a change takes none of its simulated time.
+# Lets a round's deadline pass while admins' imports keep every other write waiting. Each request
+# has to be judged by when it was sent, as on an idle server. A scene can't show that, since a change
+# takes none of its simulated time.
 import math
 import random
+import select
 import time
 
 from served import call, join, log_in_as_admin, receive, send, start, terms
 
+NAMES, PUBLISHERS = ["vue", "react", "ember"], 40
 rng = random.Random(1)
 
 
@@ -34,23 +37,52 @@ def sleep_until(moment):
     time.sleep(max(moment - time.time(), 0))
 
 
+def random_list():
+    return rng.sample(NAMES, rng.randrange(len(NAMES) + 1))
+
+
+# The different ways in which these requests end: by a refusal's code, or else by a status.
+def ends_of(connections):
+    replies = [receive(connection) for connection in connections]
+    return {status if status < 300 else reply["error"] for status, reply in replies}
+
+
 def listing(names):
     return {"claims": [{"name": name} for name in names]}
 
 
 def main():
-    admin, ann = log_in_as_admin(), join(0)
-    imports = imports_lasting(10, admin)
-    deadline = time.time() + 5
-    round_path = "/rounds/" + call("POST", "/rounds", terms(["vue"], 1, deadline), admin)["id"]
+    admin = log_in_as_admin()
+    publishers = [join(number) for number in range(PUBLISHERS)]
+    imports = imports_lasting(12, admin)
+    deadline = time.time() + 8
+    round_path = "/rounds/" + call("POST", "/rounds", terms(NAMES, 1, deadline), admin)["id"]
+    claims_path = f"{round_path}/claims"
+
+    # Each publisher has an earlier list, which may be empty, and then files, replaces or withdraws.
+    plans = [(it, random_list(), random_list(), rng.random() < 0.7) for it in publishers]
+    for publisher, earlier, _, _ in plans:
+        call("PUT", claims_path, listing(earlier), publisher)
+
+    def send_lists(in_time):
+        return [send("PUT", claims_path, listing(later), it) for it, _, later, when in plans if when == in_time]
+
     sleep_until(deadline - 4)
     importing = [send("POST", "/registry/add", body, importer) for body, importer in imports]
+    sleep_until(deadline - 2.5)
+    early_close = send("POST", f"{round_path}/close", None, admin)
+    timely = send_lists(True)
+    sleep_until(deadline + 0.1)
+    late = send_lists(False)
+    assert len(select.select([it.sock for it in importing], [], [], 0)[0]) < len(importing), "nothing had to wait"
 
-    sleep_until(deadline - 2)
-    filed = receive(send("PUT", f"{round_path}/claims", listing(["vue"]), ann))
-    assert time.time() > deadline, "the claim didn't have to wait, so this shows nothing"
-    assert filed == (204, None), filed
-    assert all(receive(it)[0] == 200 for it in importing)
+    endings = {"in time": ends_of(timely), "late": ends_of(late), "early close": ends_of([early_close])}
+    assert endings == {"in time": {204}, "late": {"too_late"}, "early close": {"too_early"}}, endings
+    assert ends_of(importing) == {200}
+    call("POST", f"{round_path}/close", None, admin)
+    for publisher, earlier, later, in_time in plans:
+        settled = call("GET", claims_path, member=publisher)["claims"]
+        assert [claim["name"] for claim in settled if "outcome" in claim] == (later if in_time else earlier)
 
 
 server = start()
