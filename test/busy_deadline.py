@@ -53,6 +53,7 @@ def listing(names):
 
 def main():
     admin = log_in_as_admin()
+    eager_admin = new_admin(999, admin)
     publishers = [join(number) for number in range(PUBLISHERS)]
     imports = imports_lasting(12, admin)
     deadline = time.time() + 8
@@ -76,10 +77,14 @@ def main():
     late = send_lists(False)
     assert len(select.select([it.sock for it in importing], [], [], 0)[0]) < len(importing), "nothing had to wait"
 
+    # The store doesn't take writes in the order that they came, so this may get ahead of the lists.
+    while (ending := ends_of([send("POST", f"{round_path}/close", None, eager_admin)])) == {"too_early"}:
+        assert time.time() < deadline + 120, "the round can't be closed"
+    assert ending == {200}, ending
+
     endings = {"in time": ends_of(timely), "late": ends_of(late), "early close": ends_of([early_close])}
     assert endings == {"in time": {204}, "late": {"too_late"}, "early close": {"too_early"}}, endings
     assert ends_of(importing) == {200}
-    call("POST", f"{round_path}/close", None, admin)
     for publisher, earlier, later, in_time in plans:
         settled = call("GET", claims_path, member=publisher)["claims"]
         assert [claim["name"] for claim in settled if "outcome" in claim] == (later if in_time else earlier)
