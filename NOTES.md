@@ -36,6 +36,8 @@
 - If several things block a claim, the one that's named is an existing name (the first in ASCII
   order), or else the strongest rival, or else the quota.
 - Results name the winners, and show which names were claimed. Who lost is never made public.
+- A list meets the deadline if all of it has reached the server by then, even if it waits to be saved,
+  which it may for up to five minutes. Until it's saved, grading and closing get `too_early`.
 - The deadline goes by the server's clock. If that's set back, a round takes claims again until the
   deadline returns, unless it's closed. A list that's replaced then has to be graded again.
 - A round can't be edited or canceled, and can't release a name that's still in the registry. Two

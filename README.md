@@ -85,10 +85,12 @@ also checked at every change, in src/rules.stet.
 - A name is awarded only as its round closes, and only to someone who claimed it.
 - Only an admin changes the registry or a round. A round keeps its terms, names and seed, doesn't
   close early, and never changes its result.
-- Until the deadline, only its publisher changes a claim. From then until closing it can only be
-  graded, by a moderator who isn't its publisher.
+- Only its publisher changes a claim, and never after closing, or over five minutes after the
+  deadline, which is how long a list may wait to be saved. Between the deadline and closing, it may
+  be graded by a moderator who isn't its publisher.
 
 **Proved of what a publisher is told,** from the list that they file to the list that they get back:
+- The route that takes their list saves it only if it arrived before the deadline.
 - Their claims are stored in the order that they gave, and each is shown with its own outcome.
 - Closing gives every claim an outcome, which is `awarded` just if they were given the name.
 - An existing name that's blamed was in the registry, and is confusable with theirs.
@@ -122,5 +124,7 @@ full does have that many awards, and each publisher's ranks have no gaps.
 - The rest of secrecy, such as the pages and counts of evidence, and the other routes. The same
   scene is played with a secret and without it, and outsiders have to be sent the same bytes. Other
   tests look for an open round's seed in replies and the log. Nothing checks how long a reply takes.
+- That a list which arrives in time is saved, and settled, even if the server is busy at the deadline.
+  It's proved that grading and closing ask whether any list is waiting, but the answer is only tested.
 - That sign-in finds the right caller and role, that valid requests are accepted, and that the routes
   send the proved code's answers. Those tests include crashes, races and a round of 20,000 names.

@@ -31,6 +31,7 @@ pub fn read_own<T: Copy + Owned>(caller: SignedIn<Text>, stored: Private<T>) -> 
 // The right to read everyone's claims in one round.
 pub check Unsealed { pub readonly round: Text }
 
+// A route takes `now` from `Inbox.caught_up_to`, so that no list that met the deadline is left out.
 pub fn unseal(state: State, id: Str, role: Int, now: Moment) -> Unsealed {
   claim if succeeds { result.round == id and role >= Role.moderator.level }
   claim if succeeds {
@@ -39,7 +40,7 @@ pub fn unseal(state: State, id: Str, role: Int, now: Moment) -> Unsealed {
 
   if role < Role.moderator.level { fail error.forbidden() }
   if state.round(id).phase(now) is :claiming {
-    fail error.conflict("claims are sealed until the deadline", "too_early")
+    fail error.conflict("claims are sealed until all that meet the deadline are saved", "too_early")
   }
 
   Unsealed { round: id }

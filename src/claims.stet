@@ -6,15 +6,16 @@ import server/private_rows { Private }
 import server/verbs { Verbs }
 import ./access
 import ./bids { Grade }
+import ./inbox { Inbox }
 import ./names { Name }
-import ./round { most_claims }
+import ./round { longest_wait, most_claims }
 import ./state { Claim, ClaimKey, Evidence, Outcome, State, database }
 
 pub fn add_routes(edit router: http.Router<Text>) {
   router.read("GET /rounds/:id/claims", list)
 
   // This fits the most evidence that's allowed, even if JSON escapes all of it.
-  router.with(http.Options { max_body: 640_000 }, group => {
+  router.with(http.Options { max_body: 640_000, time_limit: longest_wait }, group => {
     group.write("PUT /rounds/:id/claims", file)
   })
 }
@@ -26,8 +27,17 @@ data Filing is Json { claims: Choices }
 // Replaces all of the caller's claims in the round, so an empty list withdraws them. The reply
 // never depends on what anyone else has claimed.
 fn file(caller: SignedIn<Text>, request: Request, id: Str, filing: Filing) -> Response {
+  // The rules allow for a list's wait, so it's this that holds a publisher to the deadline itself.
+  claim before replace_claims(state, round_id, _, _) {
+    state.rounds.row(round_id) is some(round)
+      and any Inbox.receive() returned it { it.arrived < round.deadline }
+  }
+
+  // The whole list is here by now. The change may get its turn much later.
+  receipt = Inbox.receive()
   database.write(request, caller, (state, tx) => {
-    if state.round(id).phase(tx.now) is not :claiming {
+    round = state.round(id)
+    if round.phase(receipt.arrived) is not :claiming or not round.is_saving_lists(tx.now) {
       fail error.conflict("the deadline has passed", "too_late")
     }
 

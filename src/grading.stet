@@ -4,6 +4,7 @@ import server/http { Request, Response }
 import server/verbs { Verbs }
 import ./access { Moderator }
 import ./bids { Grade }
+import ./inbox { Inbox }
 import ./paging { Listed, Wanted, listed }
 import ./state { Review, database }
 
@@ -30,9 +31,9 @@ fn list(
   filter: Filter,
   wanted: Wanted,
 ) -> Listed<EvidenceView> {
-  (now, people) = (Clock.now(), database.members())
+  (caught_up, people) = (Inbox.caught_up_to(), database.members())
   database.read(request, state => {
-    unsealed = access.unseal(state, id, moderator.caller.role, now)
+    unsealed = access.unseal(state, id, moderator.caller.role, caught_up)
     rows = if filter.ungraded {
       state.claims.all_with_key(it => it.ungraded, id)
     } else {
@@ -65,8 +66,9 @@ fn grade(
   name: Str,
   new: NewGrade,
 ) -> Response {
+  caught_up = Inbox.caught_up_to()
   database.write(request, moderator.caller, (state, tx) => {
-    unsealed = access.unseal(state, id, tx.role, tx.now)
+    unsealed = access.unseal(state, id, tx.role, min(caught_up, tx.now))
     access.permit_grading(tx.user_id, publisher)
     state.round(id).require_not_closed()
     review = Review { grade: new.grade, moderator: tx.user_id }

@@ -15,6 +15,7 @@ import ./accounts
 import ./claims
 import ./closing
 import ./grading
+import ./inbox { Inbox }
 import ./registry
 import ./results
 import ./round
@@ -36,6 +37,11 @@ claim never uses access.Unsealed.read except [
   access.Unsealed.set_review,
   closing.close,
 ]
+
+// Nobody reads, grades or settles a round's claims while a list that met its deadline is waiting.
+claim before access.unseal(_, _, _, now) {
+  any inbox.Waiting.caught_up_to(_) returned moment { now <= moment }
+}
 
 // A closed round tells its seed and its lots, and so would a closed copy of an open one.
 claim never uses round.Round.close except [closing.close, state.State.rules]
@@ -68,16 +74,18 @@ fn main() {
   with saved_state.Store =
       database.open(saved_state.Options { max_change_bytes: system.no_limit }) {
     members.add_admin_from_env("ADMIN_NAME", "ADMIN_PASSWORD", database, role: Role.admin.level)
-    cores.each(config.core_count(port), _ => {
-      http.serve(
-        host,
-        port,
-        http_config,
-        sign_in,
-        http.coded_errors,
-        add_routes,
-        store: database.upkeep(),
-      )
-    })
+    with Inbox = inbox.Waiting() {
+      cores.each(config.core_count(port), _ => {
+        http.serve(
+          host,
+          port,
+          http_config,
+          sign_in,
+          http.coded_errors,
+          add_routes,
+          store: database.upkeep(),
+        )
+      })
+    }
   }
 }

@@ -8,6 +8,9 @@ import server/store
 // A publisher may claim this many names in a round.
 pub const most_claims = 50
 
+// A write may wait this long for its turn, as it can behind another round's closing.
+pub const longest_wait = 5m
+
 pub type Title = Text where 1 <= it.char_count() <= 200
 pub type Quota = Size where 1 <= it <= most_claims
 pub type Phase = claiming | grading | closed
@@ -31,6 +34,11 @@ pub fn Round.new(take title: Title, quota: Quota, deadline: Moment) -> Round {
 
 pub fn Round.phase(self, now: Moment) -> Phase {
   if @closed_at is not none { :closed } else if now < @deadline { :claiming } else { :grading }
+}
+
+// Whether a list that arrived before the deadline may still be saved.
+pub fn Round.is_saving_lists(self, now: Moment) -> Bool {
+  @closed_at is none and now < @deadline + longest_wait
 }
 
 pub fn Round.require_not_closed(self) {

@@ -86,15 +86,15 @@ pub State is saved_state.Stored {
       if old_row is none and not released.has((id, name)) { return false }
       if new_row is not none and new_claim is none { return false }
 
-      match round.phase(tx.now) {
-        :claiming => publisher == tx.user_id and new_claim?.review is none
-        :grading => publisher != tx.user_id and is_graded_by(tx, old_claim, new_claim)
-        :closed => false
+      if publisher == tx.user_id {
+        round.is_saving_lists(tx.now) and new_claim?.review is none
+      } else {
+        round.phase(tx.now) is :grading and is_graded_by(tx, old_claim, new_claim)
       }
     })
 
     kept_claims_are_honest = tx.keeps_rule(
-      "a claim is its publisher's until the deadline, and is then only graded, by someone else",
+      "a claim is changed only by its publisher, in time, or graded by someone else",
       claims_are_honest,
     )
     proved require kept_claims_are_honest

@@ -78,6 +78,7 @@ test "nothing undermines a closed round" {
   expect admin_may(closed, state => state.registry.put("l0dash", :imported))
   expect not admin_may(closed, state => state.registry.put("veu", :imported))
   expect not admin_may(closed, state => put_claim(edit state, "ann", "vue", graded_by: "root"))
+  expect not admin_may(closed, state => put_claim(edit state, "root", "vue"))
   expect not admin_may(closed, state => state.tangles.put(("r", "a"), Tangle {
     names: [],
     winners: [],
@@ -90,11 +91,18 @@ test "nothing undermines a closed round" {
 
 test "a publisher changes only their own claims, in time, and can't grade them" {
   expect allows(sample(), "bo", :publisher, early, state => put_claim(edit state, "bo", "vue"))
+  expect allows(
+    sample(),
+    "bo",
+    :publisher,
+    deadline + 299s,
+    state => put_claim(edit state, "bo", "vue"),
+  )
   expect not allows(
     sample(),
     "bo",
     :publisher,
-    deadline,
+    deadline + 300s,
     state => put_claim(edit state, "bo", "vue"),
   )
   expect not allows(
