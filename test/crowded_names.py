@@ -1,18 +1,75 @@
 #!/usr/bin/env python3
-# Imports the most names that one request may have, all of them spellings of one name.
+# Names that look like each other mustn't take much longer than names that don't, at any step that
+# compares them. Each crowd of lookalikes is imported and looked up, and more of it is claimed in a
+# round, which is then closed.
+import random
 import time
 
-from served import call, log_in_as_admin, start
+from served import call, join, log_in_as_admin, start, terms
+
+EXISTING, PUBLISHERS, CLAIMS = 20_000, 60, 50
+rng = random.Random(1)
 
 
-def spellings(name, count):
-    return ["".join(c.upper() if number >> at & 1 else c for at, c in enumerate(name)) for number in range(count)]
+def swapped(name):
+    at = rng.randrange(len(name) - 1)
+    return name[:at] + name[at + 1] + name[at] + name[at + 2 :]
+
+
+def respelled(name):
+    return "".join(rng.choice([letter, letter.upper()]) for letter in name)
+
+
+# Each draws a name. The first is what the others are measured against, and its names cost the most
+# to look up, since each "m" or "w" is read as two letters.
+CROWDS = {
+    "unlike": lambda: "".join(rng.choices("mwx", k=18)),
+    "case": lambda: respelled("reactrouterdomkit"),
+    "separators": lambda: "".join(letter + rng.choice(["", "-", "_", "."]) for letter in "leftpadder") + "x",
+    "characters": lambda: "".join(rng.choice(["1", "i", "l"]) for _ in range(12)),
+    "swaps": lambda: respelled(swapped("abcdefghjknpqtuxy")),
+    "one letter": lambda: respelled("w" * 17),
+}
+
+
+def draw(count, new_name):
+    names = {}
+    while len(names) < count:
+        names[new_name()] = None
+    return list(names)
+
+
+def main():
+    admin, publishers = log_in_as_admin(), [join(number) for number in range(PUBLISHERS)]
+    names = {crowd: draw(EXISTING + PUBLISHERS * CLAIMS, new_name) for crowd, new_name in CROWDS.items()}
+    usual = {}
+
+    def timed(step, crowd, method, path, body=None):
+        began = time.monotonic()
+        call(method, path, body, admin)
+        taken = time.monotonic() - began
+        print(f"{step}, {crowd}: {taken:.2f} s", flush=True)
+        assert taken < 3 * usual.setdefault(step, taken) + 1, f"{step}, {crowd}: too slow"
+
+    for crowd in CROWDS:
+        timed("import", crowd, "POST", "/registry/add", {"names": names[crowd][:EXISTING]})
+        timed("lookup", crowd, "GET", f"/names/{names[crowd][0]}")
+
+    deadline, paths = time.time() + 15, {}
+    for crowd in CROWDS:
+        released = names[crowd][EXISTING:]
+        paths[crowd] = "/rounds/" + call("POST", "/rounds", terms(released, CLAIMS, deadline), admin)["id"]
+        for number, publisher in enumerate(publishers):
+            claims = [{"name": name} for name in released[number::PUBLISHERS]]
+            call("PUT", f"{paths[crowd]}/claims", {"claims": claims}, publisher)
+
+    time.sleep(max(deadline - time.time(), 0) + 0.1)
+    for crowd in CROWDS:
+        timed("closing", crowd, "POST", f"{paths[crowd]}/close")
 
 
 server = start()
 try:
-    began = time.monotonic()
-    call("POST", "/registry/add", {"names": spellings("reactrouterdomx", 20_000)}, log_in_as_admin())
-    assert time.monotonic() - began < 20
+    main()
 finally:
     server.kill()
