@@ -140,7 +140,7 @@ fn find_taken(state: State, names: [Text]) -> Taken {
 
   var taken: Taken = Map()
   for name in names {
-    if state.listed_lookalikes(name).keys().min() is some(existing) { taken[name] = existing }
+    if state.first_listed_lookalike(name) is some(existing) { taken[name] = existing }
   }
 
   taken

@@ -78,7 +78,7 @@ pub fn shapes_like(shape: [u8]) -> List<Shape> {
 fn add_swap(edit found: List<Shape>, shape: [u8], start: Int, middle: Int, end: Int) {
   require 0 <= start < middle < end
   claim found
-    == if can_swap(shape, start, middle, end) {
+    == if can_swap(shape, start, middle, end) and swapped(shape, start, middle, end) != shape {
       old found + [swapped(shape, start, middle, end)]
     } else {
       old found
@@ -87,7 +87,8 @@ fn add_swap(edit found: List<Shape>, shape: [u8], start: Int, middle: Int, end: 
   if end <= shape.size
       and is_one_letter(shape[start..middle])
       and is_one_letter(shape[middle..end]) {
-    found.push(concat([shape[..start], shape[middle..end], shape[start..middle], shape[end..]]))
+    other = concat([shape[..start], shape[middle..end], shape[start..middle], shape[end..]])
+    if other != shape { found.push(other) }  // In "www", every swap gives the same shape back.
   }
 }
 

@@ -271,6 +271,18 @@ test "closing awards the names, and tells each loser what blocked them" {
   })
 }
 
+test "of several existing lookalikes, the first in ASCII order is blamed" {
+  with_server(() => {
+    (admin, ann) = (log_in("root"), sign_up("ann"))
+    _ = change_registry(admin, "add", ["v-ue", "veu", "Veu", "uve", "ve-u"])
+    round = open_round(admin, ["vue"])
+    _ = file_claims(ann, round, ["vue"])
+    wait(1h)
+    _ = close_round(admin, round)
+    expect ann.get("{round}/claims").text_at("claims.0.outcome.name") == "Veu"
+  })
+}
+
 test "a round closes once, when its deadline has passed and all of its evidence is graded" {
   with_server(() => {
     (admin, ann, mo) = (log_in("root"), sign_up("ann"), sign_up("mo"))

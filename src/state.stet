@@ -16,12 +16,20 @@ import ./round { Round }
 pub type Listing = imported | awarded(Award)
 pub data Award { round: Text, publisher: Text }
 
-pub data RegistryIndexes { shape: store.Index<Text>, winner: store.Index<(Text, Text)> }
+// Any number of imported names may share a shape, so don't visit them all for each name in a batch.
+pub data RegistryIndexes {
+  shape: store.Index<Text>,
+  awarded_shape: store.Index<Text>,
+  winner: store.Index<(Text, Text)>,
+}
 
 pub RegistryIndexes is store.Indexes<Text, Listing> {
   fn add_keys(edit self, name: Text, listing: Listing) {
     @shape.add(codec.hex(shape_of(name)))
-    if listing is :awarded(award) { @winner.add((award.round, award.publisher)) }
+    if listing is :awarded(award) {
+      @awarded_shape.add(codec.hex(shape_of(name)))
+      @winner.add((award.round, award.publisher))
+    }
   }
 }
 
@@ -128,6 +136,30 @@ pub fn State.listed_lookalikes(self, name: Str) -> Set<Text> {
   found
 }
 
+// Returns the first of those in ASCII order.
+pub fn State.first_listed_lookalike(self, name: Str) -> Text? {
+  claim if result is some(first) { @is_listed_like(first, name) }
+  claim if result is none {
+    every other: Text { not @is_listed_like(other, name) }
+  }
+
+  var firsts = List<Text>()
+  shapes = shapes_like(shape_of(name))
+  for done, shape in shapes {
+    invariant every first in firsts {
+      @registry.row(first) is not none and shapes.has(shape_of(first))
+    }
+
+    invariant firsts.size > 0 or every other: Text {
+      @registry.row(other) is none or not shapes[..done].has(shape_of(other))
+    }
+
+    if @first_with_shape(shape) is some(first) { firsts.push(first) }
+  }
+
+  firsts.min()
+}
+
 pub spec fn State.has_award_like(self, name: Str) -> Bool {
   any other: Text {
     @is_listed_like(other, name) and @registry.row(other) is some(:awarded(_))
@@ -137,7 +169,7 @@ pub spec fn State.has_award_like(self, name: Str) -> Bool {
 pub fn State.has_awarded_lookalike(self, name: Str) -> Bool {
   claim result == @has_award_like(name)
 
-  @listed_lookalikes(name).any(other => @registry.get(other) is some(:awarded(_)))
+  shapes_like(shape_of(name)).any(shape => not @awarded_with_shape(shape).is_empty())
 }
 
 fn State.listed_with_shape(self, shape: [u8]) -> List<Text> {
@@ -146,6 +178,27 @@ fn State.listed_with_shape(self, shape: [u8]) -> List<Text> {
   }
 
   @registry.all_with_key(it => it.shape, codec.hex(shape)).keys()
+}
+
+fn State.first_with_shape(self, shape: [u8]) -> Text? {
+  claim if result is some(first) {
+    @registry.row(first) is not none and shape_of(first) == shape
+  }
+
+  claim if result is none {
+    every name: Text { @registry.row(name) is none or shape_of(name) != shape }
+  }
+
+  for row in @registry.all_with_key(it => it.shape, codec.hex(shape)) { return row.key() }
+  none
+}
+
+fn State.awarded_with_shape(self, shape: [u8]) -> List<Text> {
+  claim every name: Text {
+    result.has(name) == (@registry.row(name) is some(:awarded(_)) and shape_of(name) == shape)
+  }
+
+  @registry.all_with_key(it => it.awarded_shape, codec.hex(shape)).keys()
 }
 
 pub const database = saved_state.Database<State>.new()
