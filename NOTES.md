@@ -1,16 +1,28 @@
 # Notes
 
 ## Open questions for the owner
+- **May staff who claim names grade their rivals?** Here they may. So a moderator who wants `react`
+  can mark every other claim on it `unproven`, even over an admin's grade, and win it. The safer rule
+  is that nobody grades in a round where they have claims, but that needs staff who claim nothing.
 - **Who counts as one publisher?** Here it's one account, and anyone may sign up. So someone with
-  many accounts has many quotas and many lots, and can delay a closing with evidence that has to be
-  graded. Only the registry can tie an account to a person.
+  many accounts has many quotas and many lots. One address can also file 15,000 pieces of junk
+  evidence in seconds, and the round can't close until each is graded, one request at a time. No
+  route bans an account. The alternative is that only accounts that the registry vouches for may claim.
 - **Evidence or preference, when both can't be honored?** Say that Ann may have one name, and wants
   `a` (weak evidence) more than `b` (strong), while Bo's middling `c` looks like both. Giving Ann `a`
   wrongs Bo, and giving Bo `c` wrongs Ann. Evidence wins here, so Ann gets `b`. Any circle of
-  claims that wait for each other is broken that way, with no search for a kinder result. So where
-  lookalikes form chains, a publisher's quota is sometimes filled by a lower choice even though some
-  other result would have wronged nobody. The choice that's passed over may even be one that nobody
-  else claimed. Nobody ever loses to a weaker claim while they have room.
+  claims that wait for each other is broken that way, with no search for a kinder result. So a
+  publisher's quota is sometimes filled by a lower choice even though some other result would have
+  wronged nobody. The choice that's passed over may even be one that nobody else claimed. It needs no
+  rival at all: if Ann ranks `ab` (weak) above `a-b` (strong), she gets `a-b`. Nobody ever loses to a
+  weaker claim while they have room.
+- **What if the registry gains a lookalike of an awarded name?** The import is refused, to keep rule
+  1. The service then doesn't know that name, and a later round may award a lookalike of it. The
+  alternative is to take such imports, so that rule 1 holds only at the moment of each award.
+- **Should the deadline be final once evidence has been read?** It goes by the server's clock. If
+  that's set back, a round takes claims again until the deadline returns, unless it's closed, even
+  from a moderator who has read the others'. A list that's replaced then has to be graded again. The
+  alternative is a saved step, by which an admin ends the claiming before anyone may read evidence.
 - **Which names look alike?** The spec gives three kinds of difference and no list. README.md has
   the list that was chosen. Names are ASCII, so lookalikes from other alphabets are refused outright.
 
@@ -32,14 +44,13 @@
 - Staff may claim names too, but nobody grades their own claim. Any moderator may change a grade
   until the round is closed. An admin can't change an admin's role.
 - A publisher may claim two names that look alike, and gets at most one: the one with the better
-  grade, or else the one that they ranked higher.
+  grade, or else the one that they ranked higher. But the better graded one drops out, like any other
+  claim, if enough of their higher choices to fill their quota have no stronger rival.
 - If several things block a claim, the one that's named is an existing name (the first in ASCII
   order), or else the strongest rival, or else the quota.
 - Results name the winners, and show which names were claimed. Who lost is never made public.
 - A list meets the deadline if all of it has reached the server by then, even if it waits to be saved,
   which it may for up to five minutes. Until it's saved, grading and closing get `too_early`.
-- The deadline goes by the server's clock. If that's set back, a round takes claims again until the
-  deadline returns, unless it's closed. A list that's replaced then has to be graded again.
 - A round can't be edited or canceled, and can't release a name that's still in the registry. Two
   rounds may release the same name, and it's then settled by whichever closes first.
 - An awarded name joins the registry. Existing names may look like each other, but an import that

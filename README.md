@@ -125,6 +125,8 @@ full does have that many awards, and each publisher's ranks have no gaps.
   scene is played with a secret and without it, and outsiders have to be sent the same bytes. Other
   tests look for an open round's seed in replies and the log. Nothing checks how long a reply takes.
 - That a list which arrives in time is saved, and settled, even if the server is busy at the deadline.
-  It's proved that grading and closing ask whether any list is waiting, but the answer is only tested.
+  It's proved that grading and closing hold off for the lists that are known to be waiting. Keeping
+  track of those is only tested.
 - That sign-in finds the right caller and role, that valid requests are accepted, and that the routes
-  send the proved code's answers. Those tests include crashes, races and a round of 20,000 names.
+  call the proved code and send its answers. Those tests include crashes, races, a round of 20,000
+  names, and 20,000 existing names that all look alike.

@@ -55,6 +55,14 @@ test "a publisher gets one of their own lookalikes, by evidence and then by pref
     == ["ann ab lost to ann a-b", "ann a-b won", "ann a.b lost to ann a-b"]
 }
 
+test "their better graded lookalike gives way, if other higher choices could fill their quota" {
+  expect told([wants("ann", [("ab", :weak), ("a-b", :strong)])])
+    == ["ann ab lost to ann a-b", "ann a-b won"]
+
+  expect told([wants("ann", [("ab", :weak), ("vue", :weak), ("a-b", :strong)])])
+    == ["ann ab won", "ann vue over quota", "ann a-b over quota"]
+}
+
 test "a claim is revived when its only rival wins a name that they prefer" {
   ann = wants("ann", [("vue", :unproven), ("react", :strong)])
   expect told([ann, wants("bo", [("raect", :weak)])])
