@@ -74,7 +74,21 @@ fn remove(caller: Admin, request: Request, batch: Batch) -> Response {
   database.write(request, caller, (state, tx) => {
     access.require_admin(tx.role)
     size_before = state.registry.size()
-    for name in batch.names { state.registry.remove(name) }
+    remove_names(edit state, batch.names)
     http.json_of(200, Changed { changed: size_before - state.registry.size() })
   })
+}
+
+fn remove_names(edit state: State, names: [Name]) {
+  claim every name: Text {
+    state.registry.row(name) is none or state.registry.row(name) == (old state).registry.row(name)
+  }
+
+  claim every id: Text {
+    every publisher: Text {
+      state.award_count(id, publisher) <= (old state).award_count(id, publisher)
+    }
+  }
+
+  for name in names { state.registry.remove(name) }
 }
