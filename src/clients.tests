@@ -47,6 +47,20 @@ pub fn set_role(admin: TestClient, member: Str, role: Str) -> Reply {
   admin.put("/members/{member}/role", json.object().put("role", role).finish())
 }
 
+pub fn appoint(admin: TestClient, name: Str) -> TestClient {
+  moderator = sign_up(name)
+  expect set_role(admin, name, "moderator").status() == 204
+  moderator
+}
+
+pub fn grade_claim(staff: TestClient, round: Str, publisher: Str, name: Str, grade: Str) -> Reply {
+  path = "{round}/evidence/{id_of(publisher)}/{name}"
+  staff.put(path, json.object().put("grade", grade).finish())
+}
+
+// The status and the code of a refusal, as in "409 too_late".
+pub fn refusal(reply: Reply) -> Text { "{reply.status()} {reply.text_at("error")}" }
+
 // Grades the first claim that's waiting.
 pub fn grade_next(moderator: TestClient, round: Str, grade: Str) -> Reply {
   waiting = moderator.get("{round}/evidence?ungraded=true")

@@ -11,7 +11,7 @@ import server/two_worlds
 import ./bids { Bid, Grade }
 import ./clients {
   admin_settings, change_registry, file_claims, grade_next, grade_all, close_round, outcomes, id_of,
-  set_role, log_in, open_round, sign_up, try_to_open,
+  set_role, log_in, open_round, sign_up, try_to_open, appoint, grade_claim, refusal,
 }
 import ./plain { beats, chained, clash, play }
 
@@ -230,6 +230,47 @@ test "only an admin appoints a moderator, who can't grade their own claim" {
     expect grade_next(mo, round, "strong").text_at("error") == "own_claim"
     _ = set_role(admin, "mo", "publisher")
     expect mo.get("{round}/evidence").status() == 403
+  })
+}
+
+test "a moderator with a claim can't read or grade the evidence, and so can't take a rival's name" {
+  with_server(() => {
+    (admin, ann) = (log_in("root"), sign_up("ann"))
+    (mo, round) = (appoint(admin, "mo"), open_round(admin, ["react"]))
+    for person in [ann, mo] { _ = file_claims(person, round, ["react: I wrote it"]) }
+    expect refusal(mo.get("{round}/evidence")) == "409 too_early"
+    wait(1h)
+    expect grade_claim(admin, round, "ann", "react", "strong").status() == 204
+    expect grade_claim(admin, round, "mo", "react", "weak").status() == 204
+
+    expect refusal(grade_claim(mo, round, "ann", "react", "unproven")) == "403 has_claims"
+    expect refusal(grade_claim(mo, round, "mo", "react", "strong")) == "403 has_claims"
+    expect refusal(mo.get("{round}/evidence")) == "403 has_claims"
+
+    _ = close_round(admin, round)
+    expect outcomes(ann, round) == ["awarded"] and outcomes(mo, round) == ["rival"]
+    expect mo.get("{round}/claims").text_at("claims.0.outcome.decided_by") == "evidence"
+    expect refusal(mo.get("{round}/evidence")) == "403 has_claims"
+  })
+}
+
+test "any claim keeps staff from grading that round, unless it's withdrawn, but not from closing" {
+  with_server(() => {
+    (admin, ann) = (log_in("root"), sign_up("ann"))
+    mo = appoint(admin, "mo")
+    (round, other) = (open_round(admin, ["react", "vue"]), open_round(admin, ["koa"]))
+    _ = file_claims(admin, round, ["vue"])
+    _ = file_claims(ann, round, ["react: I wrote it"])
+    _ = file_claims(ann, other, ["koa: I wrote it"])
+    _ = file_claims(mo, round, ["vue"])
+    _ = file_claims(mo, round, [])
+    wait(1h)
+    expect refusal(grade_claim(admin, round, "ann", "react", "weak")) == "403 has_claims"
+    expect grade_claim(mo, round, "ann", "react", "weak").status() == 204
+    expect grade_next(admin, other, "weak").status() == 204
+
+    expect close_round(admin, round).status() == 200
+    expect outcomes(admin, round) == ["awarded"] and outcomes(ann, round) == ["awarded"]
   })
 }
 
