@@ -53,27 +53,39 @@ pub fn Unsealed.read(self, state: State, publisher: Str, name: Str) -> Claim? {
   stored.read(private_rows.read_as(publisher))
 }
 
+// One moderator's right to read and grade the evidence in one round.
+pub check Grader { unsealed: Unsealed }
+
+pub fn admit_grader(state: State, id: Str, moderator: Str, role: Int, now: Moment) -> Grader {
+  claim if succeeds { result.unsealed.round == id }
+  claim if succeeds {
+    every name: Text { state.claims.row((id, moderator, name)) is none }
+  }
+
+  Grader { unsealed: unseal(state, id, role, now) }
+}
+
 // All that a moderator is told of a claim. Its rank has no bearing on its evidence.
 pub data Submission { evidence: Evidence, review: Review? }
 
 // To a moderator, a claim with no evidence is just like one that was never made.
-pub fn Unsealed.read_evidence(self, state: State, publisher: Str, name: Str) -> Submission? {
-  filed = try @read(state, publisher, name)
+pub fn Grader.read_evidence(self, state: State, publisher: Str, name: Str) -> Submission? {
+  filed = try @unsealed.read(state, publisher, name)
   Submission { evidence: try filed.evidence, review: filed.review }
 }
 
-pub fn Unsealed.set_review(
+pub fn Grader.set_review(
   self,
   edit state: State,
   publisher: Str,
   name: Str,
   take review: Review,
 ) {
-  var filed = error.found(@read(state, publisher, name))
+  var filed = error.found(@unsealed.read(state, publisher, name))
   if filed.evidence is none { fail error.not_found() }
 
   filed.review = review
-  state.claims.put((@round, publisher, name), Private(publisher, filed))
+  state.claims.put((@unsealed.round, publisher, name), Private(publisher, filed))
 }
 
 pub fn permit_grading(moderator: Str, publisher: Str) {

@@ -33,7 +33,7 @@ fn list(
 ) -> Listed<EvidenceView> {
   (caught_up, people) = (Inbox.caught_up_to(), database.members())
   database.read(request, state => {
-    unsealed = access.unseal(state, id, moderator.caller.role, caught_up)
+    grader = access.admit_grader(state, id, moderator.caller.id, moderator.caller.role, caught_up)
     rows = if filter.ungraded {
       state.claims.all_with_key(it => it.ungraded, id)
     } else {
@@ -42,7 +42,7 @@ fn list(
 
     listed(rows.page(wanted.from, wanted.limit, (key, _) => {
       (_, publisher, name) = key
-      submitted = try unsealed.read_evidence(state, publisher, name)
+      submitted = try grader.read_evidence(state, publisher, name)
       EvidenceView {
         publisher,
         publisher_name: people.get(publisher)?.name,
@@ -68,11 +68,11 @@ fn grade(
 ) -> Response {
   caught_up = Inbox.caught_up_to()
   database.write(request, moderator.caller, (state, tx) => {
-    unsealed = access.unseal(state, id, tx.role, min(caught_up, tx.now))
+    grader = access.admit_grader(state, id, tx.user_id, tx.role, min(caught_up, tx.now))
     access.permit_grading(tx.user_id, publisher)
     state.round(id).require_not_closed()
     review = Review { grade: new.grade, moderator: tx.user_id }
-    unsealed.set_review(edit state, publisher, name, review)
+    grader.set_review(edit state, publisher, name, review)
     http.empty(204)
   })
 }

@@ -33,8 +33,8 @@ claim never uses private_rows.read_as except [
 
 // Only the settlement gets other people's claims whole, with their ranks.
 claim never uses access.Unsealed.read except [
-  access.Unsealed.read_evidence,
-  access.Unsealed.set_review,
+  access.Grader.read_evidence,
+  access.Grader.set_review,
   closing.close,
 ]
 

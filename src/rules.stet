@@ -89,12 +89,14 @@ pub State is saved_state.Stored {
       if publisher == tx.user_id {
         round.is_saving_lists(tx.now) and new_claim?.review is none
       } else {
-        round.phase(tx.now) is :grading and is_graded_by(tx, old_claim, new_claim)
+        round.phase(tx.now) is :grading
+          and not before.has_claims(id, tx.user_id)
+          and is_graded_by(tx, old_claim, new_claim)
       }
     })
 
     kept_claims_are_honest = tx.keeps_rule(
-      "a claim is changed only by its publisher, in time, or graded by someone else",
+      "a claim is changed only by its publisher, in time, or graded by someone with no claims",
       claims_are_honest,
     )
     proved require kept_claims_are_honest

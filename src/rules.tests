@@ -136,3 +136,13 @@ test "a moderator changes only a claim's grade, in their own name" {
     put_claim(edit state, "ann", "vue", rank, grader)
   })
 }
+
+test "nobody grades in a round where they have a claim, even with no evidence or on another name" {
+  (round, evidence, role) = (each("r", "other"), each(true, false), each(Role.moderator, :admin))
+  var before = sample()
+  filed = Claim { rank: 0, evidence: if evidence { "mine" } else { none } }
+  before.claims.put((round, "mo", each("vue", "react")), Private("mo", filed))
+  expect (round == "other") == allows(before, "mo", role, deadline, state => {
+    put_claim(edit state, "ann", "vue", graded_by: "mo")
+  })
+}

@@ -3,7 +3,7 @@
 import error
 import server/members
 import server/private_rows { Private }
-import ./access { Submission, Unsealed }
+import ./access { Grader, Submission }
 import ./paging { Wanted }
 import ./results
 import ./state { Claim, ClaimKey, Outcomes, Review, State }
@@ -18,19 +18,19 @@ fn answer<T>(ask: fn() -> T fails error.Error) -> Answer<T> {
 pub data Guess { publisher: Text, name: Text, review: Review }
 
 // What the moderator is shown, how their grading ends, and what they're shown then.
-fn told(state: State, unsealed: Unsealed, guess: Guess) -> (Submission?, Answer<()>, Submission?) {
+fn told(state: State, grader: Grader, guess: Guess) -> (Submission?, Answer<()>, Submission?) {
   Guess { publisher, name, review } = guess
   var graded = copy state
 
   // allow(lost-edit): it's a dry run, so that both runs start from the same rows.
-  ending = answer(() => unsealed.set_review(edit graded, publisher, name, review))
-  shown = unsealed.read_evidence(state, publisher, name)
-  (shown, ending, unsealed.read_evidence(graded, publisher, name))
+  ending = answer(() => grader.set_review(edit graded, publisher, name, review))
+  shown = grader.read_evidence(state, publisher, name)
+  (shown, ending, grader.read_evidence(graded, publisher, name))
 }
 
 pub fn rank_is_hidden(
   edit state: State,
-  unsealed: Unsealed,
+  grader: Grader,
   guess: Guess,
   key: ClaimKey,
   filed: Claim,
@@ -39,9 +39,9 @@ pub fn rank_is_hidden(
   claim result
 
   state.claims.put(key, Private(key.1, filed))
-  before = told(state, unsealed, guess)
+  before = told(state, grader, guess)
   state.claims.put(key, Private(key.1, Claim { ..filed, rank: other_rank }))
-  after = told(state, unsealed, guess)
+  after = told(state, grader, guess)
 
   // Comparing one part at a time keeps the proof quick.
   prove before.0 == after.0
@@ -52,7 +52,7 @@ pub fn rank_is_hidden(
 
 pub fn claim_without_evidence_is_hidden(
   edit state: State,
-  unsealed: Unsealed,
+  grader: Grader,
   guess: Guess,
   key: ClaimKey,
   rank: Size,
@@ -60,9 +60,9 @@ pub fn claim_without_evidence_is_hidden(
   claim result
 
   state.claims.remove(key)
-  before = told(state, unsealed, guess)
+  before = told(state, grader, guess)
   state.claims.put(key, Private(key.1, Claim { rank, evidence: none }))
-  after = told(state, unsealed, guess)
+  after = told(state, grader, guess)
   proof_only(identical(before, after))
 }
 

@@ -94,6 +94,10 @@ pub State is store.Tables
 
 pub fn State.round(self, id: Str) -> Round { error.found(@rounds.get(id)) }
 
+pub fn State.has_claims(self, id: Str, member: Str) -> Bool {
+  @claims.count_under((id, member)) > 0
+}
+
 pub spec fn State.filed(self, id: Str, publisher: Str, name: Str) -> Claim? {
   @claims.row((id, publisher, name))?.read(private_rows.read_as(publisher))
 }
