@@ -1,9 +1,6 @@
 # Notes
 
 ## Open questions for the owner
-- **May staff who claim names grade their rivals?** Here they may. So a moderator who wants `react`
-  can mark every other claim on it `unproven`, even over an admin's grade, and win it. The safer rule
-  is that nobody grades in a round where they have claims, but that needs staff who claim nothing.
 - **Who counts as one publisher?** Here it's one account, and anyone may sign up. So someone with
   many accounts has many quotas and many lots. One address can also file 15,000 pieces of junk
   evidence in seconds, and the round can't close until each is graded, one request at a time. No
@@ -37,12 +34,13 @@
 6. No user can know or steer the lot before the round is closed, and a result never changes.
 7. If no existing name or stronger award blocks a choice of mine, I'm not given a lower one in its
    place, unless one of those lower choices won in a circle, as above.
+8. Nobody who has a claim in a round reads or grades its evidence.
 
 ## Other rules
 - A claim with no evidence is `unproven`. Moderators never see it, or the rank of any claim, though
   the public results do show its name.
-- Staff may claim names too, but nobody grades their own claim. Any moderator may change a grade
-  until the round is closed. An admin can't change an admin's role.
+- Staff may claim names too, and that round's evidence then stays shut to them even after it closes.
+  Any other moderator may change a grade until closing. An admin can't change an admin's role.
 - A publisher may claim two names that look alike, and gets at most one: the one with the better
   grade, or else the one that they ranked higher. But the better graded one drops out, like any other
   claim, if enough of their higher choices to fill their quota have no stronger rival.

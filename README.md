@@ -50,6 +50,10 @@ Ann gets `left-pad`, and is told that `lodash` blocked her first choice and her 
 | `POST /rounds/:id/close` | admin | Settles the round, once the deadline has passed and all evidence is graded |
 | `GET /rounds/:id/results` | anyone | Each tangle of claimed lookalikes, with its `names` and `awards` |
 
+Staff who have any claim in a round, even one with no evidence, get 403 `has_claims` from its
+evidence routes, so a round needs a moderator who stays out of it. Withdrawing before the deadline
+lifts that. An admin with claims may still close the round.
+
 An outcome's `type` is `awarded`, `existing_name` (with that `name`), `quota_full`, or `rival`, with
 the winning `name`, its `publisher`, and whether it was `decided_by` `evidence`, `lot` or, against
 your own claim, `preference`. A list is `{items, next}`, and takes `?limit=` and `?from=NEXT`. A
@@ -87,7 +91,7 @@ also checked at every change, in src/rules.stet.
   close early, and never changes its result.
 - Only its publisher changes a claim, and never after closing, or over five minutes after the
   deadline, which is how long a list may wait to be saved. Between the deadline and closing, it may
-  be graded by a moderator who isn't its publisher.
+  be graded by a moderator who has no claim in that round.
 
 **Proved of what a publisher is told,** from the list that they file to the list that they get back:
 - The route that takes their list saves it only if it arrived before the deadline.
@@ -103,6 +107,7 @@ also checked at every change, in src/rules.stet.
 **Proved of secrets:**
 - A stored claim is opened only for its publisher, to check a change, or given a moderator's role
   and a round that's past its deadline or closed.
+- The right to read or grade a round's evidence is given only for a member with no claim in it.
 - When a moderator looks up or grades a claim, neither the answer nor a refusal depends on any rank,
   or on whether a claim with no evidence exists.
 - The public results name a publisher only beside a name that they won. Reading them doesn't depend

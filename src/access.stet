@@ -62,7 +62,12 @@ pub fn admit_grader(state: State, id: Str, moderator: Str, role: Int, now: Momen
     every name: Text { state.claims.row((id, moderator, name)) is none }
   }
 
-  Grader { unsealed: unseal(state, id, role, now) }
+  unsealed = unseal(state, id, role, now)
+  if state.has_claims(id, moderator) {
+    fail error.forbidden("staff with claims in a round can't see its evidence", "has_claims")
+  }
+
+  Grader { unsealed }
 }
 
 // All that a moderator is told of a claim. Its rank has no bearing on its evidence.
@@ -74,22 +79,10 @@ pub fn Grader.read_evidence(self, state: State, publisher: Str, name: Str) -> Su
   Submission { evidence: try filed.evidence, review: filed.review }
 }
 
-pub fn Grader.set_review(
-  self,
-  edit state: State,
-  publisher: Str,
-  name: Str,
-  take review: Review,
-) {
+pub fn Grader.set_review(self, edit state: State, publisher: Str, name: Str, take review: Review) {
   var filed = error.found(@unsealed.read(state, publisher, name))
   if filed.evidence is none { fail error.not_found() }
 
   filed.review = review
   state.claims.put((@unsealed.round, publisher, name), Private(publisher, filed))
-}
-
-pub fn permit_grading(moderator: Str, publisher: Str) {
-  if moderator == publisher {
-    fail error.forbidden("nobody grades their own claim", "own_claim")
-  }
 }

@@ -57,7 +57,7 @@ fn list(
 
 data NewGrade is Json { grade: Grade }
 
-// Any moderator may correct a grade until the round is closed.
+// Any grader may correct a grade until the round is closed.
 fn grade(
   moderator: Moderator,
   request: Request,
@@ -69,7 +69,6 @@ fn grade(
   caught_up = Inbox.caught_up_to()
   database.write(request, moderator.caller, (state, tx) => {
     grader = access.admit_grader(state, id, tx.user_id, tx.role, min(caught_up, tx.now))
-    access.permit_grading(tx.user_id, publisher)
     state.round(id).require_not_closed()
     review = Review { grade: new.grade, moderator: tx.user_id }
     grader.set_review(edit state, publisher, name, review)

@@ -227,9 +227,9 @@ test "only an admin appoints a moderator, who can't grade their own claim" {
     expect set_role(admin, "nobody", "moderator").status() == 404
 
     wait(1h)
-    expect grade_next(mo, round, "strong").text_at("error") == "own_claim"
+    expect refusal(grade_claim(mo, round, "mo", "vue", "strong")) == "403 has_claims"
     _ = set_role(admin, "mo", "publisher")
-    expect mo.get("{round}/evidence").status() == 403
+    expect refusal(mo.get("{round}/evidence")) == "403 forbidden"
   })
 }
 
