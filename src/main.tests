@@ -312,6 +312,54 @@ test "closing awards the names, and tells each loser what blocked them" {
   })
 }
 
+// Takes Ann's list and Bo's through a round, and returns what each of their claims is told.
+fn told_in_round(quota: Int, anns: [Str], bos: [Str]) -> List<Text> {
+  (admin, ann, bo) = (log_in("root"), sign_up("ann"), sign_up("bo"))
+  round = open_round(admin, ["left-pad", "leftpad", "vue", "bac", "abc", "acb"], quota)
+  _ = file_claims(ann, round, anns)
+  _ = file_claims(bo, round, bos)
+  wait(1h)
+  grade_all(admin, round)
+  _ = close_round(admin, round)
+  [ann, bo].flat_map(publisher => {
+    filed = publisher.get("{round}/claims")
+    List.filled_by(filed.int_at("claims.size"), at => {
+      field = "claims.{at}.outcome"
+      if filed.text_at("{field}.type") != "rival" { return filed.text_at("{field}.type") }
+      whose = if filed.text_at("{field}.publisher") == id_of("ann") { "ann" } else { "bo" }
+      "{whose}'s {filed.text_at("{field}.name")}, by {filed.text_at("{field}.decided_by")}"
+    })
+  })
+}
+
+test "a lone publisher gets her first choice, and not its better graded lookalike" {
+  with_server(() => {
+    expect told_in_round(2, ["left-pad", "leftpad: strong"], [])
+      == ["awarded", "ann's left-pad, by preference"]
+  })
+}
+
+test "a rival who comes between a publisher's lookalikes makes a circle, which evidence wins" {
+  with_server(() => {
+    expect told_in_round(1, ["left-pad", "leftpad: strong"], ["left-pad: moderate"])
+      == ["ann's leftpad, by evidence", "awarded", "ann's leftpad, by evidence"]
+  })
+}
+
+test "there's no circle once that rival has dropped out" {
+  with_server(() => {
+    expect told_in_round(1, ["left-pad", "leftpad: strong"], ["vue", "left-pad: moderate"])
+      == ["awarded", "ann's left-pad, by preference", "awarded", "quota_full"]
+  })
+}
+
+test "a claim that loses to its publisher's higher choice is nobody's rival" {
+  with_server(() => {
+    expect told_in_round(2, ["bac: weak", "abc: strong"], ["acb: moderate"])
+      == ["awarded", "ann's bac, by preference", "awarded"]
+  })
+}
+
 test "of several existing lookalikes, the first in ASCII order is blamed" {
   with_server(() => {
     (admin, ann) = (log_in("root"), sign_up("ann"))
