@@ -13,7 +13,7 @@ import ./clients {
   admin_settings, change_registry, file_claims, grade_next, grade_all, close_round, outcomes, id_of,
   set_role, log_in, open_round, sign_up, try_to_open, appoint, grade_claim, refusal,
 }
-import ./plain { beats, chained, clash, play }
+import ./plain { Model, chained, clash, is_preferred, play }
 
 with scenarios
 
@@ -526,20 +526,20 @@ test "the public result shows each tangle and its winners, and no loser" {
   })
 }
 
-// What a bid's publisher should be told, given the winners from the strongest down.
-fn expected_outcome(bid: Bid, won: [Bid], existing: [Text]) -> Text {
+// What a bid's publisher should be told.
+fn expected_outcome(bid: Bid, model: Model, existing: [Text]) -> Text {
   if existing.sorted().first_where(name => clash(name, bid.name)) is some(name) {
     return json.object().put("type", "existing_name").put("name", name).finish()
   }
 
-  if won.has(bid) { return `{"type":"awarded"}` }
-  rival = won.first_where(other => beats(other, bid)) else return `{"type":"quota_full"}`
-  on_a_tie = if rival.publisher == bid.publisher { "preference" } else { "lot" }
+  if model.won.has(bid) { return `{"type":"awarded"}` }
+  rival = model.blocker(bid) else return `{"type":"quota_full"}`
+  by_strength = if rival.tier < bid.tier { "evidence" } else { "lot" }
   json.object()
     .put("type", "rival")
     .put("name", rival.name)
     .put("publisher", rival.publisher)
-    .put("decided_by", if rival.tier < bid.tier { "evidence" } else { on_a_tie })
+    .put("decided_by", if is_preferred(rival, bid) { "preference" } else { by_strength })
     .finish()
 }
 
@@ -587,19 +587,19 @@ test "two overlapping rounds tell everyone just what the plain model does" (seed
       }
 
       free = bids.filter(bid => not existing.any(name => clash(name, bid.name)))
-      won = play(free, quotas[number], Map()).won.sorted()
+      model = play(free, quotas[number], Map())
       for person in people {
         (told, publisher) = (person.get("{round}/claims"), id_of(person.name))
         own = bids.filter(bid => bid.publisher == publisher)
         expect told.int_at("claims.size") == own.size
         for bid in own {
           expect told.text_at("claims.{bid.rank}.name") == bid.name
-          expect told.json_at("claims.{bid.rank}.outcome") == expected_outcome(bid, won, existing)
+          expect told.json_at("claims.{bid.rank}.outcome") == expected_outcome(bid, model, existing)
         }
       }
 
-      expect_published(round, bids, won)
-      existing.extend(won.map(bid => bid.name))
+      expect_published(round, bids, model.won)
+      existing.extend(model.won.map(bid => bid.name))
       for name in chained {
         expect anonymous().get("/names/{name}").json_at("exists") == "{existing.has(name)}"
       }

@@ -40,13 +40,13 @@ spec fn is_decided_by(
 ) -> Bool {
   their_grade = theirs.grade() else return false
   our_grade = ours.grade() else return false
+  is_preferred = rival.publisher == publisher and theirs.rank < ours.rank
   match rival.decided_by {
-    :evidence => their_grade.tier < our_grade.tier
+    :evidence => their_grade.tier < our_grade.tier and not is_preferred
     :lot => their_grade == our_grade
       and rival.publisher != publisher
       and round.lot(rival.publisher) <= round.lot(publisher)
-    :preference =>
-      their_grade == our_grade and rival.publisher == publisher and theirs.rank < ours.rank
+    :preference => is_preferred
   }
 }
 

@@ -19,7 +19,15 @@ pub fn clash(a: Str, b: Str) -> Bool {
   letters == wanted
 }
 
-pub fn beats(bid: Bid, other: Bid) -> Bool { bid < other and clash(bid.name, other.name) }
+pub fn beats(bid: Bid, other: Bid) -> Bool {
+  is_ahead = if bid.publisher == other.publisher { bid.rank < other.rank } else { bid < other }
+  is_ahead and clash(bid.name, other.name)
+}
+
+// Whether this bid would knock out that higher choice of its own publisher, if it won a circle.
+pub fn could_displace(bid: Bid, higher: Bid) -> Bool {
+  is_preferred(higher, bid) and bid < higher and clash(bid.name, higher.name)
+}
 
 pub fn is_preferred(bid: Bid, other: Bid) -> Bool {
   bid.publisher == other.publisher and bid.rank < other.rank
@@ -27,37 +35,74 @@ pub fn is_preferred(bid: Bid, other: Bid) -> Bool {
 
 // The steps at the top of preferences.stet, one bid at a time, with no queues and no list of whom
 // to look at again. `left` goes from the strongest to the weakest.
-pub data Model { quota: Size, left: List<Bid>, won: List<Bid> = [], has_met_circle: Bool = false }
+pub data Model {
+  quota: Size,
+  left: List<Bid>,
+  won: List<Bid> = [],
+  knockouts: List<(Bid, Bid)> = [],  // each winner, with each bid that was left until it won
+  has_met_circle: Bool = false,
+}
 
 fn Model.leads(self, bid: Bid) -> Bool { not @left.any(other => beats(other, bid)) }
 
 fn Model.room(self, bid: Bid) -> Int { @quota - @won.count(it => it.publisher == bid.publisher) }
 
 fn Model.is_surplus(self, bid: Bid) -> Bool {
-  @left.count(other => is_preferred(other, bid) and @leads(other)) >= @room(bid)
+  above = @left.filter(other => is_preferred(other, bid))
+  above.count(other => @leads(other) and not shares_a_place(other, above)) >= @room(bid)
+}
+
+// Whether one of these could displace both this bid and a higher one.
+fn shares_a_place(bid: Bid, own: [Bid]) -> Bool {
+  own.any(lower => {
+    could_displace(lower, bid) and own.any(it => is_preferred(it, bid) and could_displace(lower, it))
+  })
 }
 
 fn Model.is_sure(self, bid: Bid) -> Bool {
   @leads(bid) and @left.count(other => is_preferred(other, bid)) < @room(bid)
 }
 
-// The circle that the strongest bid is in, or is waiting for.
-fn Model.circle(self) -> List<Bid> {
-  var path: List<Bid> = [@left[0]]
-  loop {
-    bid = path[path.size - 1]
-    next = @left.first_where(other => beats(other, bid))
-      else @left.filter(it => is_preferred(it, bid) and not @leads(it)).min_by(it => it.rank)
-      else panic("a bid that waits for nothing is sure")
-
-    if path.find(next) is some(at) { return copy path[at..] }
-    path.push(next)
+fn Model.awaited(self, bid: Bid) -> List<Bid> {
+  ahead = @left.filter(other => beats(other, bid))
+  if ahead.first() is some(strongest) {
+    return if strongest < bid { [strongest] } else { ahead.sorted_by(it => it.rank) }
   }
+
+  higher = @left.filter(it => is_preferred(it, bid) and not @leads(it))
+  [higher.min_by(it => it.rank) else panic("a bid that waits for nothing is sure")]
+}
+
+// This bid and all that it's waiting for, however indirectly, depth first.
+fn Model.reached(self, bid: Bid) -> List<Bid> {
+  var found = List<Bid>(), to_visit: List<Bid> = [bid]
+  while to_visit.pop() is some(next) {
+    if found.has(next) { continue }
+    found.push(next)
+    to_visit.extend(@awaited(next).reversed())
+  }
+
+  found
+}
+
+// The first circle that the strongest bid is in, or is waiting for, and that waits for no other.
+fn Model.circle(self) -> List<Bid> {
+  member = @reached(@left[0]).first_where(bid => @reached(bid).all(it => @reached(it).has(bid)))
+  @reached(member else panic("waiting ends in a circle"))
 }
 
 fn Model.award(edit self, bid: Bid) {
   @won.push(bid)
+  for other in @left {
+    if other != bid and clash(other.name, bid.name) { @knockouts.push((bid, other)) }
+  }
+
   @left.retain(other => not clash(other.name, bid.name))
+}
+
+// The award that a losing bid should be told of, if any is in its way.
+pub fn Model.blocker(self, bid: Bid) -> Bid? {
+  @won.filter(other => beats(other, bid) or @knockouts.has((other, bid))).min()
 }
 
 pub fn play(bids: [Bid], quota: Size, taken: Taken) -> Model {

@@ -1,6 +1,6 @@
 // Crowded random rounds, set against plain models that share no code with the settlement.
 import random
-import ./plain { beats, chained, clash, is_preferred, play }
+import ./plain { beats, chained, clash, could_displace, is_preferred, play }
 import ./settlement { Decision, Taken }
 
 type Quota = Size where 1 <= it <= 3
@@ -29,21 +29,40 @@ fn random_taken(seed: u64) -> Taken {
   if seed % 2 == 0 { Map() } else { Map.of_pairs([("abdc", "abd.c")]) }
 }
 
-test "no bid loses without cause, or for a cause that isn't so" (seed: u64, quota: Quota) {
-  bids = random_bids(seed, chained, 4)
-  taken = random_taken(seed)
+fn expect_true_reasons(bids: [Bid], quota: Size, taken: Taken) {
   decisions = settlement.settle(bids, quota, taken)
   won = winners(decisions)
   for Decision { bid, verdict } in decisions {
-    rival = won.first_where(other => other < bid and clash(other.name, bid.name))
+    rival = won.first_where(other => beats(other, bid))
     held = won.count(other => other.publisher == bid.publisher)
     match verdict {
       :awarded => expect rival is none and held <= quota and not taken.has(bid.name)
       :existing_name(name) => expect (bid.name, name) == ("abdc", "abd.c")
-      :rival(at) => expect rival == some(decisions[at].bid)
+      :rival(at) => {
+        blamed = decisions[at].bid
+        expect won.first_where(it => beats(it, bid) or it == blamed) == some(blamed)
+        expect beats(blamed, bid) or (could_displace(blamed, bid) and waits_for(bid, blamed, bids))
+      }
       :quota_full => expect rival is none and held == quota
     }
   }
+}
+
+test "no bid loses without cause, or for a cause that isn't so" (seed: u64, quota: Quota) {
+  expect_true_reasons(random_bids(seed, chained, 4), quota, random_taken(seed))
+}
+
+test "a lone publisher gets what they'd pick from their list, whatever the grades" (
+  seed: u64,
+  quota: Quota,
+) {
+  bids = random_bids(seed, chained, 4, longest_list: 10).filter(bid => bid.publisher == "p0")
+  var picked = List<Bid>()
+  for bid in bids {
+    if picked.size < quota and not picked.any(it => clash(it.name, bid.name)) { picked.push(bid) }
+  }
+
+  expect winners(settlement.settle(bids, quota, Map())) == picked.sorted()
 }
 
 test "with equal evidence, publishers take turns by lot" (seed: u64, quota: Quota) {
@@ -83,29 +102,37 @@ test "other people's unrelated claims change nothing" (seed: u64, other_seed: u6
   expect together.filter(bid => bids.has(bid)) == winners(settlement.settle(bids, quota, Map()))
 }
 
-test "with chains and mixed grades, the winners are the plain model's" (seed: u64, quota: Quota) {
-  (bids, taken) = (random_bids(seed, chained, 4), random_taken(seed))
-  expect winners(settlement.settle(bids, quota, taken)) == play(bids, quota, taken).won.sorted()
+fn expect_as_modeled(bids: [Bid], quota: Size, taken: Taken) {
+  (decisions, model) = (settlement.settle(bids, quota, taken), play(bids, quota, taken))
+  expect winners(decisions) == model.won.sorted()
+  for Decision { bid, verdict } in decisions {
+    if verdict is :rival(at) { expect model.blocker(bid) == some(decisions[at].bid) }
+    if verdict is :quota_full { expect model.blocker(bid) is none }
+  }
+}
+
+test "with chains and mixed grades, the verdicts are the plain model's" (seed: u64, quota: Quota) {
+  expect_as_modeled(random_bids(seed, chained, 4), quota, random_taken(seed))
 }
 
 test "so are those of long lists with a large quota" {
   set_time_limit(120s)
   (seed, quota) = (each(0..8), each(4, 7, 10))
   names = chained + unlike + chained.map(name => "{name}z") + chained.map(name => "z{name}")
-  bids = random_bids(u64(seed), names, 4, longest_list: 30)
-  expect winners(settlement.settle(bids, quota, Map())) == play(bids, quota, Map()).won.sorted()
+  expect_as_modeled(random_bids(u64(seed), names, 4, longest_list: 30), quota, Map())
 }
 
 // The rest is about the harm, and doesn't look at how the settlement works. A bid is passed over if
-// it lost to no stronger award, while its publisher was given something that they wanted less.
+// no award beats it, while its publisher was given something that they wanted less.
 fn is_passed_over(bid: Bid, won: [Bid]) -> Bool {
   not won.has(bid)
     and not won.any(other => beats(other, bid))
     and won.any(other => is_preferred(bid, other))
 }
 
-// Whether stronger rivals and higher choices lead from this bid back to it.
-fn is_in_circle(bid: Bid, bids: [Bid]) -> Bool {
+// Whether stronger rivals and higher choices lead from this bid to that one. Nothing leads straight
+// to its publisher's lower choices, so a way to one of those, or back to itself, is a circle.
+fn waits_for(bid: Bid, other: Bid, bids: [Bid]) -> Bool {
   var reached = List<Bid>(), to_visit: List<Bid> = [bid]
   while to_visit.pop() is some(from) {
     ahead = bids.filter(it => (beats(it, from) or is_preferred(it, from)) and not reached.has(it))
@@ -113,15 +140,16 @@ fn is_in_circle(bid: Bid, bids: [Bid]) -> Bool {
     to_visit.extend(ahead)
   }
 
-  reached.has(bid)
+  reached.has(other)
 }
 
-// Every result in which each bid wins unless a stronger award or enough higher choices keep it out.
+// Every result in which each bid wins unless it's beaten, or enough higher choices keep it out.
 fn fair_results(bids: [Bid], quota: Size) -> List<List<Bid>> {
   var results: List<List<Bid>> = [[]]
   for bid in bids.sorted() {
     fits = results.filter(won => {
-      won.count(it => it.publisher == bid.publisher) < quota and not won.any(it => beats(it, bid))
+      won.count(it => it.publisher == bid.publisher) < quota
+        and not won.any(it => clash(it.name, bid.name))
     })
 
     results.extend(fits.map(won => won + [bid]))
@@ -137,7 +165,7 @@ test "a choice is only passed over for one that's in a circle" (seed: u64, quota
   bids = random_bids(seed, chained, 4)
   won = winners(settlement.settle(bids, quota, Map()))
   expect bids.filter(bid => is_passed_over(bid, won)).all(bid => {
-    won.any(lower => is_preferred(bid, lower) and is_in_circle(lower, bids))
+    won.any(lower => is_preferred(bid, lower) and waits_for(lower, lower, bids))
   })
 }
 
