@@ -5,14 +5,6 @@
   many accounts has many quotas and many lots. One address can also file 15,000 pieces of junk
   evidence in seconds, and the round can't close until each is graded, one request at a time. No
   route bans an account. The alternative is that only accounts that the registry vouches for may claim.
-- **Evidence or preference, when both can't be honored?** Say that Ann may have one name, and wants
-  `a` (weak evidence) more than `b` (strong), while Bo's middling `c` looks like both. Giving Ann `a`
-  wrongs Bo, and giving Bo `c` wrongs Ann. Evidence wins here, so Ann gets `b`. Any circle of
-  claims that wait for each other is broken that way, with no search for a kinder result. So a
-  publisher's quota is sometimes filled by a lower choice even though some other result would have
-  wronged nobody. The choice that's passed over may even be one that nobody else claimed. It needs no
-  rival at all: if Ann ranks `ab` (weak) above `a-b` (strong), she gets `a-b`. Nobody ever loses to a
-  weaker claim while they have room.
 - **What if the registry gains a lookalike of an awarded name?** The import is refused, to keep rule
   1. The service then doesn't know that name, and a later round may award a lookalike of it. The
   alternative is to take such imports, so that rule 1 holds only at the moment of each award.
@@ -28,12 +20,12 @@
 2. No publisher gets more names in a round than its quota.
 3. When I sent my claims makes no difference, as long as it was before the deadline.
 4. If I lose, I'm told the true reason: an existing name, a stronger claim that really was awarded,
-   or my own full quota. A rival who dropped out doesn't block me, and nor does a name that merely
-   resembles the same third name as mine.
+   a higher choice of mine that was, or my own full quota. A rival who dropped out doesn't block me,
+   and nor does a name that merely resembles the same third name as mine.
 5. Nobody else sees my claims before the deadline, and nobody but me ever changes them.
 6. No user can know or steer the lot before the round is closed, and a result never changes.
-7. If no existing name or stronger award blocks a choice of mine, I'm not given a lower one in its
-   place, unless one of those lower choices won in a circle, as above.
+7. Outside a circle, my own lower choice never blocks my higher one. If nothing else blocks a choice
+   of mine, I'm not given a lower one in its place, unless one of those won in a circle.
 8. Nobody who has a claim in a round reads or grades its evidence.
 
 ## Other rules
@@ -41,11 +33,12 @@
   the public results do show its name.
 - Staff may claim names too, and that round's evidence then stays shut to them even after it closes.
   Any other moderator may change a grade until closing. An admin can't change an admin's role.
-- A publisher may claim two names that look alike, and gets at most one: the one with the better
-  grade, or else the one that they ranked higher. But the better graded one drops out, like any other
-  claim, if enough of their higher choices to fill their quota have no stronger rival.
+- A circle goes to its strongest claim, with no search for a kinder result. Its winner may fill a
+  quota in place of a higher choice that nobody else claimed. It isn't broken while a higher
+  lookalike that its winner would displace is only waiting for some other circle.
 - If several things block a claim, the one that's named is an existing name (the first in ASCII
-  order), or else the strongest rival, or else the quota.
+  order), or else the strongest award, or else the quota. A publisher's own lower choice is only
+  named if it displaced the claim in a circle, and not if it won once the claim was out.
 - Results name the winners, and show which names were claimed. Who lost is never made public.
 - A list meets the deadline if all of it has reached the server by then, even if it waits to be saved,
   which it may for up to five minutes. Until it's saved, grading and closing get `too_early`.

@@ -56,7 +56,7 @@ lifts that. An admin with claims may still close the round.
 
 An outcome's `type` is `awarded`, `existing_name` (with that `name`), `quota_full`, or `rival`, with
 the winning `name`, its `publisher`, and whether it was `decided_by` `evidence`, `lot` or, against
-your own claim, `preference`. A list is `{items, next}`, and takes `?limit=` and `?from=NEXT`. A
+a higher choice of your own, `preference`. A list is `{items, next}`, and takes `?limit=` and `?from=NEXT`. A
 refusal is `{error, message, field?}`. `GET /healthz` says whether the server is up.
 
 A name has up to 64 ASCII letters, digits and `-_.`, with no separator at either end. A round or an
@@ -72,10 +72,14 @@ makes them so. `bac` and `acb` are each confusable with `abc`, but not with each
 lower lot. A lot is the SHA-256 of the text `SEED:PUBLISHER_ID`, in hex. The seed's own SHA-256 is
 published when the round opens, and the seed when it closes, so anyone can check a draw.
 
-**Claims drop out** if they look like an existing name or a stronger claim that has won, or if their
-publisher is sure to fill their quota with names that they ranked higher. A claim that drops out
-blocks nobody, so those behind it are revived. If claims end up waiting for each other in a circle,
-the strongest in the circle wins, and uses up a place in its publisher's quota. NOTES.md says what
+**Between a publisher's own lookalikes, rank decides,** whatever the grades. The lower waits until
+the higher wins or drops out. Against other publishers, each keeps its own grade.
+
+**Claims drop out** if they look like an existing name, a stronger rival that has won, or a higher
+choice of their publisher's that has, or if their publisher is sure to fill their quota with names
+that they ranked higher. A claim that drops out blocks nobody, so those behind it are revived. If
+claims end up waiting for each other in a circle, the strongest in the circle wins, and uses up a
+place in its publisher's quota. Only then can a lower choice block a higher one. NOTES.md says what
 that can cost.
 
 ## What's proved, and what isn't
@@ -99,8 +103,8 @@ also checked at every change, in src/rules.stet.
 - Closing gives every claim an outcome, which is `awarded` just if they were given the name.
 - An existing name that's blamed was in the registry, and is confusable with theirs.
 - A rival that's blamed was awarded in this round, to the publisher who is named, and is confusable.
-  It had a better grade if `decided_by` is `evidence`. Otherwise it had the same grade, and a lot
-  that's no higher (`lot`) or a higher place in their own list (`preference`).
+  `decided_by` is `preference` just if it was higher in their own list. Otherwise it had a better
+  grade (`evidence`), or was someone else's, with the same grade and a lot that's no higher (`lot`).
 - The settlement goes by each claim's name, publisher, rank, grade and lot, and the order in which
   it's given them makes no difference.
 
@@ -121,9 +125,10 @@ full does have that many awards, and each publisher's ranks have no gaps.
 **Only tested:**
 - Which characters are ignored or count as alike. The proofs take that table as given, and so too
   the order of the grades, that no evidence means `unproven`, and how a lot is worked out.
-- Which of a publisher's claims give way to their quota, and so which claims are revived. The proofs
-  allow any choice. Crowded random rounds, with chains and mixed grades, have to match a plain model
-  exactly, and to pass over a higher choice only for one that's in a circle.
+- Which of a publisher's claims give way to their quota or to their own lookalikes, and so which
+  claims are revived. The proofs allow any choice. Crowded random rounds, with chains and mixed
+  grades, have to match a plain model exactly, and to pass over or block a higher choice only for
+  one that's in a circle.
 - Which blocker is named if there are several, how names are grouped into tangles, and that the
   results leave out no award. Random rounds on the whole server are compared with that model.
 - The rest of secrecy, such as the pages and counts of evidence, and the other routes. The same

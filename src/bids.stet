@@ -8,9 +8,9 @@ pub table Grade | tier: Size {
   unproven      | 4
 }
 
-// Bids compare by their fields in this order, and the lesser is the stronger. A publisher has one
-// lot for a whole round, so `rank` only decides between two of their own bids. Nothing here says
-// when the claim was sent.
+// Bids compare by their fields in this order, and the lesser is the stronger. Between one
+// publisher's lookalikes, strength only counts in a circle. Nothing here says when the claim was
+// sent.
 pub data Bid {
   tier: Size,  // of its grade
   lot: Text,
@@ -20,3 +20,7 @@ pub data Bid {
 }
 
 pub Bid is Ordered
+
+pub fn Bid.is_preferred_to(self, other: Bid) -> Bool {
+  @publisher == other.publisher and @rank < other.rank
+}

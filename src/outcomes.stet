@@ -116,11 +116,11 @@ fn outcome_of(decision: Decision, decisions: [Decision]) -> Outcome {
 }
 
 fn decider(winner: Bid, loser: Bid) -> Decider {
-  if winner.tier != loser.tier {
-    :evidence
-  } else if winner.publisher != loser.publisher {
-    :lot
-  } else {
+  if winner.is_preferred_to(loser) {
     :preference
+  } else if winner.tier != loser.tier {
+    :evidence
+  } else {
+    :lot
   }
 }

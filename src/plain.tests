@@ -55,7 +55,8 @@ fn Model.is_surplus(self, bid: Bid) -> Bool {
 // Whether one of these could displace both this bid and a higher one.
 fn shares_a_place(bid: Bid, own: [Bid]) -> Bool {
   own.any(lower => {
-    could_displace(lower, bid) and own.any(it => is_preferred(it, bid) and could_displace(lower, it))
+    could_displace(lower, bid)
+      and own.any(it => is_preferred(it, bid) and could_displace(lower, it))
   })
 }
 

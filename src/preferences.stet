@@ -1,18 +1,27 @@
-// Works out which bids give way to others of the same publisher, whose quota can't hold them all.
+// Works out which bids win, given that some give way to others of the same publisher: those that
+// the quota can't hold, and those that look like a higher choice.
 //
-// A bid leads once no stronger bid that it can be confused with is left. From then on, only its own
-// publisher's quota can stop it. These steps are repeated, and none is ever undone:
+// A bid leads once no lookalike is left ahead of it. Another publisher's is ahead if it's stronger,
+// and its own publisher's if it's ranked higher. These steps are repeated, and none is ever undone:
 // 1. A publisher who leads on enough names to fill their quota gives up all that they ranked lower.
-// 2. A leading bid wins if the quota has room for it and for all that are left above it. Its rivals
-//    are then blocked.
+// 2. A leading bid wins if the quota has room for it and for all that are left above it. Its
+//    lookalikes then lose.
 // 3. If neither applies, some bids are waiting for each other in a circle, whose strongest wins.
-// A bid that's given up or blocked is nobody's rival any more, so those behind it may then lead.
+//    Only here can a bid displace a higher choice of its own publisher.
+// A bid that's given up or has lost is nobody's rival any more, so those behind it may then lead.
 //
 // Nothing here is proved. settlement.stet makes the awards, and is safe whatever this proposes.
 import ./bids { Bid }
 import ./links { Links }
 
-pub type Fate = undecided | won | blocked | given_up
+pub type Fate =
+  | undecided
+  | won
+  | blocked        // by an existing name
+  | lost_to(Size)  // the position of the winner that knocked it out
+  | given_up
+
+fn Fate.is_out(self) -> Bool { self is :blocked | :lost_to(_) | :given_up }
 
 // `bids` go from the strongest to the weakest, and `fates` says which are blocked from the start.
 pub fn resolve(bids: [Bid], links: Links, quota: Size, take fates: List<Fate>) -> List<Fate> {
@@ -38,7 +47,11 @@ type Contest {
   // Each publisher's bids, from their first choice down.
   choices: List<List<Size>>,
 
-  // Each node's bids, from the weakest up. The last one is never blocked or given up.
+  // For each bid, the choices above it that it can be confused with, from the first down.
+  higher_lookalikes: List<List<Size>>,
+
+  // Each node's bids, from the weakest up. The last one is never out, and nor is the last that has
+  // a different publisher from that one.
   queues: List<List<Size>>,
 
   // The publishers for whom steps 1 and 2 may have something to do.
@@ -56,13 +69,19 @@ fn Contest.new(bids: [Bid], links: Links, quota: Size, take fates: List<Fate>) -
 
   var choices = by_publisher.values(), pending = Set<Size>()
   var publisher_of: List<Size> = List.filled(bids.size, 0)
+  var higher_lookalikes = List.filled(bids.size, List<Size>())
   for publisher, edit own in choices {
     own.sort_by(at => bids[at].rank)
-    for at in own { publisher_of[at] = publisher }
+    for place, at in own {
+      publisher_of[at] = publisher
+      near = links.neighbors[links.node_of[at]]
+      higher_lookalikes[at] = own[..place].filter(higher => near.has(links.node_of[higher]))
+    }
+
     pending.add(publisher)
   }
 
-  Contest { links, quota, fates, publisher_of, choices, queues, pending }
+  Contest { links, quota, fates, publisher_of, choices, higher_lookalikes, queues, pending }
 }
 
 fn Contest.review_pending(edit self) {
@@ -74,27 +93,36 @@ fn Contest.review_pending(edit self) {
 // Takes steps 1 and 2 for one publisher.
 fn Contest.review(edit self, publisher: Size) {
   room = @quota - @choices[publisher].count(bid => @fates[bid] is :won)
-  var leading = 0, waiting = 0
+
+  // Each of the `sure` bids stands for one more award, however any circle ends.
+  var sure = List<Size>(), left = 0
   for bid in copy @choices[publisher] {
     if @fates[bid] is not :undecided { continue }
-    if leading == room {
+    left += 1
+    if sure.size == room {
       @drop(bid, :given_up)
     } else if @leads(bid) {
-      leading += 1
-      if leading + waiting <= room { @award(bid) }
+      sure.push(bid)
+      if left <= room { @award(bid) }
     } else {
-      waiting += 1
+      // If this bid won a circle, it would fill one place for all of the choices that it displaced.
+      at_risk = @higher_lookalikes[bid].filter(it => it > bid and @fates[it] is :undecided)
+      sure.retain(it => not (at_risk.has(it) and it != at_risk[0]))
     }
   }
 }
 
-fn Contest.leads(self, bid: Size) -> Bool { @strongest_near(bid) == bid }
+fn Contest.leads(self, bid: Size) -> Bool {
+  @higher_lookalikes[bid].all(it => @fates[it].is_out()) and @strongest_near(bid) == bid
+}
 
-// Returns the strongest that's left of this bid and its rivals.
+// Returns the strongest that's left of this bid and other publishers' lookalikes of it.
 fn Contest.strongest_near(self, bid: Size) -> Size {
   var strongest = bid
   for node in @links.neighbors[@links.node_of[bid]] {
-    if @queues[node].last() is some(rival) { strongest = min(strongest, rival) }
+    if @queues[node].last_where(it => @publisher_of[it] != @publisher_of[bid]) is some(rival) {
+      strongest = min(strongest, rival)
+    }
   }
 
   strongest
@@ -105,7 +133,7 @@ fn Contest.award(edit self, bid: Size) {
   @pending.add(@publisher_of[bid])
   for node in copy @links.neighbors[@links.node_of[bid]] {
     for rival in copy @queues[node] {
-      if @fates[rival] is :undecided { @drop(rival, :blocked) }
+      if @fates[rival] is :undecided { @drop(rival, :lost_to(bid)) }
     }
   }
 }
@@ -114,34 +142,56 @@ fn Contest.drop(edit self, bid: Size, fate: Fate) {
   @fates[bid] = fate
   @pending.add(@publisher_of[bid])
   node = @links.node_of[bid]
-  if @queues[node].last() != some(bid) { return }
-
-  while @queues[node].last() is some(next) and @fates[next] is :blocked | :given_up {
-    _ = @queues[node].pop()
+  edit queue = @queues[node]
+  size_before = queue.size
+  while queue.last() is some(next) and @fates[next].is_out() { _ = queue.pop() }
+  while queue.last() is some(first)
+      and queue.find_last_where(it => @publisher_of[it] != @publisher_of[first]) is some(at)
+      and @fates[queue[at]].is_out() {
+    _ = queue.remove(at)
   }
 
-  // Any bid that this one held back gets another look.
+  if queue.size == size_before { return }
+
+  // Any bid that this one held back gets another look. Its publisher heads its own queue by now.
   for near in @links.neighbors[node] {
     if @queues[near].last() is some(revived) { @pending.add(@publisher_of[revived]) }
   }
 }
 
-// Follows what `start` is waiting for until that comes round in a circle. The strongest bid in the
-// circle leads, or it would be waiting for a stronger one. `start` itself may be outside it, and
-// then keeps its chance to give way to a name that its publisher prefers.
+// Follows what `start` is waiting for, depth first, to a circle that waits for nothing outside it.
+// Its strongest bid has no stronger one ahead of it, or that would be in the circle too. `start`
+// itself may be outside it, and then keeps its chance to give way to a name that its publisher
+// prefers.
 fn Contest.strongest_in_circle(self, start: Size) -> Size {
-  var steps = Map<Size, Size>(), bid = start
-  while not steps.has(bid) {
-    steps[bid] = steps.size
-    bid = @awaited_by(bid)
+  // The steps so far fall into runs, in each of which the bids all wait for each other.
+  var steps = Map<Size, Size>(), run_starts = List<Size>(), run_start: Size = 0
+  var to_follow: List<(Size, Size)> = [(0, start)]
+  while to_follow.pop() is some((from_step, bid)) and from_step >= run_start {
+    if steps.get(bid) is some(step) {
+      run_starts.truncate(run_starts.partition_point(it => it <= step))
+    } else {
+      step = steps.size
+      steps[bid] = step
+      run_starts.push(step)
+      to_follow.extend(@awaited_by(bid).reversed().map(next => (step, next)))
+    }
+
+    run_start = run_starts[run_starts.size - 1]
   }
 
-  steps.keys()[steps[bid]..].min() else panic("a circle has a bid in it")
+  steps.keys()[run_start..].min() else panic("a circle has a bid in it")
 }
 
-// An undecided bid waits for a stronger rival, or else for a higher choice that doesn't yet lead.
-fn Contest.awaited_by(self, bid: Size) -> Size {
-  if not @leads(bid) { return @strongest_near(bid) }
-  @choices[@publisher_of[bid]].first_where(own => @fates[own] is :undecided and not @leads(own))
-    else panic("a leading bid with nothing to wait for has won")
+// An undecided bid waits for the strongest that's ahead of it. If none is stronger than itself, it
+// waits for all that it would displace, or else for a higher choice that doesn't yet lead.
+fn Contest.awaited_by(self, bid: Size) -> List<Size> {
+  lookalikes = @higher_lookalikes[bid].filter(it => @fates[it] is :undecided)
+  strongest = min(@strongest_near(bid), lookalikes.min() else bid)
+  if strongest < bid { return [strongest] }
+  if not lookalikes.is_empty() { return lookalikes }
+
+  own = @choices[@publisher_of[bid]]
+  higher = own.first_where(it => @fates[it] is :undecided and not @leads(it))
+  [higher else panic("a leading bid with nothing to wait for has won")]
 }

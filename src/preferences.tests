@@ -122,6 +122,14 @@ test "so are those of long lists with a large quota" {
   expect_as_modeled(random_bids(u64(seed), names, 4, longest_list: 30), quota, Map())
 }
 
+// Everyone here may claim every name, so most lists have several lookalikes of their own.
+test "so are those of lists that are full of lookalikes, and all are true" (seed: u64) {
+  names = chained + ["a-bdc", "b-acd", "z"]
+  (bids, quota) = (random_bids(seed, names, 4, longest_list: names.size), 1 + Int(seed % 5))
+  expect_as_modeled(bids, quota, Map())
+  expect_true_reasons(bids, quota, Map())
+}
+
 // The rest is about the harm, and doesn't look at how the settlement works. A bid is passed over if
 // no award beats it, while its publisher was given something that they wanted less.
 fn is_passed_over(bid: Bid, won: [Bid]) -> Bool {

@@ -45,19 +45,22 @@ pub spec fn award_count(decisions: [Decision], publisher: Str) -> Int {
   decisions.count(decision => decision.verdict is :awarded and decision.bid.publisher == publisher)
 }
 
-// If a decision blames another name, that name really is in the way. A rival has to come earlier,
-// and so be stronger, and has to have won.
+// If a decision blames another name, that name really is in the way. A rival has to have won, and
+// to come earlier, and so be stronger, unless it's a higher choice of the same publisher.
 pub spec fn is_truly_blocked(decisions: [Decision], at: Int, taken: Taken) -> Bool {
   require 0 <= at < decisions.size
 
   match decisions[at].verdict {
     :existing_name(name) => taken.get(decisions[at].bid.name) == some(name)
-    :rival(rival) => rival < at and blocks(decisions[rival], decisions[at].bid.name)
+    :rival(rival) => rival < decisions.size
+      and blocks(decisions[rival], decisions[at].bid.name)
+      and (rival < at or decisions[rival].bid.is_preferred_to(decisions[at].bid))
     :awarded | :quota_full => true
   }
 }
 
-// Goes down the bids, and awards each one that nothing blocks and that wasn't given up.
+// Goes down the bids, and awards each proposed winner that nothing blocks. It then finds the
+// losers' rivals, which may have come after them.
 fn decide(bids: [Bid], links: Links, fates: [Fate], quota: Size, taken: Taken) -> List<Decision> {
   proved require links.describes(bids.map(bid => bid.name))
   claim result.size == bids.size and every at, decision in result { decision.bid == bids[at] }
@@ -70,14 +73,14 @@ fn decide(bids: [Bid], links: Links, fates: [Fate], quota: Size, taken: Taken) -
 
   var decisions = List<Decision>(), won = Map<Text, Int>()
 
-  // For each node, the first award that it can be confused with.
-  var blockers: List<Size?> = List.filled(links.neighbors.size, none)
+  // For each node, the awards that it can be confused with, from the strongest down.
+  var awards_near = List.filled(links.neighbors.size, List<Size>())
   for at, bid in bids {
     invariant decisions.size == at
       and every done, decision in decisions { decision.bid == bids[done] }
-    invariant blockers.size == links.neighbors.size
+    invariant awards_near.size == links.neighbors.size
     invariant every other in 0..bids.size {
-      is_blocker(blockers[links.node_of[other]], bids[other].name, decisions)
+      are_blockers(awards_near[links.node_of[other]], bids[other].name, decisions)
     }
 
     invariant awards_are_distinct(decisions, taken)
@@ -88,51 +91,59 @@ fn decide(bids: [Bid], links: Links, fates: [Fate], quota: Size, taken: Taken) -
     invariant every done in 0..at { is_truly_blocked(decisions, done, taken) }
 
     node = links.node_of[at]
+    is_free = awards_near[node].is_empty() and (won.get(bid.publisher) else 0) < quota
     verdict: Verdict = if taken.get(bid.name) is some(name) {
       :existing_name(name)
-    } else if blockers[node] is some(rival) {
-      :rival(rival)
-    } else if fates[at] is :given_up or (won.get(bid.publisher) else 0) == quota {
-      :quota_full
-    } else {
+    } else if fates[at] is :won and is_free {
       :awarded
+    } else {
+      :quota_full
     }
 
     if verdict is :awarded {
       won.increment(bid.publisher)
-      block(edit blockers, links.neighbors[node], at)
+      block(edit awards_near, links.neighbors[node], at)
     }
 
     decisions.push(Decision { bid, verdict })
   }
 
-  // Whatever filled a quota may have come later than the bid that gave way to it.
-  if decisions.any(
-    it => it.verdict is :quota_full and (won.get(it.bid.publisher) else 0) != quota
-  ) {
-    panic("a bid is only given up by a publisher whose quota ends up full")
+  for at, bid in bids {
+    if decisions[at].verdict is not :quota_full { continue }
+    near = awards_near[links.node_of[at]]
+    if near.first_where(award => is_rival(bids, award, at, fates[at])) is some(rival) {
+      decisions[at].verdict = :rival(rival)
+    } else if (won.get(bid.publisher) else 0) != quota {
+      panic("a bid is only given up by a publisher whose quota ends up full")
+    }
   }
 
   decisions
 }
 
-fn block(edit blockers: List<Size?>, nodes: [Size], award: Size) {
-  require every node in nodes { node < blockers.size }
-  claim blockers.size == (old blockers).size
-  claim every node, before in old blockers {
-    blockers[node] == if before is none and nodes.has(node) { some(award) } else { before }
-  }
-
-  for node in nodes {
-    if blockers[node] is none { blockers[node] = award }
-  }
+// Whether an award that looks like the losing bid is a reason for its loss. A lower choice of the
+// same publisher only is if it knocked the loser out, in a circle, and not if it won afterwards.
+fn is_rival(bids: [Bid], award: Size, loser: Size, fate: Fate) -> Bool {
+  if bids[award].is_preferred_to(bids[loser]) { return true }
+  award < loser and (bids[award].publisher != bids[loser].publisher or fate == :lost_to(award))
 }
 
-spec fn is_blocker(blocker: Size?, name: Str, decisions: [Decision]) -> Bool {
-  match blocker {
-    some(at) => at < decisions.size and blocks(decisions[at], name)
-    none => every decision in decisions { not blocks(decision, name) }
+fn block(edit awards_near: List<List<Size>>, nodes: [Size], award: Size) {
+  require every node in nodes { node < awards_near.size }
+  claim awards_near.size == (old awards_near).size
+  claim every node, before in old awards_near {
+    every it: Size {
+      awards_near[node].has(it) == (before.has(it) or (it == award and nodes.has(node)))
+    }
   }
+
+  for node in nodes { awards_near[node].push(award) }
+}
+
+// Whether these are the positions of just the decisions that block this name.
+spec fn are_blockers(positions: [Size], name: Str, decisions: [Decision]) -> Bool {
+  every at in positions { at < decisions.size }
+    and every at, decision in decisions { positions.has(at) == blocks(decision, name) }
 }
 
 spec fn blocks(decision: Decision, name: Str) -> Bool {

@@ -50,17 +50,62 @@ test "a bid that's over its quota is nobody's rival" {
     == ["ann x won", "ann y won", "ann z over quota", "bo z won"]
 }
 
-test "a publisher gets one of their own lookalikes, by evidence and then by preference" {
+test "a publisher gets the first of their own lookalikes, whatever the grades" {
   expect told([wants("ann", [("ab", :weak), ("a-b", :strong), ("a.b", :strong)])], quota: 3)
-    == ["ann ab lost to ann a-b", "ann a-b won", "ann a.b lost to ann a-b"]
-}
+    == ["ann ab won", "ann a-b lost to ann ab", "ann a.b lost to ann ab"]
 
-test "their better graded lookalike gives way, if other higher choices could fill their quota" {
   expect told([wants("ann", [("ab", :weak), ("a-b", :strong)])])
-    == ["ann ab lost to ann a-b", "ann a-b won"]
+    == ["ann ab won", "ann a-b lost to ann ab"]
 
   expect told([wants("ann", [("ab", :weak), ("vue", :weak), ("a-b", :strong)])])
-    == ["ann ab won", "ann vue over quota", "ann a-b over quota"]
+    == ["ann ab won", "ann vue over quota", "ann a-b lost to ann ab"]
+}
+
+test "the lower lookalike wins once the higher drops out, and isn't blamed for that" {
+  ann = wants("ann", [("bac", :weak), ("abc", :strong)])
+  expect told([ann, wants("bo", [("bca", :moderate)])])
+    == ["ann bac lost to bo bca", "ann abc won", "bo bca won"]
+
+  expect told([ann], taken: Map.of_pairs([("bac", "bca")]))
+    == ["ann bac is like bca", "ann abc won"]
+}
+
+test "a stronger rival is named before the publisher's own higher choice" {
+  ann = wants("ann", [("bac", :unproven), ("abc", :moderate)])
+  expect told([ann, wants("bo", [("acb", :strong)])], quota: 2)
+    == ["ann bac won", "ann abc lost to bo acb", "bo acb won"]
+}
+
+test "a higher choice that's in no circle isn't displaced from one" {
+  // Ann's abcd is in a circle with her bacd, but her acbd only waits, through Cy, for Di's and
+  // Ed's.
+  ann = wants("ann", [("bacd", :unproven), ("acbd", :unproven), ("abcd", :strong)])
+  (bo, cy) = (wants("bo", [("bacd", :moderate)]), wants("cy", [("cabd", :moderate)]))
+  di = wants("di", [("cdab", :unproven), ("cadb", :strong)])
+  expect told([ann, bo, cy, di, wants("ed", [("cdab", :moderate)])], quota: 3)[..4]
+    == ["ann bacd lost to bo bacd", "ann acbd won", "ann abcd lost to ann acbd", "bo bacd won"]
+}
+
+test "a circle's winner that displaces two higher choices leaves room for a lower one" {
+  ann = wants("ann", [
+    ("p", :weak),
+    ("q", :weak),
+    ("r", :weak),
+    ("bacd", :weak),
+    ("acbd", :weak),
+    ("abcd", :strong),
+    ("y", :weak),
+    ("z", :weak),
+  ])
+
+  bo = wants("bo", ["abdc", "a-bdc", "ab-dc", "p", "q", "r"].map(name => (name, Grade.moderate)))
+  expect told([ann, bo], quota: 3)[3..8] == [
+    "ann bacd lost to ann abcd",
+    "ann acbd lost to ann abcd",
+    "ann abcd won",
+    "ann y won",
+    "ann z won",
+  ]
 }
 
 test "a claim is revived when its only rival wins a name that they prefer" {

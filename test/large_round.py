@@ -87,9 +87,11 @@ def check(round_path, seed, publishers, existing):
             elif outcome["type"] == "rival":
                 assert winners[outcome["name"]] == outcome["publisher"]
                 theirs, ours = strength[outcome["publisher"], outcome["name"]], strength[id, name]
-                assert theirs < ours
-                deciders = [why for why, a, b in zip(["evidence", "lot", "preference"], theirs, ours) if a != b]
-                assert outcome["decided_by"] == deciders[0]
+                if outcome["publisher"] == id and theirs[2] < ours[2]:
+                    assert outcome["decided_by"] == "preference"
+                else:
+                    assert theirs[:2] < ours[:2]
+                    assert outcome["decided_by"] == ("evidence" if theirs[0] < ours[0] else "lot")
             elif outcome["type"] == "quota_full":
                 assert held[id] == QUOTA
     print(dict(endings))
