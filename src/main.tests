@@ -106,6 +106,25 @@ test "a list that's begun before the deadline and finished after it is too late"
   })
 }
 
+test "once evidence has been read, no list changes, even after a restart with the clock set back" {
+  with_server(() => {
+    (admin, ann) = (log_in("root"), sign_up("ann"))
+    (mo, round) = (appoint(admin, "mo"), open_round(admin, ["react"]))
+    _ = file_claims(ann, round, ["react: I wrote it"])
+    filed = ann.get("{round}/claims").body
+    wait(1h + 3s)
+    expect mo.get("{round}/evidence").int_at("items.size") == 1
+
+    kill()
+    scenarios.move_clock(-30m)
+    start([])
+    expect anonymous().get(round).text_at("phase") == "grading"
+    expect refusal(file_claims(mo, round, ["react: no, I did"])) == "409 too_late"
+    expect refusal(file_claims(ann, round, [])) == "409 too_late"
+    expect ann.get("{round}/claims").body == filed
+  })
+}
+
 test "a list that's refused leaves the earlier one in place" {
   with_server(() => {
     names = List.filled_by(51, i => "name{i}x")
