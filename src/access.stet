@@ -38,6 +38,13 @@ pub fn unseal(state: State, id: Str, role: Int, now: Moment) -> Unsealed {
     state.rounds.row(id) is some(round) and (now >= round.deadline or round.closed_at is not none)
   }
 
+  // The round is done with lists, whatever the clock says from now on.
+  claim if succeeds {
+    state.rounds.row(id) is some(round) and every time: Moment {
+      round.phase(time) is not :claiming and not round.is_saving_lists(time)
+    }
+  }
+
   if role < Role.moderator.level { fail error.forbidden() }
   if state.round(id).phase(now) is :claiming {
     fail error.conflict("claims are sealed until all that meet the deadline are saved", "too_early")

@@ -125,6 +125,41 @@ test "once evidence has been read, no list changes, even after a restart with th
   })
 }
 
+test "whatever the clock does, no list changes once evidence has been shown or graded" (seed: u64) {
+  set_time_limit(5m)
+  with_server(() => {
+    (admin, ann) = (log_in("root"), sign_up("ann"))
+    round = open_round(admin, ["react"])
+    _ = file_claims(ann, round, ["react: I wrote it"])
+    var rng = random.new(seed), was_seen = false
+    wait(1h - 1s)
+    for _ in 0..30 {
+      step = [300ms, 3s, 40s, 4m, 30m][rng.below(5)]
+      match rng.below(7) {
+        0 => wait(min(step, 3s))
+        1 => scenarios.move_clock(step)
+        2 => scenarios.move_clock(-step)
+        3 => {
+          if rng.below(2) == 0 { kill() } else { scenarios.power_loss() }
+          start([])
+        }
+        4 => if admin.get("{round}/evidence").status() == 200 { was_seen = true }
+        5 => if grade_claim(admin, round, "ann", "react", "weak").status() == 204 {
+          was_seen = true
+        }
+        else => _ = file_claims(ann, round, ["react: I did write it"])
+      }
+
+      if was_seen {
+        expect refusal(file_claims([admin, ann][rng.below(2)], round, [])) == "409 too_late"
+        expect anonymous().get(round).text_at("phase") == "grading"
+        expect anonymous().get("/rounds").text_at("items.0.phase") == "grading"
+        expect admin.get("{round}/evidence").int_at("items.size") == 1
+      }
+    }
+  })
+}
+
 test "a list that's refused leaves the earlier one in place" {
   with_server(() => {
     names = List.filled_by(51, i => "name{i}x")
