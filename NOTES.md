@@ -8,10 +8,6 @@
 - **What if the registry gains a lookalike of an awarded name?** The import is refused, to keep rule
   1. The service then doesn't know that name, and a later round may award a lookalike of it. The
   alternative is to take such imports, so that rule 1 holds only at the moment of each award.
-- **Should the deadline be final once evidence has been read?** It goes by the server's clock. If
-  that's set back, a round takes claims again until the deadline returns, unless it's closed, even
-  from a moderator who has read the others'. A list that's replaced then has to be graded again. The
-  alternative is a saved step, by which an admin ends the claiming before anyone may read evidence.
 - **Which names look alike?** The spec gives three kinds of difference and no list. README.md has
   the list that was chosen. Names are ASCII, so lookalikes from other alphabets are refused outright.
 
@@ -27,6 +23,7 @@
 7. Outside a circle, my own lower choice never blocks my higher one. If nothing else blocks a choice
    of mine, I'm not given a lower one in its place, unless one of those won in a circle.
 8. Nobody who has a claim in a round reads or grades its evidence.
+9. Once staff have seen any evidence in a round, nobody's list in it changes, whatever the clock says.
 
 ## Other rules
 - A claim with no evidence is `unproven`. Moderators never see it, or the rank of any claim, though
@@ -41,7 +38,12 @@
   named if it displaced the claim in a circle, and not if it won once the claim was out.
 - Results name the winners, and show which names were claimed. Who lost is never made public.
 - A list meets the deadline if all of it has reached the server by then, even if it waits to be saved,
-  which it may for up to five minutes. Until it's saved, grading and closing get `too_early`.
+  which it may for up to five minutes. The round isn't locked until it's saved.
+- A round is locked at its deadline whether or not staff look at it, so a clock that runs ahead ends
+  the claiming for good. If the clock is set back, a locked round can still be graded and closed,
+  and its `closed_at` is never before its deadline.
+- In data from before there were locks, a round that has a grade is locked at startup. A mere reading
+  left no record, so such a round is only locked once the clock is past its deadline.
 - A round can't be edited or canceled, and can't release a name that's still in the registry. Two
   rounds may release the same name, and it's then settled by whichever closes first.
 - An awarded name joins the registry. Existing names may look like each other, but an import that

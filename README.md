@@ -25,7 +25,7 @@ The two admin settings create the first admin. Here's a whole round, from anothe
     curl -s -X PUT $round/claims --oauth2-bearer $ann --json '{"claims": [{"name": "l0dash"},
       {"name": "left-pad", "evidence": "Our tool has had this name since 2019."}, {"name": "vue"}]}'
 
-    sleep 10
+    sleep 13
     curl -s -X PUT $round/evidence/$ann_id/left-pad --oauth2-bearer $root --json '{"grade": "strong"}'
     curl -s -X POST $round/close --oauth2-bearer $root
     curl -s $round/claims --oauth2-bearer $ann
@@ -49,6 +49,11 @@ Ann gets `left-pad`, and is told that `lodash` blocked her first choice and her 
 | `PUT /rounds/:id/evidence/:publisher/:name` | moderator | Takes `{grade}`: `strong`, `moderate`, `weak` or `unproven`. `:publisher` is an id |
 | `POST /rounds/:id/close` | admin | Settles the round, once the deadline has passed and all evidence is graded |
 | `GET /rounds/:id/results` | anyone | Each tangle of claimed lookalikes, with its `names` and `awards` |
+
+Once a round's deadline has passed, and every list that met it is saved, the server **locks** it. It
+then never takes a list or shows the phase `claiming` again, whatever the clock says. Until then,
+reading evidence, grading and closing get 409 `too_early`, which on an idle server lasts for at most
+three seconds after the deadline.
 
 Staff who have any claim in a round, even one with no evidence, get 403 `has_claims` from its
 evidence routes, so a round needs a moderator who stays out of it. Withdrawing before the deadline
@@ -91,10 +96,11 @@ also checked at every change, in src/rules.stet.
 - No awarded name is confusable with another awarded name or an existing one.
 - Nobody holds more of a round's awards than its quota.
 - A name is awarded only as its round closes, and only to someone who claimed it.
-- Only an admin changes the registry or a round. A round keeps its terms, names and seed, doesn't
-  close early, and never changes its result.
-- Only its publisher changes a claim, and never after closing, or over five minutes after the
-  deadline, which is how long a list may wait to be saved. Between the deadline and closing, it may
+- Only an admin changes the registry, or opens or closes a round. A round keeps its terms, names and
+  seed, is closed only once it's locked, and never changes its result.
+- A round is never unlocked, and isn't locked before its deadline, unless it already has a grade.
+- Only its publisher changes a claim, and never once the round is locked, or over five minutes after
+  the deadline, which is how long a list may wait to be saved. Between the lock and closing, it may
   be graded by a moderator who has no claim in that round.
 
 **Proved of what a publisher is told,** from the list that they file to the list that they get back:
@@ -110,7 +116,7 @@ also checked at every change, in src/rules.stet.
 
 **Proved of secrets:**
 - A stored claim is opened only for its publisher, to check a change, or given a moderator's role
-  and a round that's past its deadline or closed.
+  and a round that takes no more lists, at any time on the clock.
 - The right to read or grade a round's evidence is given only for a member with no claim in it.
 - When a moderator looks up or grades a claim, neither the answer nor a refusal depends on any rank,
   or on whether a claim with no evidence exists.
@@ -135,8 +141,8 @@ full does have that many awards, and each publisher's ranks have no gaps.
   scene is played with a secret and without it, and outsiders have to be sent the same bytes. Other
   tests look for an open round's seed in replies and the log. Nothing checks how long a reply takes.
 - That a list which arrives in time is saved, and settled, even if the server is busy at the deadline.
-  It's proved that grading and closing hold off for the lists that are known to be waiting. Keeping
-  track of those is only tested.
+  It's proved that the lock holds off for the lists that are known to be waiting. Keeping track of
+  those is only tested, and so is that the lock comes at all, and that it outlasts a crash.
 - That sign-in finds the right caller and role, that valid requests are accepted, and that the routes
   call the proved code and send its answers. Those tests include crashes, races, a round of 20,000
   names, and 20,000 existing names that all look alike.

@@ -31,12 +31,8 @@ pub fn read_own<T: Copy + Owned>(caller: SignedIn<Text>, stored: Private<T>) -> 
 // The right to read everyone's claims in one round.
 pub check Unsealed { pub readonly round: Text }
 
-// A route takes `now` from `Inbox.caught_up_to`, so that no list that met the deadline is left out.
-pub fn unseal(state: State, id: Str, role: Int, now: Moment) -> Unsealed {
+pub fn unseal(state: State, id: Str, role: Int) -> Unsealed {
   claim if succeeds { result.round == id and role >= Role.moderator.level }
-  claim if succeeds {
-    state.rounds.row(id) is some(round) and (now >= round.deadline or round.closed_at is not none)
-  }
 
   // The round is done with lists, whatever the clock says from now on.
   claim if succeeds {
@@ -46,7 +42,7 @@ pub fn unseal(state: State, id: Str, role: Int, now: Moment) -> Unsealed {
   }
 
   if role < Role.moderator.level { fail error.forbidden() }
-  if state.round(id).phase(now) is :claiming {
+  if not state.round(id).is_locked() {
     fail error.conflict("claims are sealed until all that meet the deadline are saved", "too_early")
   }
 
@@ -63,13 +59,13 @@ pub fn Unsealed.read(self, state: State, publisher: Str, name: Str) -> Claim? {
 // One moderator's right to read and grade the evidence in one round.
 pub check Grader { unsealed: Unsealed }
 
-pub fn admit_grader(state: State, id: Str, moderator: Str, role: Int, now: Moment) -> Grader {
+pub fn admit_grader(state: State, id: Str, moderator: Str, role: Int) -> Grader {
   claim if succeeds { result.unsealed.round == id }
   claim if succeeds {
     every name: Text { state.claims.row((id, moderator, name)) is none }
   }
 
-  unsealed = unseal(state, id, role, now)
+  unsealed = unseal(state, id, role)
   if state.has_claims(id, moderator) {
     fail error.forbidden("staff with claims in a round can't see its evidence", "has_claims")
   }

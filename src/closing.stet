@@ -4,7 +4,6 @@ import server/http { Request, Response }
 import server/verbs { Verbs }
 import ./access { Admin, Unsealed }
 import ./bids { Bid }
-import ./inbox { Inbox }
 import ./links
 import ./outcomes { is_bid_for }
 import ./round { Round }
@@ -21,10 +20,9 @@ pub fn add_routes(edit router: http.Router<Text>) {
 }
 
 fn close(caller: Admin, request: Request, id: Str) -> Response {
-  caught_up = Inbox.caught_up_to()
   database.write(request, caller, (state, tx) => {
     access.require_admin(tx.role)
-    unsealed = access.unseal(state, id, tx.role, min(caught_up, tx.now))
+    unsealed = access.unseal(state, id, tx.role)
     var round = state.round(id)
     round.require_not_closed()
 

@@ -4,7 +4,6 @@ import server/http { Request, Response }
 import server/verbs { Verbs }
 import ./access { Moderator }
 import ./bids { Grade }
-import ./inbox { Inbox }
 import ./paging { Listed, Wanted, listed }
 import ./state { Review, database }
 
@@ -31,9 +30,9 @@ fn list(
   filter: Filter,
   wanted: Wanted,
 ) -> Listed<EvidenceView> {
-  (caught_up, people) = (Inbox.caught_up_to(), database.members())
+  people = database.members()
   database.read(request, state => {
-    grader = access.admit_grader(state, id, moderator.caller.id, moderator.caller.role, caught_up)
+    grader = access.admit_grader(state, id, moderator.caller.id, moderator.caller.role)
     rows = if filter.ungraded {
       state.claims.all_with_key(it => it.ungraded, id)
     } else {
@@ -66,9 +65,8 @@ fn grade(
   name: Str,
   new: NewGrade,
 ) -> Response {
-  caught_up = Inbox.caught_up_to()
   database.write(request, moderator.caller, (state, tx) => {
-    grader = access.admit_grader(state, id, tx.user_id, tx.role, min(caught_up, tx.now))
+    grader = access.admit_grader(state, id, tx.user_id, tx.role)
     state.round(id).require_not_closed()
     review = Review { grade: new.grade, moderator: tx.user_id }
     grader.set_review(edit state, publisher, name, review)

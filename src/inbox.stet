@@ -1,5 +1,5 @@
 // The lists of claims that have arrived, and are waiting for their turn in the store. A list meets
-// a deadline by when it arrived, so grading and closing have to wait for those that did.
+// a deadline by when it arrived, so a round isn't locked until those that did are saved.
 
 pub locked port Inbox = Waiting { receive, release, caught_up_to }
 

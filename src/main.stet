@@ -16,6 +16,7 @@ import ./claims
 import ./closing
 import ./grading
 import ./inbox { Inbox }
+import ./locking
 import ./registry
 import ./results
 import ./round
@@ -23,8 +24,8 @@ import ./rounds
 import ./secrecy
 import ./state { database }
 
-// A publisher's rows are only opened for that publisher, for a moderator once the deadline has
-// passed, or to check a change.
+// A publisher's rows are only opened for that publisher, for a moderator once the round is
+// locked, or to check a change.
 claim never uses private_rows.read_as except [
   access.read_own,
   access.Unsealed.read,
@@ -38,10 +39,12 @@ claim never uses access.Unsealed.read except [
   closing.close,
 ]
 
-// Nobody reads, grades or settles a round's claims while a list that met its deadline is waiting.
-claim before access.unseal(_, _, _, now) {
+// No round is locked while a list that met its deadline is waiting.
+claim before locking.lock_due(_, now) {
   any inbox.Waiting.caught_up_to(_) returned moment { now <= moment }
 }
+
+claim never uses round.Round.lock except [locking.lock_due, locking.lock_graded, state.State.rules]
 
 // A closed round tells its seed and its lots, and so would a closed copy of an open one.
 claim never uses round.Round.close except [closing.close, state.State.rules]
@@ -51,6 +54,7 @@ fn add_routes(edit router: http.Router<Text>) {
   registry.add_routes(edit router)
   rounds.add_routes(edit router)
   claims.add_routes(edit router)
+  locking.add_routes(edit router)
   grading.add_routes(edit router)
   closing.add_routes(edit router)
   results.add_routes(edit router)
@@ -74,6 +78,7 @@ fn main() {
   with saved_state.Store =
       database.open(saved_state.Options { max_change_bytes: system.no_limit }) {
     members.add_admin_from_env("ADMIN_NAME", "ADMIN_PASSWORD", database, role: Role.admin.level)
+    locking.lock_graded_rounds()
     with Inbox = inbox.Waiting() {
       cores.each(config.core_count(port), _ => {
         http.serve(

@@ -19,6 +19,9 @@ with scenarios
 
 fn with_server(scene: fn()) { scenarios.run(main, settings: admin_settings, scene) }
 
+// Lets a new round's hour pass, and the three seconds in which staff may still be too early.
+fn wait_for_grading() { wait(1h + 3s) }
+
 test "an admin imports names, which survive a crash" {
   with_server(() => {
     admin = log_in("root")
@@ -112,7 +115,7 @@ test "once evidence has been read, no list changes, even after a restart with th
     (mo, round) = (appoint(admin, "mo"), open_round(admin, ["react"]))
     _ = file_claims(ann, round, ["react: I wrote it"])
     filed = ann.get("{round}/claims").body
-    wait(1h + 3s)
+    wait_for_grading()
     expect mo.get("{round}/evidence").int_at("items.size") == 1
 
     kill()
@@ -122,6 +125,11 @@ test "once evidence has been read, no list changes, even after a restart with th
     expect refusal(file_claims(mo, round, ["react: no, I did"])) == "409 too_late"
     expect refusal(file_claims(ann, round, [])) == "409 too_late"
     expect ann.get("{round}/claims").body == filed
+
+    // Staff needn't wait for the deadline to come round again.
+    expect grade_next(mo, round, "weak").status() == 204
+    closed = close_round(admin, round)
+    expect closed.text_at("closed_at") == closed.text_at("deadline")
   })
 }
 
@@ -203,7 +211,7 @@ test "a moderator grades evidence after the deadline, and sees no other claims" 
     expect set_role(admin, "mo", "moderator").status() == 204
     expect mo.get("{round}/evidence").text_at("error") == "too_early"
 
-    wait(1h)
+    wait_for_grading()
     expect ann.get("{round}/evidence").status() == 403
     waiting = mo.get("{round}/evidence?ungraded=true")
     expect waiting.int_at("items.size") == 1 and waiting.text_at("items.0.evidence") == "I wrote it"
@@ -238,7 +246,7 @@ fn expect_hidden(outsider: Str, one_list: [Str], other_list: [Str]) {
 
       // Times are public, so they mustn't follow the admin's work.
       end_of_grading = Clock.now() + 2h
-      wait(1h)
+      wait_for_grading()
       _ = admin.get("{round}/evidence?limit=1")
       _ = admin.get("{round}/evidence?limit=1&ungraded=true")
       _ = close_round(admin, round)  // The refusal counts the claims that are waiting.
@@ -280,7 +288,7 @@ test "only an admin appoints a moderator, who can't grade their own claim" {
     expect set_role(mo, "mo", "admin").status() == 403
     expect set_role(admin, "nobody", "moderator").status() == 404
 
-    wait(1h)
+    wait_for_grading()
     expect refusal(grade_claim(mo, round, "mo", "vue", "strong")) == "403 has_claims"
     _ = set_role(admin, "mo", "publisher")
     expect refusal(mo.get("{round}/evidence")) == "403 forbidden"
@@ -293,7 +301,7 @@ test "a moderator with a claim can't read or grade the evidence, and so can't ta
     (mo, round) = (appoint(admin, "mo"), open_round(admin, ["react"]))
     for person in [ann, mo] { _ = file_claims(person, round, ["react: I wrote it"]) }
     expect refusal(mo.get("{round}/evidence")) == "409 too_early"
-    wait(1h)
+    wait_for_grading()
     expect grade_claim(admin, round, "ann", "react", "strong").status() == 204
     expect grade_claim(admin, round, "mo", "react", "weak").status() == 204
 
@@ -318,7 +326,7 @@ test "any claim keeps staff from grading that round, unless it's withdrawn, but 
     _ = file_claims(ann, other, ["koa: I wrote it"])
     _ = file_claims(mo, round, ["vue"])
     _ = file_claims(mo, round, [])
-    wait(1h)
+    wait_for_grading()
     expect refusal(grade_claim(admin, round, "ann", "react", "weak")) == "403 has_claims"
     expect grade_claim(mo, round, "ann", "react", "weak").status() == 204
     expect grade_next(admin, other, "weak").status() == 204
@@ -333,7 +341,7 @@ test "a member can be appointed, and dismissed, whatever name they signed up wit
     name = each("mo", "Mo.Smith", "mo@example.com")
     (admin, member) = (log_in("root"), sign_up(name))
     round = open_round(admin, ["vue"])
-    wait(1h)
+    wait_for_grading()
     expect set_role(admin, name, "moderator").status() == 204
     expect member.get("{round}/evidence").status() == 200
     expect set_role(admin, name, "publisher").status() == 204
@@ -349,7 +357,7 @@ test "closing awards the names, and tells each loser what blocked them" {
     _ = file_claims(ann, round, ["l0dash: strong", "vue", "react: strong"])
     _ = file_claims(bo, round, ["raect: weak"])
     _ = file_claims(cy, round, ["re-act"])
-    wait(1h)
+    wait_for_grading()
     grade_all(admin, round)
     expect close_round(admin, round).text_at("phase") == "closed"
 
@@ -372,7 +380,7 @@ fn told_in_round(quota: Int, anns: [Str], bos: [Str]) -> List<Text> {
   round = open_round(admin, ["left-pad", "leftpad", "vue", "bac", "abc", "acb"], quota)
   _ = file_claims(ann, round, anns)
   _ = file_claims(bo, round, bos)
-  wait(1h)
+  wait_for_grading()
   grade_all(admin, round)
   _ = close_round(admin, round)
   [ann, bo].flat_map(publisher => {
@@ -420,7 +428,7 @@ test "of several existing lookalikes, the first in ASCII order is blamed" {
     _ = change_registry(admin, "add", ["v-ue", "veu", "Veu", "uve", "ve-u"])
     round = open_round(admin, ["vue"])
     _ = file_claims(ann, round, ["vue"])
-    wait(1h)
+    wait_for_grading()
     _ = close_round(admin, round)
     expect ann.get("{round}/claims").text_at("claims.0.outcome.name") == "Veu"
   })
@@ -433,7 +441,7 @@ test "a round closes once, when its deadline has passed and all of its evidence 
     round = open_round(admin, ["vue", "v-ue"], quota: 2)
     _ = file_claims(ann, round, ["vue: weak", "v-ue: weak"])
     expect close_round(admin, round).text_at("error") == "too_early"
-    wait(1h)
+    wait_for_grading()
     expect close_round(admin, round).text_at("error") == "ungraded"
     grade_all(mo, round)
     expect close_round(mo, round).status() == 403
@@ -461,7 +469,7 @@ test "a tie goes to the lowest lot, which anyone can check, whoever claimed firs
       wait(10m)
     }
 
-    wait(20m)
+    wait(20m + 3s)
     _ = close_round(admin, round)
     seed = anonymous().get(round).text_at("seed")
     expect hash(seed) == promised
@@ -508,7 +516,7 @@ test "no reply or log has the seed or a lot until the round is closed" {
     for _ in 0..2 {
       replies.push(close_round(admin, round))  // It's too early, and then there's a claim to grade.
       replies.extend(read_everything(everyone, [id, "vue"]))
-      wait(1h)
+      wait_for_grading()
     }
 
     replies.push(grade_next(admin, round, "weak"))
@@ -527,7 +535,7 @@ test "whatever fails, a round whose seed anyone has seen is closed" {
   with_server(() => {
     admin = log_in("root")
     round = open_round(admin, ["vue"])
-    wait(1h)
+    wait_for_grading()
     bodies = simulate(() => tasks.map_index(3, i => {
       if i == 0 { return close_round(admin, round).body }
       wait(3ms * i)
@@ -545,7 +553,7 @@ test "an awarded name keeps its lookalikes out of other rounds and out of the re
     (first, second) = (open_round(admin, ["vue"]), open_round(admin, ["vue", "veu"]))
     _ = file_claims(ann, first, ["vue"])
     _ = file_claims(bo, second, ["vue", "veu"])
-    wait(1h)
+    wait_for_grading()
     for round in [first, second] { _ = close_round(admin, round) }
     expect outcomes(bo, second) == ["existing_name", "existing_name"]
 
@@ -561,7 +569,7 @@ test "the public result shows each tangle and its winners, and no loser" {
     round = open_round(admin, ["abc", "bac", "acb", "vue", "ember"], quota: 2)
     _ = file_claims(ann, round, ["bac: strong", "acb", "vue"])
     _ = file_claims(bo, round, ["abc: weak"])
-    wait(1h)
+    wait_for_grading()
     grade_all(admin, round)
     expect anonymous().get("{round}/results").text_at("error") == "too_early"
     _ = close_round(admin, round)
@@ -622,7 +630,7 @@ test "two overlapping rounds tell everyone just what the plain model does" (seed
     // Each list replaces an earlier one.
     for person in people.reversed() { _ = file_at_random(edit rng, person, paths[0]) }
     lists = paths.map(round => people.map(person => file_at_random(edit rng, person, round)))
-    wait(1h)
+    wait_for_grading()
     for number, round in paths {
       grade_all(admin, round)
       lot_seed = close_round(admin, round).text_at("seed")
@@ -691,7 +699,7 @@ test "two rounds that close at once, during an import, never yield two lookalike
       round
     })
 
-    wait(1h)
+    wait_for_grading()
     statuses = simulate(only: [], () => tasks.map_index(4, i => {
       if i < 3 {
         close_round(admin, paths[i % 2]).status()
@@ -718,20 +726,62 @@ test "whatever fails, a list of claims is saved whole, and is kept once it's ack
   })
 }
 
+test "whatever fails around the deadline, the evidence that staff were shown is final" {
+  with_server(() => {
+    (admin, ann) = (log_in("root"), sign_up("ann"))
+    (round, deadline) = (open_round(admin, ["vue"]), Clock.now() + 1h)
+    _ = file_claims(ann, round, ["vue: first"])
+    wait(deadline - Clock.now() - 10ms)
+    replies = simulate(() => tasks.map_index(4, i => {
+      if i == 0 { return file_claims(ann, round, ["vue: second"]) }
+      wait(150ms * i)
+      admin.get("{round}/evidence")
+    }))
+
+    scenarios.power_loss()
+    scenarios.move_clock(-30m)
+    start([])
+    saved = ann.get("{round}/claims").text_at("claims.0.evidence")
+    expect saved == "second" or replies[0].end is not :status(204)
+    for shown in replies[1..].filter(reply => reply.end is :status(200)) {
+      expect shown.text_at("items.0.evidence") == saved
+      expect refusal(file_claims(ann, round, [])) == "409 too_late"
+    }
+  })
+}
+
+test "a list that's waiting for a slow disk at the deadline is saved before the round is locked" {
+  with_server(() => {
+    (admin, people) = (log_in("root"), ["ann", "bo", "cy"].map(name => sign_up(name)))
+    (round, deadline) = (open_round(admin, ["vue"]), Clock.now() + 1h)
+    wait(deadline - Clock.now() - 1s)
+    scenarios.set_disk_fault(:slow(4s))
+    replies = tasks.map_index(4, i => {
+      wait(200ms * i)
+      if i < 3 { return file_claims(people[i], round, ["vue: mine"]) }
+      wait(1s)
+      admin.get("{round}/evidence")
+    })
+
+    expect replies.map(reply => reply.status()) == [204, 204, 204, 409]
+    scenarios.set_disk_fault(:ok)
+    expect scenarios.becomes_true(30s, () => admin.get("{round}/evidence").status() == 200)
+    expect admin.get("{round}/evidence").int_at("items.size") == 3
+  })
+}
+
 test "whatever fails, a round is closed wholly or not at all" {
   with_server(() => {
     (admin, ann) = (log_in("root"), sign_up("ann"))
     round = open_round(admin, ["vue", "react"])
     _ = file_claims(ann, round, ["vue", "react"])
-    wait(1h)
+    wait_for_grading()
     reply = simulate(() => close_round(admin, round))
 
     is_closed = anonymous().get(round).text_at("phase") == "closed"
     expect is_closed or reply.end is not :status(200)
     expect anonymous().get("/names/vue").json_at("exists") == "{is_closed}"
 
-    // One of the faults sets the clock back, and the deadline then has to come round again.
-    while anonymous().get(round).text_at("phase") == "claiming" { wait(1h) }
     expect close_round(admin, round).status() == if is_closed { 409 } else { 200 }
     expect outcomes(ann, round) == ["awarded", "quota_full"]
   })
@@ -743,7 +793,7 @@ fn set_up_publisher(name: Str) -> Customer {
   _ = change_registry(admin, "remove", ["vue"])  // An earlier publisher may have won it.
   past = open_round(admin, ["vue", "veu"])
   _ = file_claims(publisher, past, ["vue: {name} wrote it", "veu"])
-  wait(1h)
+  wait_for_grading()
   moderator = sign_up("{name}mod")
   _ = set_role(admin, "{name}mod", "moderator")
   _ = grade_next(moderator, past, "weak")

@@ -20,6 +20,7 @@ pub type Round {
   pub readonly quota: Quota,
   pub readonly deadline: Moment,
   pub readonly closed_at: Moment? = none,
+  was_locked: Bool = false,
   seed: Text,
 }
 
@@ -32,23 +33,33 @@ pub fn Round.new(take title: Title, quota: Quota, deadline: Moment) -> Round {
   Round { title, quota, deadline, seed: codec.hex(Random.bytes(32)) }
 }
 
+// Whether the round is done with lists, for good. Older data has closed rounds with no lock saved.
+pub fn Round.is_locked(self) -> Bool { @was_locked or @closed_at is not none }
+
+pub fn Round.lock(edit self) { @was_locked = true }
+
 pub fn Round.phase(self, now: Moment) -> Phase {
-  if @closed_at is not none { :closed } else if now < @deadline { :claiming } else { :grading }
+  if @closed_at is not none { return :closed }
+  if @is_locked() or now >= @deadline { :grading } else { :claiming }
 }
 
 // Whether a list that arrived before the deadline may still be saved.
 pub fn Round.is_saving_lists(self, now: Moment) -> Bool {
-  @closed_at is none and now < @deadline + longest_wait
+  not @is_locked() and now < @deadline + longest_wait
 }
+
+// Whether claims may be graded, and the round then closed.
+pub fn Round.is_being_graded(self) -> Bool { @is_locked() and @closed_at is none }
 
 pub fn Round.require_not_closed(self) {
   if @closed_at is not none { fail error.conflict("the round is closed", "closed") }
 }
 
 pub fn Round.close(edit self, now: Moment) {
-  require @closed_at is none and now >= @deadline
+  require @is_being_graded()
 
-  @closed_at = now
+  // The deadline has passed, even if the clock has been set back since.
+  @closed_at = max(now, @deadline)
 }
 
 // Published from the start, to show that the seed wasn't chosen once the claims were known.

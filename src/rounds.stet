@@ -45,6 +45,7 @@ pub fn view(id: Str, round: Round, now: Moment) -> RoundView {
 pub proof fn seed_is_hidden(id: Str, a: Round, b: Round, now: Moment) {
   require a.closed_at is none and b.closed_at is none
   require (a.title, a.quota, a.deadline) == (b.title, b.quota, b.deadline)
+  require a.is_locked() == b.is_locked()
   claim if a.seed_hash() == b.seed_hash() { view(id, a, now) == view(id, b, now) }
 }
 

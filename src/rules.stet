@@ -12,21 +12,23 @@ pub State is saved_state.Stored {
 
     only_admins = tx.role >= Role.admin.level
       or (registry.all_changes(before.registry, (_, _, _) => false)
-        and rounds.all_changes(before.rounds, (_, _, _) => false))
+        and rounds.all_changes(before.rounds, (_, earlier, later) => is_locking(earlier, later)))
 
-    kept_only_admins = tx.keeps_rule("only an admin changes the registry or a round", only_admins)
+    kept_only_admins =
+      tx.keeps_rule("only an admin changes the registry, or opens or closes a round", only_admins)
     proved require kept_only_admins
 
-    terms_are_fixed = rounds.all_changes(before.rounds, (_, old_round, new_round) => {
+    terms_are_fixed = rounds.all_changes(before.rounds, (id, old_round, new_round) => {
       match (old_round, new_round) {
-        (none, some(opened)) => opened.closed_at is none
+        (none, some(opened)) => not opened.is_locked()
         (some(earlier), some(later)) => is_closing(earlier, later, tx.now)
+          or (is_locking(earlier, later) and (tx.now >= earlier.deadline or before.has_grades(id)))
         (_, none) => false
       }
     })
 
     kept_terms_are_fixed = tx.keeps_rule(
-      "a round keeps its terms and its seed, and doesn't close early",
+      "a round keeps its terms, its seed and its lock, and isn't locked or closed early",
       terms_are_fixed,
     )
     proved require kept_terms_are_fixed
@@ -89,7 +91,7 @@ pub State is saved_state.Stored {
       if publisher == tx.user_id {
         round.is_saving_lists(tx.now) and new_claim?.review is none
       } else {
-        round.phase(tx.now) is :grading
+        round.is_being_graded()
           and not before.has_claims(id, tx.user_id)
           and is_graded_by(tx, old_claim, new_claim)
       }
@@ -116,8 +118,15 @@ spec fn State.most_awards(self, id: Str) -> Int {
 
 pub proof fn new_server_keeps_quotas() { claim State {}.keeps_quotas() }
 
+fn is_locking(before: Round?, after: Round?) -> Bool {
+  var round = before else return false
+  if round.is_locked() { return false }
+  round.lock()
+  after == some(round)
+}
+
 fn is_closing(before: Round, after: Round, now: Moment) -> Bool {
-  if before.phase(now) is not :grading { return false }
+  if not before.is_being_graded() { return false }
   var closed = before
   closed.close(now)
   after == closed

@@ -19,6 +19,14 @@ fn sample() -> State {
   state
 }
 
+fn lock(edit state: State) { _ = state.rounds.update("r", round => round.lock()) }
+
+fn locked_sample() -> State {
+  var state = sample()
+  lock(edit state)
+  state
+}
+
 fn put_claim(edit state: State, publisher: Str, name: Str, rank: Size = 0, graded_by: Str? = none) {
   review = graded_by.map(moderator => Review { grade: :strong, moderator })
   state.claims.put(("r", publisher, name), Private(publisher, Claim {
@@ -28,8 +36,9 @@ fn put_claim(edit state: State, publisher: Str, name: Str, rank: Size = 0, grade
   }))
 }
 
-fn close_with(edit state: State, awards: [(Str, Str)]) {
-  _ = state.rounds.update("r", round => round.close(deadline))
+fn close_with(edit state: State, awards: [(Str, Str)], now: Moment = deadline) {
+  lock(edit state)
+  _ = state.rounds.update("r", round => round.close(now))
   for (publisher, name) in awards {
     state.registry.put(name, :awarded(Award { round: "r", publisher }))
   }
@@ -46,10 +55,16 @@ fn admin_may(before: State, change: fn(edit State)) -> Bool {
   allows(before, "root", :admin, deadline, change)
 }
 
-test "only an admin changes the registry or a round" {
+test "only an admin changes the registry or closes a round" {
   expect admin_may(sample(), state => state.registry.remove("lodash"))
   expect not allows(sample(), "mo", :moderator, deadline, state => state.registry.remove("lodash"))
-  expect not allows(sample(), "mo", :moderator, deadline, state => close_with(edit state, []))
+  expect not allows(
+    locked_sample(),
+    "mo",
+    :moderator,
+    deadline,
+    state => close_with(edit state, []),
+  )
 }
 
 test "a round keeps its names and its seed, and doesn't close early" {
@@ -59,15 +74,54 @@ test "a round keeps its names and its seed, and doesn't close early" {
   expect not allows(sample(), "root", :admin, early, state => close_with(edit state, []))
 }
 
+test "a round is locked no sooner than its deadline or a grade, and is never unlocked" {
+  (user, role) = each(("", Role.publisher), ("root", Role.admin))
+  expect allows(sample(), user, role, deadline, state => lock(edit state))
+  expect not allows(sample(), user, role, early, state => lock(edit state))
+
+  var graded = sample()
+  put_claim(edit graded, "ann", "vue", graded_by: "mo")
+  expect allows(graded, user, role, early, state => lock(edit state))
+
+  var locked = copy graded
+  lock(edit locked)
+  expect not allows(locked, user, role, deadline, state => state.rounds.put("r", graded.round("r")))
+}
+
+test "whatever the time, lists only change before the lock, and grades and results after it" {
+  now = each(early, deadline, deadline + 1s)
+  expect not allows(
+    locked_sample(),
+    "bo",
+    :publisher,
+    now,
+    state => put_claim(edit state, "bo", "vue"),
+  )
+  expect not allows(
+    locked_sample(),
+    "ann",
+    :publisher,
+    now,
+    state => state.claims.remove(("r", "ann", "vue")),
+  )
+
+  is_locked = each(false, true)
+  before = if is_locked { locked_sample() } else { sample() }
+  expect is_locked == allows(before, "root", :admin, now, state => close_with(edit state, [], now))
+  expect is_locked == allows(before, "mo", :moderator, now, state => {
+    put_claim(edit state, "ann", "vue", graded_by: "mo")
+  })
+}
+
 test "an award is distinct, claimed, within its quota and made at closing" {
-  expect admin_may(sample(), state => close_with(edit state, [("ann", "vue")]))
-  expect not admin_may(sample(), state => close_with(edit state, [("ann", "l0dash")]))
-  expect not admin_may(sample(), state => close_with(edit state, [("bo", "vue")]))
-  expect not admin_may(sample(), state => close_with(edit state, [
+  expect admin_may(locked_sample(), state => close_with(edit state, [("ann", "vue")]))
+  expect not admin_may(locked_sample(), state => close_with(edit state, [("ann", "l0dash")]))
+  expect not admin_may(locked_sample(), state => close_with(edit state, [("bo", "vue")]))
+  expect not admin_may(locked_sample(), state => close_with(edit state, [
     ("ann", "vue"),
     ("ann", "react"),
   ]))
-  expect not admin_may(sample(), state => {
+  expect not admin_may(locked_sample(), state => {
     state.registry.put("vue", :awarded(Award { round: "r", publisher: "ann" }))
   })
 }
@@ -119,9 +173,13 @@ test "a publisher changes only their own claims, in time, and can't grade them" 
     early,
     state => state.claims.remove(("r", "ann", "vue")),
   )
-  expect not allows(sample(), "ann", :moderator, each(early, deadline), state => {
-    put_claim(edit state, "ann", "vue", graded_by: "ann")
-  })
+  expect not allows(
+    each(sample(), locked_sample()),
+    "ann",
+    :moderator,
+    each(early, deadline),
+    state => { put_claim(edit state, "ann", "vue", graded_by: "ann") },
+  )
 }
 
 test "a moderator changes only a claim's grade, in their own name" {
@@ -132,14 +190,14 @@ test "a moderator changes only a claim's grade, in their own name" {
     (Role.moderator, 0, "root", false),
   )
 
-  expect is_allowed == allows(sample(), "mo", role, deadline, state => {
+  expect is_allowed == allows(locked_sample(), "mo", role, deadline, state => {
     put_claim(edit state, "ann", "vue", rank, grader)
   })
 }
 
 test "nobody grades in a round where they have a claim, even with no evidence or on another name" {
   (round, evidence, role) = (each("r", "other"), each(true, false), each(Role.moderator, :admin))
-  var before = sample()
+  var before = locked_sample()
   filed = Claim { rank: 0, evidence: if evidence { "mine" } else { none } }
   before.claims.put((round, "mo", each("vue", "react")), Private("mo", filed))
   expect (round == "other") == allows(before, "mo", role, deadline, state => {

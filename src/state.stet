@@ -33,6 +33,14 @@ pub RegistryIndexes is store.Indexes<Text, Listing> {
   }
 }
 
+pub data RoundIndexes { unlocked_deadline: store.Index<Moment> }
+
+pub RoundIndexes is store.Indexes<Text, Round> {
+  fn add_keys(edit self, _id: Text, round: Round) {
+    if not round.is_locked() { @unlocked_deadline.add(round.deadline) }
+  }
+}
+
 pub data Released {}
 
 pub type Evidence = Text where not it.is_blank() and it.size <= 2000, "must have 1 to 2,000 bytes"
@@ -76,7 +84,7 @@ pub type State {
   pub registry: store.Table<Text, Listing, store.InMemory, RegistryIndexes> = store.Table(),
 
   // By id.
-  pub rounds: store.Table<Text, Round> = store.Table(),
+  pub rounds: store.Table<Text, Round, store.InMemory, RoundIndexes> = store.Table(),
 
   // By round and name.
   pub released: store.Table<(Text, Text), Released> = store.Table(),
@@ -96,6 +104,10 @@ pub fn State.round(self, id: Str) -> Round { error.found(@rounds.get(id)) }
 
 pub fn State.has_claims(self, id: Str, member: Str) -> Bool {
   @claims.count_under((id, member)) > 0
+}
+
+pub fn State.has_grades(self, id: Str) -> Bool {
+  @claims.count_by(it => it.with_evidence, id) > @claims.count_by(it => it.ungraded, id)
 }
 
 pub spec fn State.filed(self, id: Str, publisher: Str, name: Str) -> Claim? {

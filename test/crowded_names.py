@@ -63,7 +63,7 @@ def main():
             claims = [{"name": name} for name in released[number::PUBLISHERS]]
             call("PUT", f"{paths[crowd]}/claims", {"claims": claims}, publisher)
 
-    time.sleep(max(deadline - time.time(), 0) + 0.1)
+    time.sleep(max(deadline - time.time(), 0) + 3)
     for crowd in CROWDS:
         timed("closing", crowd, "POST", f"{paths[crowd]}/close")
 

@@ -116,7 +116,7 @@ def main():
         call("PUT", f"{round_path}/claims", {"claims": claims}, publisher)
     assert sorted(every_item(f"{round_path}/names")) == sorted(released)
 
-    time.sleep(max(deadline - time.time(), 0) + 0.1)
+    time.sleep(max(deadline - time.time(), 0) + 3)
     for item in every_item(f"{round_path}/evidence", admin):
         path = f"{round_path}/evidence/{item['publisher']}/{item['name']}"
         call("PUT", path, {"grade": rng.choice(GRADES)}, admin)
