@@ -47,6 +47,7 @@ Ann gets `left-pad`, and is told that `lodash` blocked her first choice and her 
 | `GET /rounds/:id/claims` | signed in | Your claims, with their `grade` and, once closed, their `outcome` |
 | `GET /rounds/:id/evidence` | moderator | After the deadline, the claims that have evidence. `?ungraded=true` shows those that are waiting |
 | `PUT /rounds/:id/evidence/:publisher/:name` | moderator | Takes `{grade}`: `strong`, `moderate`, `weak` or `unproven`. `:publisher` is an id |
+| `PUT /rounds/:id/evidence/:publisher` | moderator | Gives `{grade}` to all of that publisher's ungraded evidence, and returns how many `changed`, which is 0 for an unknown id |
 | `POST /rounds/:id/close` | admin | Settles the round, once the deadline has passed and all evidence is graded |
 | `GET /rounds/:id/results` | anyone | Each tangle of claimed lookalikes, with its `names` and `awards` |
 
@@ -114,11 +115,14 @@ also checked at every change, in src/rules.stet.
 - The settlement goes by each claim's name, publisher, rank, grade and lot, and the order in which
   it's given them makes no difference.
 
+**Proved of grading a publisher at once:** each of their claims in that round that's waiting gets
+the grade, and no other claim changes. The count in the reply is only tested.
+
 **Proved of secrets:**
 - A stored claim is opened only for its publisher, to check a change, or given a moderator's role
   and a round that takes no more lists, at any time on the clock.
 - The right to read or grade a round's evidence is given only for a member with no claim in it.
-- When a moderator looks up or grades a claim, neither the answer nor a refusal depends on any rank,
+- When a moderator looks up or grades one claim, neither the answer nor a refusal depends on any rank,
   or on whether a claim with no evidence exists.
 - The public results name a publisher only beside a name that they won. Reading them doesn't depend
   on anyone's claims or outcomes. They do show which names were claimed.

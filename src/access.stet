@@ -3,7 +3,7 @@ import error
 import server/http { SignedIn }
 import server/private_rows { Private }
 import server/verbs
-import ./state { Claim, Evidence, Review, State }
+import ./state { Claim, ClaimKey, Evidence, Review, State }
 
 // Each role includes those before it. Whoever signs up is a publisher.
 pub table Role | level: Int {
@@ -83,9 +83,59 @@ pub fn Grader.read_evidence(self, state: State, publisher: Str, name: Str) -> Su
 }
 
 pub fn Grader.set_review(self, edit state: State, publisher: Str, name: Str, take review: Review) {
+  claim state.claims.differs_only_at((old state).claims, (@unsealed.round, publisher, name))
+  claim if succeeds {
+    is_reviewed(old state, state, (@unsealed.round, publisher, name), old review)
+  }
+
   var filed = error.found(@unsealed.read(state, publisher, name))
   if filed.evidence is none { fail error.not_found() }
 
   filed.review = review
   state.claims.put((@unsealed.round, publisher, name), Private(publisher, filed))
+}
+
+// Returns how many claims were waiting for a grade, and so were given this one.
+pub fn Grader.review_ungraded(self, edit state: State, publisher: Str, review: Review) -> Int {
+  claim if succeeds {
+    every key: ClaimKey {
+      if key.0 == @unsealed.round and key.1 == publisher and is_ungraded(old state, key) {
+        is_reviewed(old state, state, key, review)
+      } else {
+        identical(state.claims.row(key), (old state).claims.row(key))
+      }
+    }
+  }
+
+  waiting = @ungraded(state, publisher)
+  for done, (_, _, name) in waiting {
+    invariant every key in waiting[..done] { is_reviewed(old state, state, key, review) }
+    invariant every key: ClaimKey {
+      waiting[..done].has(key) or identical(state.claims.row(key), (old state).claims.row(key))
+    }
+
+    @set_review(edit state, publisher, name, review)
+  }
+
+  waiting.size
+}
+
+fn Grader.ungraded(self, state: State, publisher: Str) -> List<ClaimKey> {
+  claim every key: ClaimKey {
+    result.has(key) == (key.0 == @unsealed.round and key.1 == publisher and is_ungraded(state, key))
+  }
+
+  state.claims.all().under((@unsealed.round, publisher)).keys().filter(key => {
+    @read_evidence(state, publisher, key.2) is some(submitted) and submitted.review is none
+  })
+}
+
+spec fn is_ungraded(state: State, key: ClaimKey) -> Bool {
+  state.filed(key.0, key.1, key.2) is some(filed) and filed.grade() is none
+}
+
+// Whether this claim has been given that review, and is otherwise as it was.
+spec fn is_reviewed(before: State, after: State, key: ClaimKey, review: Review) -> Bool {
+  before.filed(key.0, key.1, key.2) is some(filed)
+    and after.filed(key.0, key.1, key.2) == some(Claim { ..filed, review })
 }

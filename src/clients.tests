@@ -58,6 +58,11 @@ pub fn grade_claim(staff: TestClient, round: Str, publisher: Str, name: Str, gra
   staff.put(path, json.object().put("grade", grade).finish())
 }
 
+// Grades all of a publisher's evidence that's waiting.
+pub fn grade_rest(staff: TestClient, round: Str, publisher_id: Str, grade: Str) -> Reply {
+  staff.put("{round}/evidence/{publisher_id}", json.object().put("grade", grade).finish())
+}
+
 // The status and the code of a refusal, as in "409 too_late".
 pub fn refusal(reply: Reply) -> Text { "{reply.status()} {reply.text_at("error")}" }
 

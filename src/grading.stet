@@ -9,6 +9,7 @@ import ./state { Review, database }
 
 pub fn add_routes(edit router: http.Router<Text>) {
   router.read("GET /rounds/:id/evidence", list)
+  router.write("PUT /rounds/:id/evidence/:publisher", grade_ungraded)
   router.write("PUT /rounds/:id/evidence/:publisher/:name", grade)
 }
 
@@ -71,5 +72,22 @@ fn grade(
     review = Review { grade: new.grade, moderator: tx.user_id }
     grader.set_review(edit state, publisher, name, review)
     http.empty(204)
+  })
+}
+
+data Graded is Json { changed: Int }
+
+fn grade_ungraded(
+  moderator: Moderator,
+  request: Request,
+  id: Str,
+  publisher: Str,
+  new: NewGrade,
+) -> Response {
+  database.write(request, moderator.caller, (state, tx) => {
+    grader = access.admit_grader(state, id, tx.user_id, tx.role)
+    state.round(id).require_not_closed()
+    review = Review { grade: new.grade, moderator: tx.user_id }
+    http.json_of(200, Graded { changed: grader.review_ungraded(edit state, publisher, review) })
   })
 }

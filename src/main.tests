@@ -11,7 +11,7 @@ import server/two_worlds
 import ./bids { Bid, Grade }
 import ./clients {
   admin_settings, change_registry, file_claims, grade_next, grade_all, close_round, outcomes, id_of,
-  set_role, log_in, open_round, sign_up, try_to_open, appoint, grade_claim, refusal,
+  set_role, log_in, open_round, sign_up, try_to_open, appoint, grade_claim, grade_rest, refusal,
 }
 import ./plain { Model, chained, clash, is_preferred, play }
 
@@ -198,6 +198,7 @@ test "before the deadline, not even an admin can tell that Ann has claimed anyth
     anns_vue = "{round}/evidence/{id_of("ann")}/vue"
     for outsider in [bo, admin] {
       _ = outsider.put(anns_vue, `{"grade":"weak"}`)
+      _ = grade_rest(outsider, round, id_of("ann"), "weak")
       _ = close_round(outsider, round)
     }
   })
@@ -224,6 +225,61 @@ test "a moderator grades evidence after the deadline, and sees no other claims" 
     expect admin.put("{anns}/vue", `{"grade":"strong"}`).status() == 204
     expect mo.get("{round}/evidence?ungraded=true").int_at("items.size") == 0
     expect mo.get("{round}/evidence").text_at("items.0.grade") == "strong"
+  })
+}
+
+test "a moderator grades all of a publisher's ungraded evidence at once" {
+  with_server(() => {
+    (admin, ann, bo, cy) = (log_in("root"), sign_up("ann"), sign_up("bo"), sign_up("cy"))
+    (mo, anns_id) = (appoint(admin, "mo"), id_of("ann"))
+    names: List<Text> = ["react", "vue", "koa", "express"]
+    (round, other) = (open_round(admin, names), open_round(admin, names))
+    _ = file_claims(ann, round, ["react: mine", "vue: mine", "koa: mine", "express"])
+    _ = file_claims(ann, other, ["vue: mine"])
+    _ = file_claims(bo, round, ["vue"])
+    expect refusal(grade_rest(mo, round, anns_id, "unproven")) == "409 too_early"
+
+    wait_for_grading()
+    expect grade_rest(cy, round, anns_id, "unproven").status() == 403
+    expect grade_rest(mo, round, anns_id, "superb").status() == 400
+    expect grade_rest(mo, "/rounds/nope", anns_id, "unproven").status() == 404
+    expect grade_claim(mo, round, "ann", "react", "strong").status() == 204
+    graded = grade_rest(mo, round, anns_id, "unproven")
+    expect graded.status() == 200 and graded.body == `{"changed":2}`
+    for id in [anns_id, id_of("bo"), id_of("cy"), "nobody"] {
+      expect grade_rest(mo, round, id, "weak").body == `{"changed":0}`
+    }
+
+    filed = ann.get("{round}/claims")
+    expect List.filled_by(4, at => filed.text_at("claims.{at}.grade"))
+      == ["strong", "unproven", "unproven", "unproven"]
+    expect mo.get("{round}/evidence").text_at("items.0.graded_by") == id_of("mo")
+    expect mo.get("{other}/evidence?ungraded=true").int_at("items.size") == 1
+
+    expect close_round(admin, round).status() == 200
+    for id in [anns_id, "nobody"] {
+      expect refusal(grade_rest(mo, round, id, "unproven")) == "409 closed"
+    }
+  })
+}
+
+test "when moderators grade a publisher at the same time, each claim is counted once" {
+  with_server(() => {
+    (admin, ann) = (log_in("root"), sign_up("ann"))
+    (staff, anns_id) = (["mo", "max"].map(name => appoint(admin, name)), id_of("ann"))
+    round = open_round(admin, ["react", "vue", "koa"])
+    _ = file_claims(ann, round, ["react: mine", "vue: mine", "koa: mine"])
+    wait_for_grading()
+    grades = ["weak", "strong"]
+    counts = simulate(only: [], () => tasks.map_index(2, i => {
+      grade_rest(staff[i], round, anns_id, grades[i]).int_at("changed")
+    }))
+
+    expect counts.sorted() == [0, 3]
+    filed = ann.get("{round}/claims")
+    for at in 0..3 {
+      expect filed.text_at("claims.{at}.grade") == grades[if counts[0] == 3 { 0 } else { 1 }]
+    }
   })
 }
 
@@ -254,6 +310,7 @@ fn expect_hidden(outsider: Str, one_list: [Str], other_list: [Str]) {
       for guesser in [bo, admin] { _ = guesser.put(anns_react, `{"grade":"weak"}`) }
 
       if is_closed { grade_all(admin, round) }
+      for guesser in [bo, admin] { _ = grade_rest(guesser, round, id_of("ann"), "weak") }
       wait(end_of_grading - Clock.now())
       if is_closed { expect close_round(admin, round).status() == 200 }
     },
@@ -307,6 +364,7 @@ test "a moderator with a claim can't read or grade the evidence, and so can't ta
 
     expect refusal(grade_claim(mo, round, "ann", "react", "unproven")) == "403 has_claims"
     expect refusal(grade_claim(mo, round, "mo", "react", "strong")) == "403 has_claims"
+    expect refusal(grade_rest(mo, round, id_of("ann"), "unproven")) == "403 has_claims"
     expect refusal(mo.get("{round}/evidence")) == "403 has_claims"
 
     _ = close_round(admin, round)

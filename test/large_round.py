@@ -117,6 +117,8 @@ def main():
     assert sorted(every_item(f"{round_path}/names")) == sorted(released)
 
     time.sleep(max(deadline - time.time(), 0) + 3)
+    graded = timed("PUT", f"{round_path}/evidence/{publishers[0]['id']}", {"grade": "weak"}, admin)
+    assert graded == {"changed": CLAIMS}
     for item in every_item(f"{round_path}/evidence", admin):
         path = f"{round_path}/evidence/{item['publisher']}/{item['name']}"
         call("PUT", path, {"grade": rng.choice(GRADES)}, admin)
