@@ -1,15 +1,7 @@
 # Notes
 
 ## Open questions for the owner
-- **Who counts as one publisher?** Here it's one account, and anyone may sign up. So someone with
-  many accounts has many quotas and many lots. One address can also file 15,000 pieces of junk
-  evidence in seconds, and the round can't close until each is graded, one request at a time. No
-  route bans an account. The alternative is that only accounts that the registry vouches for may claim.
-- **What if the registry gains a lookalike of an awarded name?** The import is refused, to keep rule
-  1. The service then doesn't know that name, and a later round may award a lookalike of it. The
-  alternative is to take such imports, so that rule 1 holds only at the moment of each award.
-- **Which names look alike?** The spec gives three kinds of difference and no list. README.md has
-  the list that was chosen. Names are ASCII, so lookalikes from other alphabets are refused outright.
+None.
 
 ## Rules that must always hold
 1. No awarded name can be confused with another awarded name, or with an existing one.
@@ -23,7 +15,7 @@
 7. Outside a circle, my own lower choice never blocks my higher one. If nothing else blocks a choice
    of mine, I'm not given a lower one in its place, unless one of those won in a circle.
 8. Nobody who has a claim in a round reads or grades its evidence.
-9. Once staff have seen any evidence in a round, nobody's list in it changes, whatever the clock says.
+9. Once staff have seen any evidence in a round, nobody's list in it changes.
 
 ## Other rules
 - A claim with no evidence is `unproven`. Moderators never see it, or the rank of any claim, though
@@ -46,8 +38,8 @@
   left no record, so such a round is only locked once the clock is past its deadline.
 - A round can't be edited or canceled, and can't release a name that's still in the registry. Two
   rounds may release the same name, and it's then settled by whichever closes first.
-- An awarded name joins the registry. Existing names may look like each other, but an import that
-  has a lookalike of an awarded name is refused whole. Removing a name leaves past results as they were.
+- An awarded name joins the registry. Existing names may look like each other. Removing a name
+  leaves past results as they were.
 - A member's name is whatever they typed. Even if it's an email address, nothing shows that it's
   theirs, so an admin should ask someone which account they have before appointing it.
 - Accounts can't be deleted, since results refer to them.

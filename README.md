@@ -69,6 +69,14 @@ A name has up to 64 ASCII letters, digits and `-_.`, with no separator at either
 import has up to 20,000 names, and a publisher up to 50 claims a round, each with up to 2,000 bytes
 of evidence. Closing 250,000 claims took 3 to 6 s and about 300 MB. Other writes wait for it.
 
+**One account is one publisher.** Anyone may sign up, so someone who opens several accounts
+multiplies their quota and their lots. Nor can the service tell that a moderator claims through a
+second account.
+
+**An import that has a lookalike of an awarded name** is refused whole, with 409 `confusable`. To
+record such a name, take the award out with `/registry/remove`, and then import both names with
+`/registry/add`. The round's result stays as it was.
+
 ## How a round is settled
 **Two names are confusable** if they're the same after ignoring separators and case and treating
 `0 o`, `1 i l`, `5 s`, `m rn` and `w vv` as alike, or if one swap of neighboring characters then

@@ -618,6 +618,11 @@ test "an awarded name keeps its lookalikes out of other rounds and out of the re
     expect change_registry(admin, "add", ["vue"]).int_at("changed") == 0
     expect change_registry(admin, "add", ["ember", "v.ue"]).text_at("field") == "names[1]"
     expect anonymous().get("/names/ember").json_at("exists") == "false"
+
+    // This is README.md's way to record such a name.
+    _ = change_registry(admin, "remove", ["vue"])
+    expect change_registry(admin, "add", ["vue", "v.ue"]).int_at("changed") == 2
+    expect outcomes(ann, first) == ["awarded"]
   })
 }
 
