@@ -62,8 +62,8 @@ lifts that. An admin with claims may still close the round.
 
 An outcome's `type` is `awarded`, `existing_name` (with that `name`), `quota_full`, or `rival`, with
 the winning `name`, its `publisher`, and whether it was `decided_by` `evidence`, `lot` or, against
-a higher choice of your own, `preference`. A list is `{items, next}`, and takes `?limit=` and `?from=NEXT`. A
-refusal is `{error, message, field?}`. `GET /healthz` says whether the server is up.
+a higher choice of your own, `preference`. A list is `{items, next}`, and takes `?limit=` and
+`?from=NEXT`. A refusal is `{error, message, field?}`. `GET /healthz` says whether the server is up.
 
 A name has up to 64 ASCII letters, digits and `-_.`, with no separator at either end. A round or an
 import has up to 20,000 names, and a publisher up to 50 claims a round, each with up to 2,000 bytes
@@ -129,9 +129,10 @@ the grade, and no other claim changes. The count in the reply is only tested.
 **Proved of secrets:**
 - A stored claim is opened only for its publisher, to check a change, or given a moderator's role
   and a round that takes no more lists, at any time on the clock.
-- The right to read or grade a round's evidence is given only for a member with no claim in it.
-- When a moderator looks up or grades one claim, neither the answer nor a refusal depends on any rank,
-  or on whether a claim with no evidence exists.
+- The right to read or grade a round's evidence is given only for a member with no claim in it. That
+  the route for reading asks in its caller's name is only tested.
+- When a moderator looks up or grades one claim, neither the answer nor a refusal depends on any
+  rank, or on whether a claim with no evidence exists.
 - The public results name a publisher only beside a name that they won. Reading them doesn't depend
   on anyone's claims or outcomes. They do show which names were claimed.
 - A round's seed is 32 random bytes, drawn for that round. Until it's closed, its terms show no more
