@@ -5,22 +5,28 @@ None.
 
 ## Rules that must always hold
 1. No awarded name can be confused with another awarded name, or with an existing one.
-2. No publisher gets more names in a round than its quota.
+2. No publisher gets more names in a round than its quota. In a verified round, a publisher is an
+   identity, however many accounts it has.
 3. When I sent my claims makes no difference, as long as it was before the deadline.
 4. If I lose, I'm told the true reason: an existing name, a stronger claim that really was awarded,
-   a higher choice of mine that was, or my own full quota. A rival who dropped out doesn't block me,
-   and nor does a name that merely resembles the same third name as mine.
+   a higher choice of mine that was, my own full quota, or that I wasn't verified. A rival who dropped
+   out doesn't block me, and nor does a name that merely resembles the same third name as mine. In a
+   verified round, my choices and my quota are my identity's, here and in rule 7.
 5. Nobody else sees my claims before the deadline, and nobody but me ever changes them.
 6. No user can know or steer the lot before the round is closed, and a result never changes.
 7. Outside a circle, my own lower choice never blocks my higher one. If nothing else blocks a choice
    of mine, I'm not given a lower one in its place, unless one of those won in a circle.
-8. Nobody who has a claim in a round reads or grades its evidence.
+8. Nobody who has a claim in a round reads or grades its evidence. In a verified round, nor does
+   anyone who shared an identity with a claimant at the lock.
 9. Once staff have seen any evidence in a round, nobody's list in it changes.
+10. In a verified round, an account with no identity neither wins a name nor changes anyone's outcome.
+11. Once a round is locked, no change of identities alters its result, or who may grade it.
 
 ## Other rules
 - A claim with no evidence is `unproven`. Moderators never see it, or the rank of any claim, though
-  the public results do show its name.
-- Staff may claim names too, and that round's evidence then stays shut to them even after it closes.
+  the public results do show its name, unless it's `unverified`.
+- Staff may claim names too, and that round's evidence then stays shut to them even after it closes,
+  and even if their claims are `unverified`.
   Any other moderator may change a grade until closing. An admin can't change an admin's role.
 - A circle goes to its strongest claim, with no search for a kinder result. Its winner may fill a
   quota in place of a higher choice that nobody else claimed. It isn't broken while a higher
@@ -42,4 +48,8 @@ None.
   leaves past results as they were.
 - A member's name is whatever they typed. Even if it's an email address, nothing shows that it's
   theirs, so an admin should ask someone which account they have before appointing it.
+- An admin may set or remove another admin's identity. An identity is only shown to admins, to its own
+  accounts, and beside an award.
+- A verified round goes by the identities at its lock, and not at its deadline, so a change that's
+  made between the two counts.
 - Accounts can't be deleted, since results refer to them.
