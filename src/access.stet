@@ -3,7 +3,7 @@ import error
 import server/http { SignedIn }
 import server/private_rows { Private }
 import server/verbs
-import ./state { Claim, ClaimKey, Evidence, Review, State }
+import ./state { Claim, ClaimKey, Evidence, Review, State, Verified }
 
 // Each role includes those before it. Whoever signs up is a publisher.
 pub table Role | level: Int {
@@ -19,6 +19,18 @@ pub type Admin = http.Staff<Text>
 // The route has tested this already, but only a test inside a change is known to the rules' proofs.
 pub fn require_admin(role: Int) {
   if role < Role.admin.level { fail error.forbidden() }
+}
+
+// Nobody vouches for their own account.
+pub fn require_other_admin(caller: Str, role: Int, account: Str) {
+  require_admin(role)
+  if caller == account {
+    fail error.forbidden("an admin can't change their own identity")
+  }
+}
+
+pub fn read_as_admin(_: Admin, stored: Private<Verified>) -> Verified {
+  stored.read(private_rows.read_as(stored.owner)) else panic("a row opens for its owner")
 }
 
 // Opens a row that was found under the caller's own id.

@@ -47,6 +47,14 @@ pub fn set_role(admin: TestClient, member: Str, role: Str) -> Reply {
   admin.put("/members/{member}/role", json.object().put("role", role).finish())
 }
 
+pub fn set_identity(admin: TestClient, member: Str, identity: Str) -> Reply {
+  admin.put("/members/{member}/identity", json.object().put("identity", identity).finish())
+}
+
+pub fn remove_identity(admin: TestClient, member: Str) -> Reply {
+  admin.delete("/members/{member}/identity")
+}
+
 pub fn appoint(admin: TestClient, name: Str) -> TestClient {
   moderator = sign_up(name)
   expect set_role(admin, name, "moderator").status() == 204

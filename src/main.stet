@@ -15,6 +15,7 @@ import ./accounts
 import ./claims
 import ./closing
 import ./grading
+import ./identities
 import ./inbox { Inbox }
 import ./locking
 import ./registry
@@ -25,9 +26,10 @@ import ./secrecy
 import ./state { database }
 
 // A publisher's rows are only opened for that publisher, for a moderator once the round is
-// locked, or to check a change.
+// locked, or to check a change. An admin may also read their identity.
 claim never uses private_rows.read_as except [
   access.read_own,
+  access.read_as_admin,
   access.Unsealed.read,
   state.State.rules,
 ]
@@ -51,6 +53,7 @@ claim never uses round.Round.close except [closing.close, state.State.rules]
 
 fn add_routes(edit router: http.Router<Text>) {
   accounts.add_routes(edit router)
+  identities.add_routes(edit router)
   registry.add_routes(edit router)
   rounds.add_routes(edit router)
   claims.add_routes(edit router)

@@ -8,7 +8,7 @@ pub State is saved_state.Stored {
 
   fn rules(before: State, after: State, edit tx: Tx) {
     // A new table won't compile until it's listed here.
-    State { registry, rounds, released, claims, outcomes, tangles } = after
+    State { registry, rounds, released, claims, outcomes, tangles, identities } = after
 
     only_admins = tx.role >= Role.admin.level
       or (registry.all_changes(before.registry, (_, _, _) => false)
@@ -32,6 +32,23 @@ pub State is saved_state.Stored {
       terms_are_fixed,
     )
     proved require kept_terms_are_fixed
+
+    are_vouched_for = identities.all_changes(before.identities, (account, _, _) => {
+      tx.role >= Role.admin.level and account != tx.user_id
+    })
+
+    kept_are_vouched_for =
+      tx.keeps_rule("only an admin changes an identity, and not their own", are_vouched_for)
+    proved require kept_are_vouched_for
+
+    have_room = identities.all_changes(before.identities, (account, _, new_row) => {
+      stored = new_row else return true
+      stored.read(private_rows.read_as(account)) is some(verified)
+        and identities.count_by(it => it.identity, verified.identity) <= most_accounts
+    })
+
+    kept_have_room = tx.keeps_rule("at most ten accounts share an identity", have_room)
+    proved require kept_have_room
 
     names_are_fixed =
       released.all_changes(before.released, ((id, _), _, _) => not before.rounds.has(id))

@@ -204,3 +204,27 @@ test "nobody grades in a round where they have a claim, even with no evidence or
     put_claim(edit state, "ann", "vue", graded_by: "mo")
   })
 }
+
+fn verify(edit state: State, account: Str, take identity: Identity) {
+  state.identities.put(account, Private(account, Verified { identity, account_name: account }))
+}
+
+test "only an admin changes an identity, and not their own" {
+  (user, role, account, is_allowed) = each(
+    ("root", Role.admin, "ann", true),
+    ("root", Role.admin, "root", false),
+    ("mo", Role.moderator, "ann", false),
+  )
+
+  var before = sample()
+  verify(edit before, account, "acme.com")
+  expect is_allowed == allows(before, user, role, early, state => verify(edit state, account, "b"))
+  expect is_allowed == allows(before, user, role, early, state => state.identities.remove(account))
+}
+
+test "at most ten accounts share an identity" {
+  count = each(10, 11)
+  expect (count == 10) == admin_may(sample(), state => {
+    for number in 0..count { verify(edit state, "p{number}", "acme.com") }
+  })
+}

@@ -41,6 +41,28 @@ pub RoundIndexes is store.Indexes<Text, Round> {
   }
 }
 
+// Who an admin says is behind an account, such as "acme.com".
+pub type Identity = Text
+  where is_identity(it), "must be 1 to 100 lowercase ASCII letters, digits, - or ."
+
+fn is_identity(text: Str) -> Bool {
+  1 <= text.size <= 100 and text.bytes.all(byte => byte is 'a'..='z' | '0'..='9' | '-' | '.')
+}
+
+// This many accounts may share an identity.
+pub const most_accounts = 10
+
+// An account is never renamed, so its name is kept here, where its colleagues are sorted by it.
+pub data Verified { identity: Identity, account_name: Text }
+
+pub data IdentityIndexes { identity: store.Index<Text> }
+
+pub IdentityIndexes is store.Indexes<Text, Private<Verified>> {
+  fn add_keys(edit self, _account: Text, stored: Private<Verified>) {
+    @identity.add(stored.read_for_index(@identity).identity)
+  }
+}
+
 pub data Released {}
 
 pub type Evidence = Text where not it.is_blank() and it.size <= 2000, "must have 1 to 2,000 bytes"
@@ -96,6 +118,10 @@ pub type State {
 
   // By round and first name.
   pub tangles: store.Table<(Text, Text), Tangle> = store.Table(),
+
+  // By account.
+  pub identities: store.Table<Text, Private<Verified>, store.InMemory, IdentityIndexes> =
+    store.Table(),
 }
 
 pub State is store.Tables
