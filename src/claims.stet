@@ -8,7 +8,7 @@ import ./access
 import ./bids { Grade }
 import ./inbox { Inbox }
 import ./names { Name }
-import ./round { longest_wait, most_claims }
+import ./round { Round, longest_wait, most_claims }
 import ./state { Claim, ClaimKey, Evidence, Outcome, State, database }
 
 pub fn add_routes(edit router: http.Router<Text>) {
@@ -90,13 +90,24 @@ fn about_name(rank: Int, take refusal: error.Error) -> error.Error {
 }
 
 data ClaimView is Json { name: Text, evidence: Text?, grade: Grade?, outcome: Outcome? }
-data ClaimsView is Json { claims: List<ClaimView> }
+data ClaimsView is Json { claims: List<ClaimView>, identity: Text? }
 
 fn list(caller: SignedIn<Text>, request: Request, id: Str) -> ClaimsView {
   database.read(request, state => {
-    _ = state.round(id)
-    ClaimsView { claims: own_claims(state, caller, id) }
+    identity = own_identity(state, caller, id, state.round(id))
+    ClaimsView { claims: own_claims(state, caller, id), identity }
   })
+}
+
+fn own_identity(state: State, caller: SignedIn<Text>, id: Str, round: Round) -> Text? {
+  if not round.verified_only { return none }
+  stored = try if round.is_locked() {
+    state.locked_identities.get((id, caller.id))
+  } else {
+    state.identities.get(caller.id)
+  }
+
+  access.read_own(caller, stored).identity
 }
 
 fn own_claims(state: State, caller: SignedIn<Text>, id: Str) -> List<ClaimView> {

@@ -31,6 +31,19 @@ pub fn open_round(admin: TestClient, names: List<Text>, quota: Int = 1) -> Text 
   "/rounds/{try_to_open(admin, names, quota, 1h).text_at("id")}"
 }
 
+// The same, for verified publishers only.
+pub fn open_verified(admin: TestClient, names: List<Text>, quota: Int = 1) -> Text {
+  terms = json.object().put("title", "Spring").put("quota", quota).put("verified_only", true)
+  body = terms.put("deadline", Clock.now() + 1h).put("names", names).finish()
+  "/rounds/{admin.post("/rounds", body).text_at("id")}"
+}
+
+// The identity that's shown with a publisher's claims.
+pub fn identity_in(publisher: TestClient, round: Str) -> Text? {
+  filed = publisher.get("{round}/claims")
+  if filed.contains(`"identity"`) { filed.text_at("identity") } else { none }
+}
+
 data Choice is json.Json { name: Text, evidence: Text? }
 
 // Each choice is a name, or a name and its evidence, as in "vue: I wrote it".

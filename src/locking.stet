@@ -33,7 +33,21 @@ fn lock_due(edit state: State, now: Moment) {
       or ((old state).rounds.row(id) is some(round) and round.deadline <= now)
   }
 
-  for id in due(state, now) { _ = state.rounds.update(id, round => round.lock()) }
+  for id in due(state, now) { lock(edit state, id) }
+}
+
+// A verified round goes by the identities as they stand at this moment. Those of accounts with no
+// claims are kept too, since any of them may be staff by the time that the round is graded.
+fn lock(edit state: State, id: Str) {
+  var round = state.rounds.get(id) else panic("a round that's due exists")
+  round.lock()
+  if round.verified_only {
+    for (account, stored) in state.identities.all().to_list() {
+      state.locked_identities.insert((id, account), stored)
+    }
+  }
+
+  state.rounds.put(id, round)
 }
 
 // Data from before there were locks may have grades in a round that has no lock. Call this before
@@ -51,5 +65,5 @@ fn graded(state: State) -> List<Text> {
 }
 
 fn lock_graded(edit state: State) {
-  for id in graded(state) { _ = state.rounds.update(id, round => round.lock()) }
+  for id in graded(state) { lock(edit state, id) }
 }

@@ -12,7 +12,7 @@ import ./bids { Bid, Grade }
 import ./clients {
   admin_settings, change_registry, file_claims, grade_next, grade_all, close_round, outcomes, id_of,
   set_role, log_in, open_round, sign_up, try_to_open, appoint, grade_claim, grade_rest, refusal,
-  set_identity, remove_identity,
+  set_identity, remove_identity, open_verified, identity_in,
 }
 import ./plain { Model, chained, clash, is_preferred, play }
 
@@ -938,6 +938,49 @@ test "identities are listed in byte order, a page at a time, each with all of it
     expect first.json_at("items.1.members") == `["ann","cy","zed@example.com"]`
     expect admin.get("/identities?limit=1&from={first.text_at("next")}").body
       == `{"items":[{"identity":"bo.dev","members":["bo"]}],"next":null}`
+  })
+}
+
+test "a verified round shows the caller's present identity, and from its lock the one that counts" {
+  with_server(() => {
+    Cast { admin, ann, bo, sock, .. } = new_cast()
+    round = open_verified(admin, ["vue"])
+    expect anonymous().get(round).json_at("verified_only") == "true"
+    expect bo.get("{round}/claims").body == `{"claims":[],"identity":"bo.dev"}`
+    expect sock.get("{round}/claims").body == `{"claims":[]}`
+    _ = set_identity(admin, "bo", "bo.org")
+    expect identity_in(bo, round) == some("bo.org")
+
+    wait_for_grading()
+    later = open_verified(admin, ["vue"])
+    _ = remove_identity(admin, "ann")
+    for name in ["bo", "sock"] { _ = set_identity(admin, name, "sock.io") }
+    scenarios.power_loss()
+    scenarios.move_clock(-30m)
+    start([])
+    expect [ann, bo, sock].map(it => identity_in(it, round) else "") == ["acme.com", "bo.org", ""]
+    expect [ann, bo, sock].map(it => identity_in(it, later) else "") == ["", "sock.io", "sock.io"]
+  })
+}
+
+test "in a round that isn't verified, identities play no part" {
+  with_server(() => {
+    Cast { admin, mo, ann, cy, sock, .. } = new_cast()
+    round = open_round(admin, ["react", "vue", "koa"])
+    expect anonymous().get(round).json_at("verified_only") == "false"
+    _ = set_identity(admin, "mo", "acme.com")
+    _ = file_claims(ann, round, ["react"])
+    _ = file_claims(cy, round, ["vue"])
+    _ = file_claims(sock, round, ["koa: mine"])
+    expect identity_in(ann, round) is none
+    wait_for_grading()
+    expect grade_claim(mo, round, "sock", "koa", "weak").status() == 204
+    expect close_round(admin, round).status() == 200
+    for person in [ann, cy, sock] {
+      expect outcomes(person, round) == ["awarded"] and identity_in(person, round) is none
+    }
+
+    expect not anonymous().get("{round}/results").contains("identity")
   })
 }
 

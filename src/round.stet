@@ -19,6 +19,7 @@ pub type Round {
   pub readonly title: Title,
   pub readonly quota: Quota,
   pub readonly deadline: Moment,
+  pub readonly verified_only: Bool = false,
   pub readonly closed_at: Moment? = none,
   was_locked: Bool = false,
   seed: Text,
@@ -26,11 +27,16 @@ pub type Round {
 
 pub Round is store.Row
 
-pub fn Round.new(take title: Title, quota: Quota, deadline: Moment) -> Round {
+pub fn Round.new(
+  take title: Title,
+  quota: Quota,
+  deadline: Moment,
+  verified_only: Bool = false,
+) -> Round {
   // The seed is 256 bits that were drawn for this round, with nothing else mixed in.
   claim any Random.bytes(count) returned drawn { count == 32 and result.seed == codec.hex(drawn) }
 
-  Round { title, quota, deadline, seed: codec.hex(Random.bytes(32)) }
+  Round { title, quota, deadline, verified_only, seed: codec.hex(Random.bytes(32)) }
 }
 
 // Whether the round is done with lists, for good. Older data has closed rounds with no lock saved.

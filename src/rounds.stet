@@ -22,6 +22,7 @@ pub data RoundView is Json {
   title: Text,
   quota: Int,
   deadline: Moment,
+  verified_only: Bool,
   phase: Phase,
   seed_hash: Text,
   seed: Text?,
@@ -34,6 +35,7 @@ pub fn view(id: Str, round: Round, now: Moment) -> RoundView {
     title: round.title,
     quota: round.quota,
     deadline: round.deadline,
+    verified_only: round.verified_only,
     phase: round.phase(now),
     seed_hash: round.seed_hash(),
     seed: round.revealed_seed(),
@@ -45,11 +47,17 @@ pub fn view(id: Str, round: Round, now: Moment) -> RoundView {
 pub proof fn seed_is_hidden(id: Str, a: Round, b: Round, now: Moment) {
   require a.closed_at is none and b.closed_at is none
   require (a.title, a.quota, a.deadline) == (b.title, b.quota, b.deadline)
-  require a.is_locked() == b.is_locked()
+  require a.verified_only == b.verified_only and a.is_locked() == b.is_locked()
   claim if a.seed_hash() == b.seed_hash() { view(id, a, now) == view(id, b, now) }
 }
 
-data NewRound is Json { title: Title, quota: Quota, deadline: Moment, names: NameList }
+data NewRound is Json {
+  title: Title,
+  quota: Quota,
+  deadline: Moment,
+  verified_only: Bool = false,
+  names: NameList,
+}
 
 fn open(caller: Admin, request: Request, new: NewRound) -> Response {
   database.write(request, caller, (state, tx) => {
@@ -71,7 +79,7 @@ fn open(caller: Admin, request: Request, new: NewRound) -> Response {
       state.released.put((id, name), Released {})
     }
 
-    round = Round(new.title, new.quota, deadline)
+    round = Round(new.title, new.quota, deadline, new.verified_only)
     state.rounds.insert(id, round)
     Created(view(id, round, tx.now)).respond()
   })

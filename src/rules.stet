@@ -8,7 +8,8 @@ pub State is saved_state.Stored {
 
   fn rules(before: State, after: State, edit tx: Tx) {
     // A new table won't compile until it's listed here.
-    State { registry, rounds, released, claims, outcomes, tangles, identities } = after
+    State { registry, rounds, released, claims, outcomes, tangles, identities, locked_identities } =
+      after
 
     only_admins = tx.role >= Role.admin.level
       or (registry.all_changes(before.registry, (_, _, _) => false)
@@ -49,6 +50,27 @@ pub State is saved_state.Stored {
 
     kept_have_room = tx.keeps_rule("at most ten accounts share an identity", have_room)
     proved require kept_have_room
+
+    are_as_at_lock = locked_identities.all_changes(before.locked_identities, (key, _, new_row) => {
+      locks_verified(before, after, key.0) and new_row == before.identities.get(key.1)
+    })
+
+    kept_are_as_at_lock = tx.keeps_rule(
+      "a verified round takes its identities at its lock, and they never change",
+      are_as_at_lock,
+    )
+    proved require kept_are_as_at_lock
+
+    // Nor does the lock leave any out.
+    if not tx.skips_proof {
+      proved require every id: Text {
+        every account: Text {
+          if locks_verified(before, after, id) and before.identities.row(account) is not none {
+            locked_identities.row((id, account)) == before.identities.row(account)
+          }
+        }
+      }
+    }
 
     names_are_fixed =
       released.all_changes(before.released, ((id, _), _, _) => not before.rounds.has(id))
@@ -147,6 +169,15 @@ fn is_closing(before: Round, after: Round, now: Moment) -> Bool {
   var closed = before
   closed.close(now)
   after == closed
+}
+
+// Whether the round is verified, and this is the change that locks it.
+fn locks_verified(before: State, after: State, id: Str) -> Bool {
+  before.rounds.get(id) is some(earlier)
+    and earlier.verified_only
+    and not earlier.is_locked()
+    and after.rounds.get(id) is some(later)
+    and later.is_locked()
 }
 
 // Whether this is the change that closes the round.

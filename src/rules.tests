@@ -228,3 +228,40 @@ test "at most ten accounts share an identity" {
     for number in 0..count { verify(edit state, "p{number}", "acme.com") }
   })
 }
+
+// Round "r" is verified here. Ann and Cy are acme.com, and Bo has no identity.
+fn verified_sample() -> State {
+  var state = sample()
+  state.rounds.put("r", Round("Spring", 1, deadline, verified_only: true))
+  for account in ["ann", "cy"] { verify(edit state, account, "acme.com") }
+  state
+}
+
+fn lock_identity(edit state: State, account: Str, take identity: Identity) {
+  verified = Verified { identity, account_name: account }
+  state.locked_identities.put(("r", account), Private(account, verified))
+}
+
+fn lock_verified(edit state: State) {
+  lock(edit state)
+  for account in ["ann", "cy"] { lock_identity(edit state, account, "acme.com") }
+}
+
+test "a round's identities are the true ones at its lock, and never change" {
+  expect admin_may(verified_sample(), state => lock_verified(edit state))
+  expect not admin_may(verified_sample(), state => lock_identity(edit state, "ann", "acme.com"))
+  expect not admin_may(verified_sample(), state => {
+    lock_verified(edit state)
+    lock_identity(edit state, each("ann", "bo"), "bo.dev")
+  })
+
+  var locked = verified_sample()
+  lock_verified(edit locked)
+  verify(edit locked, "bo", "bo.dev")
+  expect not admin_may(locked, state => lock_identity(edit state, "bo", "bo.dev"))
+  expect not admin_may(locked, state => state.locked_identities.remove(("r", "ann")))
+
+  var ordinary = verified_sample()
+  ordinary.rounds.put("r", sample().round("r"))
+  expect not admin_may(ordinary, state => lock_verified(edit state))
+}

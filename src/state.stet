@@ -122,6 +122,9 @@ pub type State {
   // By account.
   pub identities: store.Table<Text, Private<Verified>, store.InMemory, IdentityIndexes> =
     store.Table(),
+
+  // By round and account. It's a copy of `identities` from the moment a verified round was locked.
+  pub locked_identities: store.Table<(Text, Text), Private<Verified>> = store.Table(),
 }
 
 pub State is store.Tables
@@ -138,6 +141,11 @@ pub fn State.has_grades(self, id: Str) -> Bool {
 
 pub spec fn State.filed(self, id: Str, publisher: Str, name: Str) -> Claim? {
   @claims.row((id, publisher, name))?.read(private_rows.read_as(publisher))
+}
+
+// Who this account was when the round was locked.
+pub spec fn State.verified_in(self, id: Str, account: Str) -> Verified? {
+  @locked_identities.row((id, account))?.read(private_rows.read_as(account))
 }
 
 pub spec fn State.told(self, id: Str, publisher: Str, rank: Int) -> Outcome? {
