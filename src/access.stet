@@ -88,8 +88,10 @@ pub fn admit_grader(state: State, id: Str, moderator: Str, role: Int) -> Grader 
 // All that a moderator is told of a claim. Its rank has no bearing on its evidence.
 pub data Submission { evidence: Evidence, review: Review? }
 
-// To a moderator, a claim with no evidence is just like one that was never made.
+// To a moderator, a claim with no evidence is just like one that was never made, and so is one that
+// doesn't count.
 pub fn Grader.read_evidence(self, state: State, publisher: Str, name: Str) -> Submission? {
+  if not state.counts(@unsealed.round, publisher) { return none }
   filed = try @unsealed.read(state, publisher, name)
   Submission { evidence: try filed.evidence, review: filed.review }
 }
@@ -101,7 +103,9 @@ pub fn Grader.set_review(self, edit state: State, publisher: Str, name: Str, tak
   }
 
   var filed = error.found(@unsealed.read(state, publisher, name))
-  if filed.evidence is none { fail error.not_found() }
+  if filed.evidence is none or not state.counts(@unsealed.round, publisher) {
+    fail error.not_found()
+  }
 
   filed.review = review
   state.claims.put((@unsealed.round, publisher, name), Private(publisher, filed))
@@ -143,7 +147,9 @@ fn Grader.ungraded(self, state: State, publisher: Str) -> List<ClaimKey> {
 }
 
 spec fn is_ungraded(state: State, key: ClaimKey) -> Bool {
-  state.filed(key.0, key.1, key.2) is some(filed) and filed.grade() is none
+  state.counts(key.0, key.1)
+    and state.filed(key.0, key.1, key.2) is some(filed)
+    and filed.grade() is none
 }
 
 // Whether this claim has been given that review, and is otherwise as it was.

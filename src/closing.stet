@@ -27,7 +27,8 @@ fn close(caller: Admin, request: Request, id: Str) -> Response {
     round.require_not_closed()
 
     // If an ungraded claim counted as unproven, whichever the moderators reached first would win.
-    waiting = state.claims.count_by(it => it.ungraded, id)
+    ungraded = state.claims.all_with_key(it => it.ungraded, id).keys()
+    waiting = ungraded.count(((_, account, _)) => state.counts(id, account))
     if waiting > 0 {
       fail error.conflict("claims still to be graded: {waiting}", "ungraded")
     }
@@ -77,13 +78,14 @@ fn settle_round(edit state: State, id: Str, round: Round, unsealed: Unsealed) {
   }
 
   bids = gather_bids(state, id, round, unsealed)
+  unverified = gather_unverified(state, id, unsealed)
   names = Set.of(bids.map(bid => bid.name)).keys().sorted()
   taken = find_taken(state, names)
   decisions = settlement.settle(bids, round.quota, taken)
   prove every it in decisions { bids.has(it.bid) and names.has(it.bid.name) }
   proof settlement.awards_differ(decisions, taken)
   save_awards(edit state, id, decisions)
-  outcomes.save(edit state, id, decisions)
+  outcomes.save(edit state, id, decisions, unverified)
   save_tangles(edit state, id, names, decisions)
 
   prove every it in decisions { is_bid_for(it.bid, old state, id, round) }
@@ -107,6 +109,7 @@ spec fn is_sound_award(state: State, id: Str, name: Str) -> Bool {
   state.registry.row(name) is some(:awarded(award))
     and award.round == id
     and state.claims.row((id, award.publisher, name)) is not none
+    and state.counts(id, award.publisher)
     and every other: Text {
       if state.is_listed_like(other, name) { other == name }
     }
@@ -117,16 +120,43 @@ fn gather_bids(state: State, id: Str, round: Round, unsealed: Unsealed) -> List<
   claim every bid in result { is_bid_for(bid, state, id, round) }
   claim every publisher: Text {
     every name: Text {
-      if state.claims.row((id, publisher, name)) is not none {
+      if state.claims.row((id, publisher, name)) is not none and state.counts(id, publisher) {
         any bid in result { bid.publisher == publisher and bid.name == name }
       }
     }
   }
 
-  state.claims.all().under(id).keys().map(((_, publisher, name)) => {
+  keys = state.claims.all().under(id).keys().filter(key => state.counts(id, key.1))
+  keys.map(((_, publisher, name)) => {
     filed = unsealed.read(state, publisher, name) else panic("a claim belongs to its publisher")
     grade = filed.grade() else panic("every claim has been graded")
     Bid { tier: grade.tier, lot: round.lot(publisher), publisher, rank: filed.rank, name }
+  })
+}
+
+// Returns the account and the rank of each claim that doesn't count.
+fn gather_unverified(state: State, id: Str, unsealed: Unsealed) -> List<(Text, Size)> {
+  require unsealed.round == id
+  claim every account: Text {
+    every name: Text {
+      if state.filed(id, account, name) is some(filed) and not state.counts(id, account) {
+        result.has((account, filed.rank))
+      }
+    }
+  }
+
+  claim every account: Text {
+    every name: Text {
+      if state.claims.row((id, account, name)) is not none and not state.counts(id, account) {
+        state.filed(id, account, name) is not none
+      }
+    }
+  }
+
+  keys = state.claims.all().under(id).keys().filter(key => not state.counts(id, key.1))
+  keys.map(((_, account, name)) => {
+    filed = unsealed.read(state, account, name) else panic("a claim belongs to its publisher")
+    (account, filed.rank)
   })
 }
 

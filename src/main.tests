@@ -984,6 +984,77 @@ test "in a round that isn't verified, identities play no part" {
   })
 }
 
+test "an account with no identity blocks nobody, and its evidence doesn't hold up closing" {
+  with_server(() => {
+    Cast { admin, mo, bo, sock, .. } = new_cast()
+    round = open_verified(admin, ["react", "vue"])
+    _ = file_claims(sock, round, ["react: mine", "vue"])
+    _ = file_claims(bo, round, ["react"])
+    wait_for_grading()
+    for query in ["", "?ungraded=true"] {
+      expect mo.get("{round}/evidence{query}").body == `{"items":[],"next":null}`
+    }
+
+    expect grade_claim(mo, round, "sock", "react", "strong").status() == 404
+    expect grade_rest(mo, round, id_of("sock"), "strong").body == `{"changed":0}`
+
+    expect close_round(admin, round).status() == 200
+    expect outcomes(bo, round) == ["awarded"]
+    expect outcomes(sock, round) == ["unverified", "unverified"]
+    expect sock.get("{round}/claims").json_at("claims.0")
+      == `{"name":"react","evidence":"mine","outcome":{"type":"unverified"}}`
+    results = anonymous().get("{round}/results")
+    expect results.int_at("items.size") == 1 and results.json_at("items.0.names") == `["react"]`
+    expect results.text_at("items.0.awards.0.publisher") == id_of("bo")
+  })
+}
+
+test "being unverified comes before an existing name, and still keeps staff from the evidence" {
+  with_server(() => {
+    Cast { admin, mo, .. } = new_cast()
+    _ = change_registry(admin, "add", ["lodash"])
+    round = open_verified(admin, ["l0dash"])
+    _ = file_claims(mo, round, ["l0dash"])
+    wait_for_grading()
+    expect refusal(mo.get("{round}/evidence")) == "403 has_claims"
+    _ = close_round(admin, round)
+    expect outcomes(mo, round) == ["unverified"]
+  })
+}
+
+// Di signs up between Ann and Bo, so that her rows come between theirs in a page of evidence.
+test "staff can't tell that an account with no identity has claimed anything" {
+  set_time_limit(5m)
+  is_closed = each(false, true)
+  two_worlds.run(
+    with_server,
+    worlds => {
+      (admin, ann, di, bo) = (log_in("root"), sign_up("ann"), sign_up("di"), sign_up("bo"))
+      round = open_verified(admin, ["react", "vue"])
+      for person in [ann, bo] {
+        _ = set_identity(admin, person.name, "{person.name}.dev")
+        _ = file_claims(person, round, ["react: weak"])
+      }
+
+      _ = worlds.secretly(owner: di, outsiders: [admin], () => file_claims(di, round, [
+        "react: strong", "vue: strong",
+      ]))
+
+      end_of_grading = Clock.now() + 2h
+      wait_for_grading()
+      next = admin.get("{round}/evidence?limit=1").text_at("next")
+      _ = admin.get("{round}/evidence?limit=1&ungraded=true&from={next}")
+      _ = close_round(admin, round)  // The refusal counts the claims that are waiting.
+      _ = grade_claim(admin, round, "di", "react", "weak")
+      _ = grade_rest(admin, round, id_of("di"), "weak")
+      if is_closed { grade_all(admin, round) }
+      wait(end_of_grading - Clock.now())
+      if is_closed { expect close_round(admin, round).status() == 200 }
+    },
+    except: ["PUT /rounds/:id/evidence/:publisher/:name"],
+  )
+}
+
 // Takes a publisher through one whole round, and leaves them with a claim in another that's open.
 fn set_up_publisher(name: Str) -> Customer {
   (admin, publisher, spare) = (log_in("root"), sign_up(name), log_in(name))

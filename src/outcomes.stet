@@ -19,8 +19,9 @@ pub spec fn is_truthful(
   filed = before.filed(id, publisher, name) else return false
   outcome = after.told(id, publisher, filed.rank) else return false
   is_new_award = after.is_awarded(id, publisher, name) and before.registry.row(name) is none
+  if before.counts(id, publisher) == (outcome is :unverified) { return false }
   is_new_award == (outcome is :awarded) and match outcome {
-    :awarded => true
+    :awarded | :unverified => true
     :existing_name(existing) => before.is_listed_like(existing.name, name)
     :quota_full =>
       after.award_count(id, publisher) - before.award_count(id, publisher) == round.quota
@@ -52,14 +53,17 @@ spec fn is_decided_by(
 
 // Whether this bid has the rank and the grade of a stored claim, and its publisher's lot.
 pub spec fn is_bid_for(bid: Bid, state: State, id: Str, round: Round) -> Bool {
-  state.filed(id, bid.publisher, bid.name) is some(filed)
+  state.counts(id, bid.publisher)
+    and state.filed(id, bid.publisher, bid.name) is some(filed)
     and bid.rank == filed.rank
     and filed.grade() is some(grade)
     and bid.tier == grade.tier
     and bid.lot == round.lot(bid.publisher)
 }
 
-pub fn save(edit state: State, id: Str, decisions: [Decision]) {
+// `unverified` has the account and the rank of each claim that took no part.
+pub fn save(edit state: State, id: Str, decisions: [Decision], unverified: [(Text, Size)]) {
+  claim every (account, rank) in unverified { state.told(id, account, rank) == some(:unverified) }
   claim every it in decisions {
     state.told(id, it.bid.publisher, it.bid.rank) == some(outcome_of(it, decisions))
   }
@@ -77,6 +81,10 @@ pub fn save(edit state: State, id: Str, decisions: [Decision]) {
 
     Bid { publisher, rank, .. } = decision.bid
     by_publisher.get_or_insert(publisher, []).push((rank, outcome_of(decision, decisions)))
+  }
+
+  for (account, rank) in unverified {
+    by_publisher.get_or_insert(account, []).push((rank, :unverified))
   }
 
   for publisher, ranked in by_publisher {

@@ -90,11 +90,13 @@ pub State is saved_state.Stored {
 
     go_to_claimants = registry.all_changes(before.registry, (name, _, listing) => {
       some(:awarded(Award { round: id, publisher })) = listing else return true
-      closes(before, after, id) and claims.has((id, publisher, name))
+      closes(before, after, id)
+        and claims.has((id, publisher, name))
+        and before.counts(id, publisher)
     })
 
     kept_go_to_claimants =
-      tx.keeps_rule("a name is awarded at closing, to a claimant", go_to_claimants)
+      tx.keeps_rule("a name is awarded at closing, to a claimant who counts", go_to_claimants)
     proved require kept_go_to_claimants
 
     within_quota = registry.all_changes(before.registry, (_, _, listing) => {
@@ -131,6 +133,7 @@ pub State is saved_state.Stored {
         round.is_saving_lists(tx.now) and new_claim?.review is none
       } else {
         round.is_being_graded()
+          and before.counts(id, publisher)
           and not before.has_claims(id, tx.user_id)
           and is_graded_by(tx, old_claim, new_claim)
       }

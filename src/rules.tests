@@ -265,3 +265,15 @@ test "a round's identities are the true ones at its lock, and never change" {
   ordinary.rounds.put("r", sample().round("r"))
   expect not admin_may(ordinary, state => lock_verified(edit state))
 }
+
+test "an account that had no identity at the lock is neither graded nor awarded a name" {
+  var before = verified_sample()
+  put_claim(edit before, "bo", "vue")
+  lock_verified(edit before)
+  verify(edit before, "bo", "bo.dev")
+  account = each("ann", "bo")
+  expect (account == "ann")
+    == admin_may(before, state => close_with(edit state, [(account, "vue")]))
+  expect (account == "ann")
+    == admin_may(before, state => { put_claim(edit state, account, "vue", graded_by: "root") })
+}

@@ -66,6 +66,23 @@ pub fn claim_without_evidence_is_hidden(
   proof_only(identical(before, after))
 }
 
+pub fn unverified_claim_is_hidden(
+  edit state: State,
+  grader: Grader,
+  guess: Guess,
+  key: ClaimKey,
+  filed: Claim,
+) -> ProofOnly<Bool> fails nothing {
+  claim result
+
+  if state.counts(key.0, key.1) { return proof_only(true) }
+  state.claims.remove(key)
+  before = told(state, grader, guess)
+  state.claims.put(key, Private(key.1, filed))
+  after = told(state, grader, guess)
+  proof_only(identical(before, after))
+}
+
 // The public result would be the same if everyone's claims and outcomes were different.
 pub fn results_ignore_claims(
   edit state: State,

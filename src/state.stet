@@ -90,7 +90,7 @@ pub ClaimIndexes is store.Indexes<ClaimKey, Private<Claim>> {
 }
 
 // How a claim ended, as its publisher is told.
-pub type Outcome = awarded | existing_name(ExistingName) | rival(Rival) | quota_full
+pub type Outcome = awarded | existing_name(ExistingName) | rival(Rival) | quota_full | unverified
 pub Outcome is Json { tag = :member("type") }
 
 pub data ExistingName { name: Text }
@@ -133,6 +133,11 @@ pub fn State.round(self, id: Str) -> Round { error.found(@rounds.get(id)) }
 
 pub fn State.has_claims(self, id: Str, member: Str) -> Bool {
   @claims.count_under((id, member)) > 0
+}
+
+// Whether this account's claims take part in a round that's locked.
+pub fn State.counts(self, id: Str, account: Str) -> Bool {
+  @rounds.get(id)?.verified_only != some(true) or @locked_identities.has((id, account))
 }
 
 pub fn State.has_grades(self, id: Str) -> Bool {
