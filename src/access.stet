@@ -68,6 +68,13 @@ pub fn Unsealed.read(self, state: State, publisher: Str, name: Str) -> Claim? {
   stored.read(private_rows.read_as(publisher))
 }
 
+pub fn Unsealed.read_identity(self, state: State, account: Str) -> Verified? {
+  claim result == state.verified_in(@round, account)
+
+  stored = try state.locked_identities.get((@round, account))
+  stored.read(private_rows.read_as(account))
+}
+
 // One moderator's right to read and grade the evidence in one round.
 pub check Grader { unsealed: Unsealed }
 

@@ -14,13 +14,19 @@ pub table Grade | tier: Size {
 pub data Bid {
   tier: Size,  // of its grade
   lot: Text,
-  publisher: Text,
-  rank: Size,  // The publisher's first choice is 0.
+  publisher: Text,  // who has the quota: an identity in a verified round, and otherwise an account
+  rank: Size,  // The account's first choice is 0.
+  account_name: Text = "",  // only in a verified round
+  account: Text,
   name: Text,
 }
 
 pub Bid is Ordered
 
+// A publisher's one list has all of their accounts' first choices, then all of the second, and so
+// on.
+pub fn Bid.place(self) -> (Size, Str, Str) { (@rank, @account_name, @account) }
+
 pub fn Bid.is_preferred_to(self, other: Bid) -> Bool {
-  @publisher == other.publisher and @rank < other.rank
+  @publisher == other.publisher and @place() < other.place()
 }

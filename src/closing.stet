@@ -42,6 +42,7 @@ fn close(caller: Admin, request: Request, id: Str) -> Response {
 
 fn settle_round(edit state: State, id: Str, round: Round, unsealed: Unsealed) {
   require unsealed.round == id and round.closed_at is not none
+  proved require state.rounds.row(id)?.verified_only == some(round.verified_only)
 
   // Every claim has an outcome, and it's true.
   claim every publisher: Text {
@@ -54,7 +55,8 @@ fn settle_round(edit state: State, id: Str, round: Round, unsealed: Unsealed) {
 
   // Only sound awards enter the registry, and no more of them than the quota.
   claim every name: Text {
-    state.registry.row(name) == (old state).registry.row(name) or is_sound_award(state, id, name)
+    state.registry.row(name) == (old state).registry.row(name)
+      or is_sound_award(state, id, round, name)
   }
 
   claim every other: Text {
@@ -84,9 +86,9 @@ fn settle_round(edit state: State, id: Str, round: Round, unsealed: Unsealed) {
   decisions = settlement.settle(bids, round.quota, taken)
   prove every it in decisions { bids.has(it.bid) and names.has(it.bid.name) }
   proof settlement.awards_differ(decisions, taken)
-  save_awards(edit state, id, decisions)
+  save_awards(edit state, id, round, decisions)
   outcomes.save(edit state, id, decisions, unverified)
-  save_tangles(edit state, id, names, decisions)
+  save_tangles(edit state, id, round, names, decisions)
 
   prove every it in decisions { is_bid_for(it.bid, old state, id, round) }
   prove every at in 0..decisions.size {
@@ -94,7 +96,7 @@ fn settle_round(edit state: State, id: Str, round: Round, unsealed: Unsealed) {
   }
 
   prove every it in decisions {
-    outcomes.is_truthful(old state, state, id, round, it.bid.publisher, it.bid.name)
+    outcomes.is_truthful(old state, state, id, round, it.bid.account, it.bid.name)
   } by {
     cases it.verdict
   }
@@ -105,11 +107,17 @@ fn settle_round(edit state: State, id: Str, round: Round, unsealed: Unsealed) {
 }
 
 // Whether this round gave the name to one of its claimants, and no other name is like it.
-spec fn is_sound_award(state: State, id: Str, name: Str) -> Bool {
+spec fn is_sound_award(state: State, id: Str, round: Round, name: Str) -> Bool {
   state.registry.row(name) is some(:awarded(award))
     and award.round == id
     and state.claims.row((id, award.publisher, name)) is not none
     and state.counts(id, award.publisher)
+    and if round.verified_only {
+      award.identity is some(identity)
+        and state.verified_in(id, award.publisher)?.identity == some(identity)
+    } else {
+      award.identity is none
+    }
     and every other: Text {
       if state.is_listed_like(other, name) { other == name }
     }
@@ -121,16 +129,24 @@ fn gather_bids(state: State, id: Str, round: Round, unsealed: Unsealed) -> List<
   claim every publisher: Text {
     every name: Text {
       if state.claims.row((id, publisher, name)) is not none and state.counts(id, publisher) {
-        any bid in result { bid.publisher == publisher and bid.name == name }
+        any bid in result { bid.account == publisher and bid.name == name }
       }
     }
   }
 
   keys = state.claims.all().under(id).keys().filter(key => state.counts(id, key.1))
-  keys.map(((_, publisher, name)) => {
-    filed = unsealed.read(state, publisher, name) else panic("a claim belongs to its publisher")
+  keys.map(((_, account, name)) => {
+    filed = unsealed.read(state, account, name) else panic("a claim belongs to its publisher")
     grade = filed.grade() else panic("every claim has been graded")
-    Bid { tier: grade.tier, lot: round.lot(publisher), publisher, rank: filed.rank, name }
+    (publisher, account_name): (Text, Text) = if round.verified_only {
+      verified = unsealed.read_identity(state, account) else panic("an account that counts has one")
+      (verified.identity, verified.account_name)
+    } else {
+      (account, "")
+    }
+
+    lot = round.lot(publisher)
+    Bid { tier: grade.tier, lot, publisher, rank: filed.rank, account_name, account, name }
   })
 }
 
@@ -174,11 +190,17 @@ fn find_taken(state: State, names: [Text]) -> Taken {
   taken
 }
 
+fn award_for(bid: Bid, id: Str, round: Round) -> Award {
+  identity: Text? = if round.verified_only { bid.publisher } else { none }
+  Award { round: id, publisher: bid.account, identity }
+}
+
 // From here on, an awarded name is an existing name to every other round.
-fn save_awards(edit state: State, id: Str, decisions: [Decision]) {
+fn save_awards(edit state: State, id: Str, round: Round, decisions: [Decision]) {
+  proved require every it in decisions { award_for(it.bid, id, round).holder() == it.bid.publisher }
   claim every it in decisions {
     if it.verdict is :awarded {
-      state.is_awarded(id, it.bid.publisher, it.bid.name)
+      state.registry.row(it.bid.name) == some(:awarded(award_for(it.bid, id, round)))
         and (old state).registry.row(it.bid.name) is none
     }
   }
@@ -188,43 +210,50 @@ fn save_awards(edit state: State, id: Str, decisions: [Decision]) {
       or any it in decisions { it.verdict is :awarded and it.bid.name == name }
   }
 
-  claim every round: Text {
+  claim every other: Text {
     every publisher: Text {
-      state.award_count(round, publisher) - (old state).award_count(round, publisher)
-        == if round == id { award_count(decisions, publisher) } else { 0 }
+      state.award_count(other, publisher) - (old state).award_count(other, publisher)
+        == if other == id { award_count(decisions, publisher) } else { 0 }
     }
   }
 
   for done, Decision { bid, verdict } in decisions {
-    invariant every round: Text {
+    invariant every other: Text {
       every publisher: Text {
-        state.award_count(round, publisher) - (old state).award_count(round, publisher)
-          == if round == id { award_count(decisions[..done], publisher) } else { 0 }
+        state.award_count(other, publisher) - (old state).award_count(other, publisher)
+          == if other == id { award_count(decisions[..done], publisher) } else { 0 }
       }
     }
 
     if verdict is :awarded {
-      state.registry.insert(bid.name, :awarded(Award { round: id, publisher: bid.publisher }))
+      state.registry.insert(bid.name, :awarded(award_for(bid, id, round)))
     }
   }
 }
 
-fn save_tangles(edit state: State, id: Str, claimed: [Text], decisions: [Decision]) {
+fn save_tangles(edit state: State, id: Str, round: Round, claimed: [Text], decisions: [Decision]) {
   claim every key: (Text, Text) {
     state.tangles.row(key) == (old state).tangles.row(key)
       or (key.0 == id
         and state.tangles.row(key) is some(tangle)
         and every (name, publisher) in tangle.winners {
           any it in decisions {
-            it.verdict is :awarded and it.bid.name == name and it.bid.publisher == publisher
+            it.verdict is :awarded and it.bid.name == name and it.bid.account == publisher
           }
         })
   }
 
   awards = decisions.filter(decision => decision.verdict is :awarded)
-  winner_of = Map.of(awards, award => (award.bid.name, award.bid.publisher))
+  award_of = Map.of(awards, it => (it.bid.name, award_for(it.bid, id, round)))
   for names in links.tangles(claimed) {
-    winners: List<(Text, Text)> = names.filter_map(name => (name, try winner_of.get(name)))
-    state.tangles.insert((id, names[0]), Tangle { names, winners })
+    winners: List<(Text, Text)> =
+      names.filter_map(name => (name, try award_of.get(name)?.publisher))
+    identities: List<(Text, Text)> =
+      names.filter_map(name => (name, try award_of.get(name)?.identity))
+    state.tangles.insert((id, names[0]), Tangle {
+      names,
+      winners,
+      identity_of: Map.of_pairs(identities),
+    })
   }
 }

@@ -31,6 +31,7 @@ claim never uses private_rows.read_as except [
   access.read_own,
   access.read_as_admin,
   access.Unsealed.read,
+  access.Unsealed.read_identity,
   state.State.rules,
 ]
 
@@ -40,6 +41,9 @@ claim never uses access.Unsealed.read except [
   access.Grader.set_review,
   closing.close,
 ]
+
+// Nor are moderators told whose identity is which.
+claim never uses access.Unsealed.read_identity except [closing.close]
 
 // No round is locked while a list that met its deadline is waiting.
 claim before locking.lock_due(_, now) {

@@ -442,12 +442,18 @@ fn told_in_round(quota: Int, anns: [Str], bos: [Str]) -> List<Text> {
   wait_for_grading()
   grade_all(admin, round)
   _ = close_round(admin, round)
-  [ann, bo].flat_map(publisher => {
+  told_to([ann, bo], round)
+}
+
+// What each of these people's claims is told. Any rival has to be one of them.
+fn told_to(people: [TestClient], round: Str) -> List<Text> {
+  name_of = Map.of(people, person => (id_of(person.name), person.name))
+  people.flat_map(publisher => {
     filed = publisher.get("{round}/claims")
     List.filled_by(filed.int_at("claims.size"), at => {
       field = "claims.{at}.outcome"
       if filed.text_at("{field}.type") != "rival" { return filed.text_at("{field}.type") }
-      whose = if filed.text_at("{field}.publisher") == id_of("ann") { "ann" } else { "bo" }
+      whose = name_of.get(filed.text_at("{field}.publisher")) else panic("a stranger is blamed")
       "{whose}'s {filed.text_at("{field}.name")}, by {filed.text_at("{field}.decided_by")}"
     })
   })
@@ -707,6 +713,7 @@ test "two overlapping rounds tell everyone just what the plain model does" (seed
             lot: hash("{lot_seed}:{publisher}"),
             publisher,
             rank,
+            account: publisher,
             name,
           })
         }
@@ -1006,6 +1013,7 @@ test "an account with no identity blocks nobody, and its evidence doesn't hold u
     results = anonymous().get("{round}/results")
     expect results.int_at("items.size") == 1 and results.json_at("items.0.names") == `["react"]`
     expect results.text_at("items.0.awards.0.publisher") == id_of("bo")
+    expect results.text_at("items.0.awards.0.identity") == "bo.dev"
   })
 }
 
@@ -1053,6 +1061,92 @@ test "staff can't tell that an account with no identity has claimed anything" {
     },
     except: ["PUT /rounds/:id/evidence/:publisher/:name"],
   )
+}
+
+test "colleagues' lists become one, by rank and then by name, with one quota" {
+  with_server(() => {
+    Cast { admin, ann, cy, .. } = new_cast()
+    round = open_verified(admin, ["koa", "express", "react", "vue"], quota: 3)
+    _ = file_claims(cy, round, ["koa", "express"])
+    _ = file_claims(ann, round, ["react", "vue"])
+    wait_for_grading()
+    _ = close_round(admin, round)
+    expect outcomes(ann, round) == ["awarded", "awarded"]
+    expect outcomes(cy, round) == ["awarded", "quota_full"]
+    for (person, names) in [(ann, ["react", "vue"]), (cy, ["koa", "express"])] {
+      filed = person.get("{round}/claims")
+      expect filed.text_at("identity") == "acme.com"
+      for at, name in names { expect filed.text_at("claims.{at}.name") == name }
+    }
+  })
+}
+
+test "rank decides between colleagues' lookalikes, unless a rival makes a circle" {
+  with_server(() => {
+    Cast { admin, mo, ann, bo, cy, .. } = new_cast()
+    (round, has_rival) = (open_verified(admin, ["left-pad", "leftpad"], 2), each(false, true))
+    _ = file_claims(ann, round, ["left-pad"])
+    _ = file_claims(cy, round, ["leftpad: strong"])
+    if has_rival { _ = file_claims(bo, round, ["left-pad: moderate"]) }
+    wait_for_grading()
+    grade_all(mo, round)
+    _ = close_round(admin, round)
+    expected: List<Text> = if has_rival {
+      ["cy's leftpad, by evidence", "awarded", "cy's leftpad, by evidence"]
+    } else {
+      ["awarded", "ann's left-pad, by preference"]
+    }
+
+    expect told_to([ann, cy, bo], round) == expected
+  })
+}
+
+test "colleagues who claim the same name have one lot between them, which is their identity's" {
+  with_server(() => {
+    Cast { admin, ann, bo, cy, .. } = new_cast()
+    var winners = Set<Text>()
+    while winners.size < 2 {
+      _ = change_registry(admin, "remove", ["react"])
+      round = open_verified(admin, ["react"])
+      for person in [cy, bo, ann] { _ = file_claims(person, round, ["react"]) }
+      wait_for_grading()
+      seed = close_round(admin, round).text_at("seed")
+      told = told_to([ann, cy, bo], round)
+      if hash("{seed}:acme.com") < hash("{seed}:bo.dev") {
+        expect told == ["awarded", "ann's react, by preference", "ann's react, by lot"]
+        winners.add("ann")
+      } else {
+        expect told == ["bo's react, by lot", "bo's react, by lot", "awarded"]
+        winners.add("bo")
+      }
+    }
+  })
+}
+
+test "a round is settled by the identities at its lock, whatever happens to them afterwards" {
+  with_server(() => {
+    Cast { admin, ann, bo, cy, sock, .. } = new_cast()
+    round = open_verified(admin, ["react", "express", "koa", "vue"])
+    for (person, name) in [(ann, "react"), (cy, "express"), (bo, "koa"), (sock, "vue")] {
+      _ = file_claims(person, round, [name])
+    }
+
+    _ = set_identity(admin, "sock", "sock.io")
+    _ = remove_identity(admin, "bo")
+    wait_for_grading()
+    _ = remove_identity(admin, "sock")
+    _ = set_identity(admin, "bo", "bo.dev")
+    _ = set_identity(admin, "cy", "cy.dev")
+    kill()
+    start([])
+
+    _ = close_round(admin, round)
+    expect told_to([ann, sock, cy, bo], round) == ["awarded", "awarded", "quota_full", "unverified"]
+    expect identity_in(cy, round) == some("acme.com") and identity_in(bo, round) is none
+    results = anonymous().get("{round}/results")
+    expect results.text_at("items.2.awards.0.publisher") == id_of("sock")
+    expect results.text_at("items.2.awards.0.identity") == "sock.io"
+  })
 }
 
 // Takes a publisher through one whole round, and leaves them with a claim in another that's open.

@@ -13,51 +13,75 @@ pub spec fn is_truthful(
   after: State,
   id: Str,
   round: Round,
-  publisher: Str,
+  account: Str,
   name: Str,
 ) -> Bool {
-  filed = before.filed(id, publisher, name) else return false
-  outcome = after.told(id, publisher, filed.rank) else return false
-  is_new_award = after.is_awarded(id, publisher, name) and before.registry.row(name) is none
-  if before.counts(id, publisher) == (outcome is :unverified) { return false }
-  is_new_award == (outcome is :awarded) and match outcome {
-    :awarded | :unverified => true
+  filed = before.filed(id, account, name) else return false
+  outcome = after.told(id, account, filed.rank) else return false
+  is_new_award = after.is_awarded(id, account, name) and before.registry.row(name) is none
+  if is_new_award != (outcome is :awarded) { return false }
+  if not before.counts(id, account) { return outcome is :unverified }
+
+  ours = entrant(before, id, round, account) else return false
+  match outcome {
+    :awarded => true
+    :unverified => false
     :existing_name(existing) => before.is_listed_like(existing.name, name)
     :quota_full =>
-      after.award_count(id, publisher) - before.award_count(id, publisher) == round.quota
+      after.award_count(id, ours.publisher) - before.award_count(id, ours.publisher) == round.quota
     :rival(rival) => after.is_awarded(id, rival.publisher, rival.name)
       and are_confusable(rival.name, name)
-      and before.filed(id, rival.publisher, rival.name) is some(theirs)
-      and is_decided_by(rival, theirs, publisher, filed, round)
+      and before.filed(id, rival.publisher, rival.name) is some(their_claim)
+      and entrant(before, id, round, rival.publisher) is some(theirs)
+      and is_decided_by(rival.decided_by, theirs, their_claim, ours, filed, round)
   }
 }
 
+// An account, and the publisher that it's part of in one round.
+data Entrant { publisher: Text, account_name: Text, account: Text }
+
+spec fn entrant(state: State, id: Str, round: Round, account: Str) -> Entrant? {
+  if not round.verified_only {
+    return Entrant { publisher: account, account_name: "", account }
+  }
+
+  verified = try state.verified_in(id, account)
+  Entrant { publisher: verified.identity, account_name: verified.account_name, account }
+}
+
 spec fn is_decided_by(
-  rival: Rival,
-  theirs: Claim,
-  publisher: Str,
-  ours: Claim,
+  decided_by: Decider,
+  theirs: Entrant,
+  their_claim: Claim,
+  ours: Entrant,
+  our_claim: Claim,
   round: Round,
 ) -> Bool {
-  their_grade = theirs.grade() else return false
-  our_grade = ours.grade() else return false
-  is_preferred = rival.publisher == publisher and theirs.rank < ours.rank
-  match rival.decided_by {
+  their_grade = their_claim.grade() else return false
+  our_grade = our_claim.grade() else return false
+  is_preferred = theirs.publisher == ours.publisher
+    and (their_claim.rank, theirs.account_name, theirs.account)
+      < (our_claim.rank, ours.account_name, ours.account)
+  match decided_by {
     :evidence => their_grade.tier < our_grade.tier and not is_preferred
     :lot => their_grade == our_grade
-      and rival.publisher != publisher
-      and round.lot(rival.publisher) <= round.lot(publisher)
+      and theirs.publisher != ours.publisher
+      and round.lot(theirs.publisher) <= round.lot(ours.publisher)
     :preference => is_preferred
   }
 }
 
-// Whether this bid has the rank and the grade of a stored claim, and its publisher's lot.
+// Whether this bid has the rank and the grade of a stored claim that counts, its account's
+// publisher, and their lot.
 pub spec fn is_bid_for(bid: Bid, state: State, id: Str, round: Round) -> Bool {
-  state.counts(id, bid.publisher)
-    and state.filed(id, bid.publisher, bid.name) is some(filed)
+  state.counts(id, bid.account)
+    and state.filed(id, bid.account, bid.name) is some(filed)
     and bid.rank == filed.rank
     and filed.grade() is some(grade)
     and bid.tier == grade.tier
+    and entrant(state, id, round, bid.account) is some(filer)
+    and bid.publisher == filer.publisher
+    and bid.account_name == filer.account_name
     and bid.lot == round.lot(bid.publisher)
 }
 
@@ -65,37 +89,35 @@ pub spec fn is_bid_for(bid: Bid, state: State, id: Str, round: Round) -> Bool {
 pub fn save(edit state: State, id: Str, decisions: [Decision], unverified: [(Text, Size)]) {
   claim every (account, rank) in unverified { state.told(id, account, rank) == some(:unverified) }
   claim every it in decisions {
-    state.told(id, it.bid.publisher, it.bid.rank) == some(outcome_of(it, decisions))
+    state.told(id, it.bid.account, it.bid.rank) == some(outcome_of(it, decisions))
   }
 
   claim every key: (Text, Text) {
     key.0 == id or state.outcomes.row(key) == (old state).outcomes.row(key)
   }
 
-  var by_publisher = Map<Text, List<(Size, Outcome)>>()
+  var by_account = Map<Text, List<(Size, Outcome)>>()
   for done, decision in decisions {
     invariant every it in decisions[..done] {
-      by_publisher.get(it.bid.publisher) is some(own)
+      by_account.get(it.bid.account) is some(own)
         and own.has((it.bid.rank, outcome_of(it, decisions)))
     }
 
-    Bid { publisher, rank, .. } = decision.bid
-    by_publisher.get_or_insert(publisher, []).push((rank, outcome_of(decision, decisions)))
+    Bid { account, rank, .. } = decision.bid
+    by_account.get_or_insert(account, []).push((rank, outcome_of(decision, decisions)))
   }
 
   for (account, rank) in unverified {
-    by_publisher.get_or_insert(account, []).push((rank, :unverified))
+    by_account.get_or_insert(account, []).push((rank, :unverified))
   }
 
-  for publisher, ranked in by_publisher {
-    invariant every other, own in by_publisher {
+  for account, ranked in by_account {
+    invariant every other, own in by_account {
       _rest.has(other)
         or every (rank, outcome) in own { state.told(id, other, rank) == some(outcome) }
     }
 
-    state.outcomes.insert((id, publisher), Private(publisher, Outcomes {
-      by_rank: in_order(ranked),
-    }))
+    state.outcomes.insert((id, account), Private(account, Outcomes { by_rank: in_order(ranked) }))
   }
 }
 
@@ -104,7 +126,7 @@ fn in_order(ranked: [(Size, Outcome)]) -> List<Outcome> {
 
   sorted = ranked.sorted_by(it => it.0)
   for at, (rank, _) in sorted {
-    if rank != at { panic("a publisher's ranks count up from 0") }
+    if rank != at { panic("an account's ranks count up from 0") }
   }
 
   sorted.map(it => it.1)
@@ -118,7 +140,7 @@ fn outcome_of(decision: Decision, decisions: [Decision]) -> Outcome {
     :rival(at) => {
       winner = decisions[at].bid
       decided_by = decider(winner, decision.bid)
-      :rival(Rival { name: winner.name, publisher: winner.publisher, decided_by })
+      :rival(Rival { name: winner.name, publisher: winner.account, decided_by })
     }
   }
 }

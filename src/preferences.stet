@@ -71,7 +71,7 @@ fn Contest.new(bids: [Bid], links: Links, quota: Size, take fates: List<Fate>) -
   var publisher_of: List<Size> = List.filled(bids.size, 0)
   var higher_lookalikes = List.filled(bids.size, List<Size>())
   for publisher, edit own in choices {
-    own.sort_by(at => bids[at].rank)
+    own.sort_by(at => bids[at].place())
     for place, at in own {
       publisher_of[at] = publisher
       near = links.neighbors[links.node_of[at]]

@@ -12,9 +12,9 @@ fn random_bids(seed: u64, names: [Text], tiers: Size, longest_list: Size = 6) ->
   for number in 0..2 + rng.below(7) {
     var wanted = copy names
     rng.shuffle(edit wanted)
-    lot = "{rng.below(10)}"
+    (lot, publisher) = ("{rng.below(10)}", "p{number}")
     for rank, name in wanted[..1 + rng.below(longest_list)] {
-      bids.push(Bid { tier: 1 + rng.below(tiers), lot, publisher: "p{number}", rank, name })
+      bids.push(Bid { tier: 1 + rng.below(tiers), lot, publisher, rank, account: publisher, name })
     }
   }
 

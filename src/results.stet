@@ -10,7 +10,7 @@ import ./state { State, database }
 
 pub fn add_routes(edit router: http.Router<Text>) { router.read("GET /rounds/:id/results", list) }
 
-pub data AwardView is Json { name: Text, publisher: Text, publisher_name: Text? }
+pub data AwardView is Json { name: Text, publisher: Text, publisher_name: Text?, identity: Text? }
 pub data TangleView is Json { names: List<Text>, awards: List<AwardView> }
 
 fn list(_: Anyone, request: Request, id: Str, wanted: Wanted) -> Listed<TangleView> {
@@ -26,7 +26,12 @@ pub fn page(state: State, people: members.Members, id: Str, wanted: Wanted) -> L
 
   listed(state.tangles.all().under(id).page(wanted.from, wanted.limit, (_, tangle) => {
     awards = tangle.winners.map(((name, publisher)) => {
-      AwardView { name, publisher, publisher_name: people.get(publisher)?.name }
+      AwardView {
+        name,
+        publisher,
+        publisher_name: people.get(publisher)?.name,
+        identity: tangle.identity_of.get(name),
+      }
     })
 
     TangleView { names: tangle.names, awards }

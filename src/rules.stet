@@ -89,7 +89,7 @@ pub State is saved_state.Stored {
     proved require kept_are_distinct
 
     go_to_claimants = registry.all_changes(before.registry, (name, _, listing) => {
-      some(:awarded(Award { round: id, publisher })) = listing else return true
+      some(:awarded(Award { round: id, publisher, .. })) = listing else return true
       closes(before, after, id)
         and claims.has((id, publisher, name))
         and before.counts(id, publisher)
@@ -99,10 +99,24 @@ pub State is saved_state.Stored {
       tx.keeps_rule("a name is awarded at closing, to a claimant who counts", go_to_claimants)
     proved require kept_go_to_claimants
 
+    name_their_identity = registry.all_changes(before.registry, (_, _, listing) => {
+      some(:awarded(Award { round: id, publisher, identity })) = listing else return true
+      if rounds.get(id)?.verified_only != some(true) { return identity is none }
+      stored = locked_identities.get((id, publisher)) else return false
+      stored.read(private_rows.read_as(publisher)) is some(verified)
+        and identity == some(verified.identity)
+    })
+
+    kept_name_their_identity = tx.keeps_rule(
+      "an award counts against its account's identity at the lock, just if the round is verified",
+      name_their_identity,
+    )
+    proved require kept_name_their_identity
+
     within_quota = registry.all_changes(before.registry, (_, _, listing) => {
-      some(:awarded(Award { round: id, publisher })) = listing else return true
-      rounds.get(id) is some(round)
-        and registry.count_by(it => it.winner, (id, publisher)) <= round.quota
+      some(:awarded(award)) = listing else return true
+      rounds.get(award.round) is some(round)
+        and registry.count_by(it => it.winner, (award.round, award.holder())) <= round.quota
     })
 
     // The guard counts by an index, and the proof counts the rows themselves.
@@ -150,7 +164,7 @@ pub State is saved_state.Stored {
 // Nobody holds more of a round's awards than its quota, and nobody holds any until it's closed.
 spec fn State.keeps_quotas(self) -> Bool {
   every id: Text {
-    every publisher: Text { @award_count(id, publisher) <= @most_awards(id) }
+    every holder: Text { @award_count(id, holder) <= @most_awards(id) }
   }
 }
 

@@ -40,7 +40,9 @@ fn close_with(edit state: State, awards: [(Str, Str)], now: Moment = deadline) {
   lock(edit state)
   _ = state.rounds.update("r", round => round.close(now))
   for (publisher, name) in awards {
-    state.registry.put(name, :awarded(Award { round: "r", publisher }))
+    stored = state.locked_identities.get(("r", publisher))
+    identity: Text? = stored?.read(private_rows.read_as(publisher))?.identity
+    state.registry.put(name, :awarded(Award { round: "r", publisher, identity }))
   }
 }
 
@@ -276,4 +278,19 @@ test "an account that had no identity at the lock is neither graded nor awarded 
     == admin_may(before, state => close_with(edit state, [(account, "vue")]))
   expect (account == "ann")
     == admin_may(before, state => { put_claim(edit state, account, "vue", graded_by: "root") })
+}
+
+test "accounts that share an identity share its quota, and an award can't hide its identity" {
+  var before = verified_sample()
+  put_claim(edit before, "cy", "react")
+  lock_verified(edit before)
+  expect admin_may(before, state => close_with(edit state, [("cy", "react")]))
+  expect not admin_may(before, state => close_with(edit state, [("ann", "vue"), ("cy", "react")]))
+
+  (start, identity): (State, Text?) =
+    each((before, none), (before, "cy.dev"), (locked_sample(), "acme.com"))
+  expect not admin_may(start, state => {
+    close_with(edit state, [])
+    state.registry.put("vue", :awarded(Award { round: "r", publisher: "ann", identity }))
+  })
 }

@@ -3,7 +3,14 @@ import ./bids { Grade }
 // Makes a publisher's bids from their choices. Lots go in the order of the publishers' names.
 fn wants(publisher: Str, choices: [(Str, Grade)]) -> List<Bid> {
   List.filled_by(choices.size, rank => {
-    Bid { tier: choices[rank].1.tier, lot: publisher, publisher, rank, name: choices[rank].0 }
+    Bid {
+      tier: choices[rank].1.tier,
+      lot: publisher,
+      publisher,
+      rank,
+      account: publisher,
+      name: choices[rank].0,
+    }
   })
 }
 

@@ -14,7 +14,12 @@ import ./round { Round }
 
 // How a name came to be in the registry.
 pub type Listing = imported | awarded(Award)
-pub data Award { round: Text, publisher: Text }
+
+// `publisher` is the account that won. It has an identity just if the round was verified.
+pub data Award { round: Text, publisher: Text, identity: Text? = none }
+
+// Whose quota this counts against.
+pub fn Award.holder(self) -> Text { @identity else @publisher }
 
 // Any number of imported names may share a shape, so don't visit them all for each name in a batch.
 pub data RegistryIndexes {
@@ -28,7 +33,7 @@ pub RegistryIndexes is store.Indexes<Text, Listing> {
     @shape.add(codec.hex(shape_of(name)))
     if listing is :awarded(award) {
       @awarded_shape.add(codec.hex(shape_of(name)))
-      @winner.add((award.round, award.publisher))
+      @winner.add((award.round, award.holder()))
     }
   }
 }
@@ -98,8 +103,12 @@ pub data Rival { name: Text, publisher: Text, decided_by: Decider }
 pub type Decider = evidence | lot | preference
 pub data Outcomes { by_rank: List<Outcome> }
 
-// Claimed names that a chain of lookalikes joins. Each winner is a name and its publisher.
-pub data Tangle { names: List<Text>, winners: List<(Text, Text)> }
+// Claimed names that a chain of lookalikes joins. Each winner is a name and its account.
+pub data Tangle {
+  names: List<Text>,
+  winners: List<(Text, Text)>,
+  identity_of: Map<Text, Text> = Map(),  // by name, for each winner in a verified round
+}
 
 pub type State {
   // By name.
@@ -158,16 +167,16 @@ pub spec fn State.told(self, id: Str, publisher: Str, rank: Int) -> Outcome? {
   (try stored.read(private_rows.read_as(publisher))).by_rank.get(rank)
 }
 
-spec fn Listing.is_award(self, id: Str, publisher: Str) -> Bool {
-  self is :awarded(award) and award.round == id and award.publisher == publisher
+spec fn Listing.is_award(self, id: Str, holder: Str) -> Bool {
+  self is :awarded(award) and award.round == id and award.holder() == holder
 }
 
-pub spec fn State.is_awarded(self, id: Str, publisher: Str, name: Str) -> Bool {
-  @registry.row(name) is some(listing) and listing.is_award(id, publisher)
+pub spec fn State.is_awarded(self, id: Str, account: Str, name: Str) -> Bool {
+  @registry.row(name) is some(:awarded(award)) and award.round == id and award.publisher == account
 }
 
-pub spec fn State.award_count(self, id: Str, publisher: Str) -> Int {
-  @registry.sum(listing => Int(listing.is_award(id, publisher)))
+pub spec fn State.award_count(self, id: Str, holder: Str) -> Int {
+  @registry.sum(listing => Int(listing.is_award(id, holder)))
 }
 
 pub spec fn State.is_listed_like(self, listed: Str, name: Str) -> Bool {
