@@ -84,8 +84,19 @@ pub fn admit_grader(state: State, id: Str, moderator: Str, role: Int) -> Grader 
     every name: Text { state.claims.row((id, moderator, name)) is none }
   }
 
+  // Nor has anyone who shared their identity at the lock.
+  claim if succeeds and state.verified_in(id, moderator) is some(own) {
+    every account: Text {
+      if state.verified_in(id, account) is some(theirs) and theirs.identity == own.identity {
+        every name: Text { state.claims.row((id, account, name)) is none }
+      }
+    }
+  }
+
   unsealed = unseal(state, id, role)
-  if state.has_claims(id, moderator) {
+  has_colleagues_claims = unsealed.read_identity(state, moderator) is some(own)
+    and state.identity_has_claims(id, own.identity)
+  if state.has_claims(id, moderator) or has_colleagues_claims {
     fail error.forbidden("staff with claims in a round can't see its evidence", "has_claims")
   }
 

@@ -1149,6 +1149,44 @@ test "a round is settled by the identities at its lock, whatever happens to them
   })
 }
 
+test "staff who shared a claimant's identity at the lock can't read or grade the evidence" {
+  with_server(() => {
+    Cast { admin, mo, ann, bo, .. } = new_cast()
+    (round, other) = (open_verified(admin, ["react"]), open_verified(admin, ["vue"]))
+    _ = set_identity(admin, "mo", "acme.com")
+    _ = file_claims(ann, round, ["react"])
+    _ = file_claims(bo, round, ["react: mine"])
+    _ = file_claims(bo, other, ["vue: mine"])
+    wait_for_grading()
+    for _ in 0..2 {
+      expect refusal(mo.get("{round}/evidence")) == "403 has_claims"
+      expect refusal(grade_claim(mo, round, "bo", "react", "unproven")) == "403 has_claims"
+      expect refusal(grade_rest(mo, round, id_of("bo"), "unproven")) == "403 has_claims"
+      expect remove_identity(admin, "mo").status() == 204
+    }
+
+    // His colleagues have no claim in the other round, and a new identity comes too late for it.
+    _ = set_identity(admin, "mo", "bo.dev")
+    expect grade_claim(mo, other, "bo", "vue", "weak").status() == 204
+
+    expect grade_claim(admin, round, "bo", "react", "weak").status() == 204
+    _ = close_round(admin, round)
+    expect told_to([bo, ann], round) == ["awarded", "bo's react, by evidence"]
+  })
+}
+
+test "a claimant's colleague who is only appointed after the lock is refused too" {
+  with_server(() => {
+    Cast { admin, ann, cy, .. } = new_cast()
+    round = open_verified(admin, ["react"])
+    _ = file_claims(ann, round, ["react: mine"])
+    wait_for_grading()
+    _ = remove_identity(admin, each("ann", "cy"))
+    _ = set_role(admin, "cy", "moderator")
+    expect refusal(cy.get("{round}/evidence")) == "403 has_claims"
+  })
+}
+
 // Takes a publisher through one whole round, and leaves them with a claim in another that's open.
 fn set_up_publisher(name: Str) -> Customer {
   (admin, publisher, spare) = (log_in("root"), sign_up(name), log_in(name))

@@ -146,9 +146,12 @@ pub State is saved_state.Stored {
       if publisher == tx.user_id {
         round.is_saving_lists(tx.now) and new_claim?.review is none
       } else {
+        stored = before.locked_identities.get((id, tx.user_id))
+        grader: Verified? = stored?.read(private_rows.read_as(tx.user_id))
         round.is_being_graded()
           and before.counts(id, publisher)
           and not before.has_claims(id, tx.user_id)
+          and not (grader is some(own) and before.identity_has_claims(id, own.identity))
           and is_graded_by(tx, old_claim, new_claim)
       }
     })

@@ -294,3 +294,16 @@ test "accounts that share an identity share its quota, and an award can't hide i
     state.registry.put("vue", :awarded(Award { round: "r", publisher: "ann", identity }))
   })
 }
+
+test "nobody grades in a verified round if anyone who shared their identity at the lock has a claim" {
+  var before = verified_sample()
+  put_claim(edit before, "bo", "vue")
+  lock_verified(edit before)
+  lock_identity(edit before, "bo", "bo.dev")
+  at_lock = each("acme.com", "bo.dev", "mo.dev")
+  lock_identity(edit before, "mo", at_lock)
+  verify(edit before, "mo", each("acme.com", "mo.dev"))
+  expect (at_lock == "mo.dev") == allows(before, "mo", :moderator, deadline, state => {
+    put_claim(edit state, "bo", "vue", graded_by: "mo")
+  })
+}

@@ -68,6 +68,15 @@ pub IdentityIndexes is store.Indexes<Text, Private<Verified>> {
   }
 }
 
+// By round and identity.
+pub data LockedIndexes { identity: store.Index<(Text, Text)> }
+
+pub LockedIndexes is store.Indexes<(Text, Text), Private<Verified>> {
+  fn add_keys(edit self, key: (Text, Text), stored: Private<Verified>) {
+    @identity.add((key.0, stored.read_for_index(@identity).identity))
+  }
+}
+
 pub data Released {}
 
 pub type Evidence = Text where not it.is_blank() and it.size <= 2000, "must have 1 to 2,000 bytes"
@@ -133,7 +142,10 @@ pub type State {
     store.Table(),
 
   // By round and account. It's a copy of `identities` from the moment a verified round was locked.
-  pub locked_identities: store.Table<(Text, Text), Private<Verified>> = store.Table(),
+  pub locked_identities: store.Table<(
+    Text,
+    Text,
+  ), Private<Verified>, store.InMemory, LockedIndexes> = store.Table(),
 }
 
 pub State is store.Tables
@@ -142,6 +154,12 @@ pub fn State.round(self, id: Str) -> Round { error.found(@rounds.get(id)) }
 
 pub fn State.has_claims(self, id: Str, member: Str) -> Bool {
   @claims.count_under((id, member)) > 0
+}
+
+// Whether any account that had this identity at the round's lock has a claim in it.
+pub fn State.identity_has_claims(self, id: Str, identity: Str) -> Bool {
+  accounts = @locked_identities.all_with_key(it => it.identity, (id, identity)).keys()
+  accounts.any(((_, account)) => @has_claims(id, account))
 }
 
 // Whether this account's claims take part in a round that's locked.
