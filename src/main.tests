@@ -14,7 +14,7 @@ import ./clients {
   set_role, log_in, open_round, sign_up, try_to_open, appoint, grade_claim, grade_rest, refusal,
   set_identity, remove_identity, open_verified, identity_in,
 }
-import ./plain { Model, chained, clash, is_preferred, play }
+import ./plain { Model, chained, clash, is_preferred, merged, play }
 
 with scenarios
 
@@ -670,7 +670,7 @@ fn expected_outcome(bid: Bid, model: Model, existing: [Text]) -> Text {
   json.object()
     .put("type", "rival")
     .put("name", rival.name)
-    .put("publisher", rival.publisher)
+    .put("publisher", rival.account)
     .put("decided_by", if is_preferred(rival, bid) { "preference" } else { by_strength })
     .finish()
 }
@@ -740,7 +740,7 @@ test "two overlapping rounds tell everyone just what the plain model does" (seed
   })
 }
 
-data PublicAward is json.Json { name: Text, publisher: Text }
+data PublicAward is json.Json { name: Text, publisher: Text, identity: Text? }
 data PublicTangle is json.Json { names: List<Text>, awards: List<PublicAward> }
 
 // The public result has each claimed name once, in a tangle with its lookalikes, and each award.
@@ -757,7 +757,11 @@ fn expect_published(round: Str, bids: [Bid], won: [Bid]) {
     expect names == linked
 
     winners = won.filter(bid => names.has(bid.name)).sorted_by(bid => bid.name[..])
-    expect awards == winners.map(bid => PublicAward { name: bid.name, publisher: bid.publisher })
+    expect awards == winners.map(bid => PublicAward {
+      name: bid.name,
+      publisher: bid.account,
+      identity: if bid.publisher == bid.account { none } else { bid.publisher },
+    })
   }
 }
 
@@ -1187,6 +1191,103 @@ test "a claimant's colleague who is only appointed after the lock is refused too
   })
 }
 
+// Gives each person an identity or none, and returns them.
+fn identify_at_random(
+  edit rng: random.Rng,
+  admin: TestClient,
+  people: [TestClient],
+) -> List<Text?> {
+  people.map(person => {
+    identity: Text? = ["acme.com", "acme.com", "bo.dev", "cy.dev"].get(rng.below(5))
+    reply = match identity {
+      some(it) => set_identity(admin, person.name, it)
+      none => remove_identity(admin, person.name)
+    }
+
+    expect reply.status() == 204
+    identity
+  })
+}
+
+test "a verified round tells everyone just what the plain model does" (seed: u64) {
+  set_time_limit(5m)
+  with_server(() => {
+    (admin, people) = (log_in("root"), ["di", "ann", "ed", "cy", "bo"].map(name => sign_up(name)))
+    var rng = random.new(seed), existing: List<Text> = ["c-abd"]
+    _ = change_registry(admin, "add", existing)
+    quota = 1 + rng.below(3)
+    round = open_verified(admin, chained, quota)
+
+    // Only the second set of identities is there at the lock.
+    _ = identify_at_random(edit rng, admin, people)
+    lists = people.map(person => file_at_random(edit rng, person, round))
+    identities = identify_at_random(edit rng, admin, people)
+    wait_for_grading()
+    _ = identify_at_random(edit rng, admin, people)
+    grade_all(admin, round)
+    lot_seed = close_round(admin, round).text_at("seed")
+
+    var filed = List<Bid>()
+    ids = people.map(person => id_of(person.name))
+    for at, person in people {
+      publisher = identities[at] else continue
+      lot = hash("{lot_seed}:{publisher}")
+      for rank, (name, grade) in lists[at] {
+        filed.push(Bid {
+          tier: grade.tier,
+          lot,
+          publisher,
+          rank,
+          account_name: person.name,
+          account: ids[at],
+          name,
+        })
+      }
+    }
+
+    bids = merged(filed)
+    model = play(bids.filter(bid => not clash(existing[0], bid.name)), quota, Map())
+    for at, person in people {
+      told = person.get("{round}/claims")
+      expect told.int_at("claims.size") == lists[at].size
+      expect identity_in(person, round) == identities[at]
+      for rank, (name, _) in lists[at] {
+        bid = bids.first_where(it => it.account == ids[at] and it.name == name)
+        expected = bid.map(it => expected_outcome(it, model, existing)) else `{"type":"unverified"}`
+        expect told.json_at("claims.{rank}.outcome") == expected
+      }
+    }
+
+    expect_published(round, bids, model.won)
+  })
+}
+
+test "whatever fails around the lock, a round goes by the identities that staff were shown" {
+  with_server(() => {
+    (admin, ann) = (log_in("root"), sign_up("ann"))
+    (round, deadline) = (open_verified(admin, ["vue"]), Clock.now() + 1h)
+    _ = file_claims(ann, round, ["vue: weak"])
+    wait(deadline - Clock.now())
+    replies = simulate(() => tasks.map_index(3, i => {
+      wait(150ms * (i + 1))
+      if i == 0 { set_identity(admin, "ann", "acme.com") } else { admin.get("{round}/evidence") }
+    }))
+
+    scenarios.power_loss()
+    start([])
+    wait(3s)
+    counts = identity_in(ann, round) is not none
+    for shown in replies[1..].filter(reply => reply.end is :status(200)) {
+      expect shown.int_at("items.size") == Int(counts)
+    }
+
+    _ = if counts { remove_identity(admin, "ann") } else { set_identity(admin, "ann", "acme.com") }
+    grade_all(admin, round)
+    _ = close_round(admin, round)
+    expect outcomes(ann, round) == [if counts { "awarded" } else { "unverified" }]
+  })
+}
+
 // Takes a publisher through one whole round, and leaves them with a claim in another that's open.
 fn set_up_publisher(name: Str) -> Customer {
   (admin, publisher, spare) = (log_in("root"), sign_up(name), log_in(name))
@@ -1199,7 +1300,7 @@ fn set_up_publisher(name: Str) -> Customer {
   _ = set_role(admin, "{name}mod", "moderator")
   _ = grade_next(moderator, past, "weak")
   _ = close_round(admin, past)
-  _ = file_claims(publisher, open_round(admin, ["react"]), ["react: {name} wrote it"])
+  _ = file_claims(publisher, open_verified(admin, ["react"]), ["react: {name} wrote it"])
   Customer {
     people: [publisher],
     staff: [admin, moderator],

@@ -121,3 +121,20 @@ pub fn play(bids: [Bid], quota: Size, taken: Taken) -> Model {
 
   model
 }
+
+// Makes each publisher's lists into one: all their first choices, then all their second choices,
+// and so on, by account name. The model only knows a bid's rank, which is then its place in that
+// list.
+pub fn merged(bids: [Bid]) -> List<Bid> {
+  var one_list = List<Bid>(), size_of = Map<Text, Size>()
+  by_name = bids.sorted_by(bid => bid.account_name[..])
+  for rank in 0..bids.size {
+    for bid in by_name.filter(it => it.rank == rank) {
+      place = size_of.get(bid.publisher) else 0
+      one_list.push(Bid { ..bid, rank: place, account_name: "" })
+      size_of[bid.publisher] = place + 1
+    }
+  }
+
+  one_list
+}

@@ -1,6 +1,6 @@
 // Crowded random rounds, set against plain models that share no code with the settlement.
 import random
-import ./plain { beats, chained, clash, could_displace, is_preferred, play }
+import ./plain { beats, chained, clash, could_displace, is_preferred, merged, play }
 import ./settlement { Decision, Taken }
 
 type Quota = Size where 1 <= it <= 3
@@ -128,6 +128,31 @@ test "so are those of lists that are full of lookalikes, and all are true" (seed
   (bids, quota) = (random_bids(seed, names, 4, longest_list: names.size), 1 + Int(seed % 5))
   expect_as_modeled(bids, quota, Map())
   expect_true_reasons(bids, quota, Map())
+}
+
+// Gives each account one of a few identities, and a name that's out of the order of their ids.
+fn with_identities(seed: u64, bids: [Bid]) -> List<Bid> {
+  var rng = random.new(seed), all = List<Bid>()
+  for own in bids.chunks_by(bid => bid.account[..]) {
+    publisher = "identity{rng.below(3)}"
+    account_name = "{rng.below(10)}{own[0].account}"
+    all.extend(own.map(bid => Bid { ..bid, lot: publisher, publisher, account_name }))
+  }
+
+  all
+}
+
+test "colleagues are settled as one publisher with their merged list would be" (seed: u64) {
+  (bids, quota) = (with_identities(seed, random_bids(seed, chained, 4)), 1 + Int(seed % 5))
+  taken = random_taken(seed / 5)
+  expect_as_modeled(merged(bids), quota, taken)
+  expect_true_reasons(merged(bids), quota, taken)
+
+  [apart, as_one] = [bids, merged(bids)].map(list => {
+    settlement.settle(list, quota, taken).map(it => (it.bid.account, it.bid.name, it.verdict))
+  }) else panic("there are two")
+
+  expect apart == as_one
 }
 
 // The rest is about the harm, and doesn't look at how the settlement works. A bid is passed over if
