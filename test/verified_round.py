@@ -1,0 +1,95 @@
+#!/usr/bin/env python3
+# Takes the built server through a verified round in which each identity has the most accounts, and
+# each account the most claims. The accounts with no identity all send evidence, which staff mustn't
+# see or wait for. The optional arguments are the numbers of identities and of those other accounts.
+import collections
+import hashlib
+import random
+import sys
+import time
+
+from served import call, join, log_in_as_admin, start, terms
+
+ACCOUNTS, CLAIMS, QUOTA = 10, 50, 50
+IDENTITIES, UNVERIFIED = map(int, sys.argv[1:]) if len(sys.argv) > 1 else (12, 100)
+rng = random.Random(1)
+
+
+# One address has too few ports for a large run.
+def spread(method, path, body=None, member=None):
+    return call(method, path, body, member, f"127.0.1.{rng.randrange(1, 200)}")
+
+
+def timed(method, path, body, member):
+    began = time.monotonic()
+    reply = spread(method, path, body, member)
+    print(f"{method} {path}: {time.monotonic() - began:.2f} s", flush=True)
+    return reply
+
+
+# No two of these names look alike, and no claim that counts has evidence. So the identities take
+# turns by lot, and each goes down its one list.
+def expected_outcomes(seed, teams):
+    outcomes, taken = {}, set()
+    for identity in sorted(teams, key=lambda it: hashlib.sha256(f"{seed}:{it}".encode()).digest()):
+        by_name, won = sorted(teams[identity], key=lambda it: it["name"].encode()), 0
+        for rank in range(CLAIMS):
+            for member in by_name:
+                name = member["list"][rank]
+                ending = "rival" if name in taken else "awarded" if won < QUOTA else "quota_full"
+                outcomes[member["id"], name] = ending
+                if ending == "awarded":
+                    taken.add(name)
+                    won += 1
+    return outcomes
+
+
+def main():
+    global server
+    admin = log_in_as_admin()
+    members = [join(number) for number in range(IDENTITIES * ACCOUNTS + UNVERIFIED)]
+    rng.shuffle(members)
+    teams = {f"team{number}.".ljust(100, "x"): members[number::IDENTITIES][:ACCOUNTS] for number in range(IDENTITIES)}
+    for identity, team in teams.items():
+        for member in team:
+            member["identity"] = identity
+            spread("PUT", f"/members/{member['name']}/identity", {"identity": identity}, admin)
+    listed = timed("GET", "/identities?limit=1000", None, admin)["items"]
+    assert listed == [{"identity": it, "members": sorted(m["name"] for m in teams[it])} for it in sorted(teams)[:1000]]
+
+    names = ["".join(rng.choices("abcdefghjk", k=64)) for _ in range(min(IDENTITIES * 60, 20_000))]
+    deadline = time.time() + 10 + len(members) * 0.01
+    opening = {**terms(names, QUOTA, deadline), "verified_only": True}
+    path = "/rounds/" + timed("POST", "/rounds", opening, admin)["id"]
+    for member in members:
+        member["list"] = rng.sample(names, CLAIMS)
+        evidence = {} if "identity" in member else {"evidence": "I wrote it."}
+        spread("PUT", f"{path}/claims", {"claims": [{"name": it, **evidence} for it in member["list"]]}, member)
+
+    time.sleep(max(deadline - time.time(), 0) + 3)
+    assert timed("GET", f"{path}/evidence", None, admin) == {"items": [], "next": None}
+
+    # The identities at the lock are really on the disk.
+    for member in members[:ACCOUNTS]:
+        spread("DELETE", f"/members/{member['name']}/identity", None, admin)
+    server.kill()
+    server.wait()
+    server = start()
+
+    expected = expected_outcomes(timed("POST", f"{path}/close", None, admin)["seed"], teams)
+    endings = collections.Counter()
+    for member in members:
+        told = spread("GET", f"{path}/claims", member=member)
+        assert told.get("identity") == member.get("identity")
+        types = [claim["outcome"]["type"] for claim in told["claims"]]
+        assert types == [expected.get((member["id"], name), "unverified") for name in member["list"]]
+        endings.update(types)
+    print(dict(endings))
+    assert len(endings) == 4
+
+
+server = start()
+try:
+    main()
+finally:
+    server.kill()
