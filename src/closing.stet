@@ -80,7 +80,7 @@ fn settle_round(edit state: State, id: Str, round: Round, unsealed: Unsealed) {
   }
 
   bids = gather_bids(state, id, round, unsealed)
-  unverified = gather_unverified(state, id, unsealed)
+  unverified = if round.verified_only { gather_unverified(state, id, unsealed) } else { [] }
   names = Set.of(bids.map(bid => bid.name)).keys().sorted()
   taken = find_taken(state, names)
   decisions = settlement.settle(bids, round.quota, taken)
@@ -125,6 +125,7 @@ spec fn is_sound_award(state: State, id: Str, round: Round, name: Str) -> Bool {
 
 fn gather_bids(state: State, id: Str, round: Round, unsealed: Unsealed) -> List<Bid> {
   require unsealed.round == id
+  proved require state.rounds.row(id)?.verified_only == some(round.verified_only)
   claim every bid in result { is_bid_for(bid, state, id, round) }
   claim every publisher: Text {
     every name: Text {
@@ -134,7 +135,8 @@ fn gather_bids(state: State, id: Str, round: Round, unsealed: Unsealed) -> List<
     }
   }
 
-  keys = state.claims.all().under(id).keys().filter(key => state.counts(id, key.1))
+  var keys = state.claims.all().under(id).keys()
+  if round.verified_only { keys.retain(key => state.counts(id, key.1)) }
   keys.map(((_, account, name)) => {
     filed = unsealed.read(state, account, name) else panic("a claim belongs to its publisher")
     grade = filed.grade() else panic("every claim has been graded")
