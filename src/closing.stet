@@ -68,7 +68,7 @@ fn settle_round(edit state: State, id: Str, round: Round, unsealed: Unsealed) {
 
   // The public result names a publisher only beside a name that they were awarded.
   claim every key: (Text, Text) {
-    state.tangles.row(key) == (old state).tangles.row(key)
+    identical(state.tangles.row(key), (old state).tangles.row(key))
       or (key.0 == id
         and state.tangles.row(key) is some(tangle)
         and every (name, publisher) in tangle.winners { state.is_awarded(id, publisher, name) })
@@ -235,7 +235,7 @@ fn save_awards(edit state: State, id: Str, round: Round, decisions: [Decision]) 
 
 fn save_tangles(edit state: State, id: Str, round: Round, claimed: [Text], decisions: [Decision]) {
   claim every key: (Text, Text) {
-    state.tangles.row(key) == (old state).tangles.row(key)
+    identical(state.tangles.row(key), (old state).tangles.row(key))
       or (key.0 == id
         and state.tangles.row(key) is some(tangle)
         and every (name, publisher) in tangle.winners {

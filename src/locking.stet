@@ -4,7 +4,7 @@ import tasks
 import server/http
 import server/rules
 import ./inbox { Inbox }
-import ./state { State, database }
+import ./state { State, database, is_locking, locks_verified }
 
 // Staff get `too_early` until the lock is saved, which may be for at most 3 s on an idle server.
 const pause = 250ms
@@ -33,21 +33,69 @@ fn lock_due(edit state: State, now: Moment) {
       or ((old state).rounds.row(id) is some(round) and round.deadline <= now)
   }
 
-  for id in due(state, now) { lock(edit state, id) }
+  lock(edit state, due(state, now))
 }
 
-// A verified round goes by the identities as they stand at this moment. Those of accounts with no
-// claims are kept too, since any of them may be staff by the time that the round is graded.
-fn lock(edit state: State, id: Str) {
-  var round = state.rounds.get(id) else panic("a round that's due exists")
-  round.lock()
-  if round.verified_only {
-    for (account, stored) in state.identities.all().to_list() {
-      state.locked_identities.insert((id, account), stored)
-    }
+fn lock(edit state: State, ids: [Text]) {
+  claim every id: Text {
+    state.rounds.row(id) == (old state).rounds.row(id) or ids.has(id)
   }
 
-  state.rounds.put(id, round)
+  claim only_locks(old state, state)
+
+  for id in ids {
+    invariant only_locks(old state, state)
+
+    var round = state.rounds.get(id) else panic("a round that's due exists")
+    if round.is_locked() { panic("a round is only locked once") }
+    round.lock()
+    state.rounds.put(id, round)
+    if round.verified_only { copy_identities(edit state, id) }
+  }
+}
+
+// Whether rounds have only been locked, and just the verified ones were given the identities.
+spec fn only_locks(before: State, after: State) -> Bool {
+  every id: Text {
+    after.rounds.row(id) == before.rounds.row(id)
+      or is_locking(before.rounds.row(id), after.rounds.row(id))
+  }
+    and every key: (Text, Text) {
+      after.locked_identities.row(key)
+        == if locks_verified(before, after, key.0) and before.identities.row(key.1) is not none {
+          before.identities.row(key.1)
+        } else {
+          before.locked_identities.row(key)
+        }
+    }
+}
+
+// A verified round goes by the identities as they stand at its lock. Those of accounts with no
+// claims are kept too, since any of them may be staff by the time that the round is graded.
+fn copy_identities(edit state: State, id: Str) {
+  claim every key: (Text, Text) {
+    state.locked_identities.row(key)
+      == if key.0 == id and state.identities.row(key.1) is not none {
+        state.identities.row(key.1)
+      } else {
+        (old state).locked_identities.row(key)
+      }
+  }
+
+  accounts = state.identities.all().keys()
+  for done, account in accounts {
+    invariant every key: (Text, Text) {
+      state.locked_identities.row(key)
+        == if key.0 == id and accounts[..done].has(key.1) {
+          state.identities.row(key.1)
+        } else {
+          (old state).locked_identities.row(key)
+        }
+    }
+
+    stored = state.identities.get(account) else panic("a key has a row")
+    state.locked_identities.insert((id, account), stored)
+  }
 }
 
 // Data from before there were locks may have grades in a round that has no lock. Call this before
@@ -64,6 +112,4 @@ fn graded(state: State) -> List<Text> {
   state.rounds.all_by(it => it.unlocked_deadline).keys().filter(id => state.has_grades(id))
 }
 
-fn lock_graded(edit state: State) {
-  for id in graded(state) { lock(edit state, id) }
-}
+fn lock_graded(edit state: State) { lock(edit state, graded(state)) }

@@ -107,7 +107,16 @@ pub fn save(edit state: State, id: Str, decisions: [Decision], unverified: [(Tex
     by_account.get_or_insert(account, []).push((rank, outcome_of(decision, decisions)))
   }
 
-  for (account, rank) in unverified {
+  for done, (account, rank) in unverified {
+    invariant every it in decisions {
+      by_account.get(it.bid.account) is some(own)
+        and own.has((it.bid.rank, outcome_of(it, decisions)))
+    }
+
+    invariant every it in unverified[..done] {
+      by_account.get(it.0) is some(own) and own.has((it.1, :unverified))
+    }
+
     by_account.get_or_insert(account, []).push((rank, :unverified))
   }
 

@@ -177,7 +177,7 @@ spec fn State.most_awards(self, id: Str) -> Int {
 
 pub proof fn new_server_keeps_quotas() { claim State {}.keeps_quotas() }
 
-fn is_locking(before: Round?, after: Round?) -> Bool {
+pub fn is_locking(before: Round?, after: Round?) -> Bool {
   var round = before else return false
   if round.is_locked() { return false }
   round.lock()
@@ -192,7 +192,7 @@ fn is_closing(before: Round, after: Round, now: Moment) -> Bool {
 }
 
 // Whether the round is verified, and this is the change that locks it.
-fn locks_verified(before: State, after: State, id: Str) -> Bool {
+pub fn locks_verified(before: State, after: State, id: Str) -> Bool {
   before.rounds.get(id) is some(earlier)
     and earlier.verified_only
     and not earlier.is_locked()

@@ -83,7 +83,7 @@ pub fn unverified_claim_is_hidden(
   proof_only(identical(before, after))
 }
 
-// The public result would be the same if everyone's claims and outcomes were different.
+// The public result would be the same if everyone's claims, outcomes and identities were different.
 pub fn results_ignore_claims(
   edit state: State,
   other: State,
@@ -96,6 +96,8 @@ pub fn results_ignore_claims(
   before = answer(() => results.page(state, people, id, wanted))
   state.claims = copy other.claims
   state.outcomes = copy other.outcomes
+  state.identities = copy other.identities
+  state.locked_identities = copy other.locked_identities
   after = answer(() => results.page(state, people, id, wanted))
   proof_only(identical(before, after))
 }

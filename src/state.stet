@@ -158,8 +158,23 @@ pub fn State.has_claims(self, id: Str, member: Str) -> Bool {
 
 // Whether any account that had this identity at the round's lock has a claim in it.
 pub fn State.identity_has_claims(self, id: Str, identity: Str) -> Bool {
-  accounts = @locked_identities.all_with_key(it => it.identity, (id, identity)).keys()
-  accounts.any(((_, account)) => @has_claims(id, account))
+  claim result or every account: Text {
+    if @verified_in(id, account) is some(verified) and verified.identity == identity {
+      every name: Text { @claims.row((id, account, name)) is none }
+    }
+  }
+
+  @accounts_of(id, identity).any(((_, account)) => @has_claims(id, account))
+}
+
+fn State.accounts_of(self, id: Str, identity: Str) -> List<(Text, Text)> {
+  claim every account: Text {
+    if @verified_in(id, account) is some(verified) and verified.identity == identity {
+      result.has((id, account))
+    }
+  }
+
+  @locked_identities.all_with_key(it => it.identity, (id, identity)).keys()
 }
 
 // Whether this account's claims take part in a round that's locked.
