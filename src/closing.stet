@@ -220,6 +220,7 @@ fn save_awards(edit state: State, id: Str, round: Round, decisions: [Decision]) 
   }
 
   for done, Decision { bid, verdict } in decisions {
+    // The registry's counts keep step with the settlement's, which is what the quota is proved of.
     invariant every other: Text {
       every publisher: Text {
         state.award_count(other, publisher) - (old state).award_count(other, publisher)

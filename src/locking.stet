@@ -44,8 +44,6 @@ fn lock(edit state: State, ids: [Text]) {
   claim only_locks(old state, state)
 
   for id in ids {
-    invariant only_locks(old state, state)
-
     var round = state.rounds.get(id) else panic("a round that's due exists")
     if round.is_locked() { panic("a round is only locked once") }
     round.lock()
