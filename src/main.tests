@@ -949,6 +949,10 @@ test "identities are listed in byte order, a page at a time, each with all of it
     expect first.json_at("items.1.members") == `["ann","cy","zed@example.com"]`
     expect admin.get("/identities?limit=1&from={first.text_at("next")}").body
       == `{"items":[{"identity":"bo.dev","members":["bo"]}],"next":null}`
+
+    for cursor in ["%00", "A".repeat(20_000)] {
+      expect admin.get("/identities?from={cursor}").int_at("items.size") == 3
+    }
   })
 }
 

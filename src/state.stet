@@ -179,6 +179,14 @@ fn State.accounts_of(self, id: Str, identity: Str) -> List<(Text, Text)> {
 
 // Whether this account's claims take part in a round that's locked.
 pub fn State.counts(self, id: Str, account: Str) -> Bool {
+  claim if @rounds.row(id) is some(round) {
+    if round.verified_only {
+      result == (@locked_identities.row((id, account)) is not none)
+    } else {
+      result
+    }
+  }
+
   @rounds.get(id)?.verified_only != some(true) or @locked_identities.has((id, account))
 }
 
