@@ -32,24 +32,45 @@ The two admin settings create the first admin. Here's a whole round, from anothe
 
 Ann gets `left-pad`, and is told that `lodash` blocked her first choice and her quota her third.
 
+Here's a verified round, in which Ann and Cy are one publisher and Sock is nobody:
+
+    join() { curl -s $api/join --json '{"name": "'$1'", "password": "another password"}' | field token; }
+    cy=$(join cy) sock=$(join sock)
+    for name in ann cy; do
+      curl -s -X PUT $api/members/$name/identity --oauth2-bearer $root --json '{"identity": "acme.com"}'
+    done
+    round=$api/rounds/$(curl -s $api/rounds --oauth2-bearer $root --json '{"title": "Summer",
+      "quota": 1, "verified_only": true, "names": ["react", "koa"],
+      "deadline": "'$(date -u -d '+10 seconds' +%FT%TZ)'"}' | field id)
+    claim() { curl -s -X PUT $round/claims --oauth2-bearer $1 --json '{"claims": [{"name": "'$2'"}]}'; }
+    claim $sock react; claim $cy koa; claim $ann react
+
+    sleep 13
+    curl -s -X POST $round/close --oauth2-bearer $root
+    for token in $ann $cy $sock; do curl -s $round/claims --oauth2-bearer $token; done
+
+Ann gets `react`, Cy is told `quota_full`, and Sock `unverified`.
+
 ## Routes
 | Route | Who | What |
 |-|-|-|
 | `POST /join`, `/login` | anyone | Takes `{name, password}`, and returns an `id` and a bearer `token` |
 | `POST /logout` | signed in | Ends the session |
 | `PUT /members/:name/role` | admin | Takes `{role}`: `publisher`, `moderator` or `admin` |
+| `PUT /members/:name/identity` | admin | Takes `{identity}`, and sets or replaces that of another account. `DELETE` removes it |
+| `GET /identities` | admin | Each `identity` with its `members`' names, both in byte order |
 | `POST /registry/add`, `/registry/remove` | admin | Takes `{names}`, which now exist or are now free |
 | `GET /names/:name` | anyone | Whether it exists, and the existing names that look like it |
-| `POST /rounds` | admin | Takes `{title, quota, deadline, names}` |
+| `POST /rounds` | admin | Takes `{title, quota, deadline, names, verified_only?}` |
 | `GET /rounds`, `/rounds/:id` | anyone | Terms, `phase` (`claiming`, `grading` or `closed`), `seed_hash`, and once closed, `seed` |
 | `GET /rounds/:id/names` | anyone | The released names |
 | `PUT /rounds/:id/claims` | signed in | Replaces your list with `{claims: [{name, evidence?}]}`, first choice first. An empty list withdraws |
-| `GET /rounds/:id/claims` | signed in | Your claims, with their `grade` and, once closed, their `outcome` |
+| `GET /rounds/:id/claims` | signed in | Your claims, with their `grade` and, once closed, their `outcome`. In a verified round, your `identity` is beside `claims` |
 | `GET /rounds/:id/evidence` | moderator | After the deadline, the claims that have evidence. `?ungraded=true` shows those that are waiting |
 | `PUT /rounds/:id/evidence/:publisher/:name` | moderator | Takes `{grade}`: `strong`, `moderate`, `weak` or `unproven`. `:publisher` is an id |
 | `PUT /rounds/:id/evidence/:publisher` | moderator | Gives `{grade}` to all of that publisher's ungraded evidence, and returns how many `changed`, which is 0 for an unknown id |
 | `POST /rounds/:id/close` | admin | Settles the round, once the deadline has passed and all evidence is graded |
-| `GET /rounds/:id/results` | anyone | Each tangle of claimed lookalikes, with its `names` and `awards` |
+| `GET /rounds/:id/results` | anyone | Each tangle of claimed lookalikes, with its `names` and `awards`. In a verified round, each award has its `identity` |
 
 Once a round's deadline has passed, and every list that met it is saved, the server **locks** it. It
 then never takes a list or shows the phase `claiming` again, whatever the clock says. Until then,
@@ -60,22 +81,43 @@ Staff who have any claim in a round, even one with no evidence, get 403 `has_cla
 evidence routes, so a round needs a moderator who stays out of it. Withdrawing before the deadline
 lifts that. An admin with claims may still close the round.
 
-An outcome's `type` is `awarded`, `existing_name` (with that `name`), `quota_full`, or `rival`, with
-the winning `name`, its `publisher`, and whether it was `decided_by` `evidence`, `lot` or, against
-a higher choice of your own, `preference`. A list is `{items, next}`, and takes `?limit=` and
-`?from=NEXT`. A refusal is `{error, message, field?}`. `GET /healthz` says whether the server is up.
+An outcome's `type` is `awarded`, `existing_name` (with that `name`), `quota_full`, `unverified`, or
+`rival`, with the winning `name`, its `publisher`, and whether it was `decided_by` `evidence`, `lot`
+or, against a higher choice of your own, `preference`. A list is `{items, next}`, and takes `?limit=`
+and `?from=NEXT`. A refusal is `{error, message, field?}`. `GET /healthz` says whether the server is up.
 
 A name has up to 64 ASCII letters, digits and `-_.`, with no separator at either end. A round or an
 import has up to 20,000 names, and a publisher up to 50 claims a round, each with up to 2,000 bytes
-of evidence. Closing 250,000 claims took 3 to 6 s and about 300 MB. Other writes wait for it.
+of evidence. Closing 250,000 claims took 3 to 6 s and about 400 MB. Other writes wait for it.
 
-**One account is one publisher.** Anyone may sign up, so someone who opens several accounts
-multiplies their quota and their lots. Nor can the service tell that a moderator claims through a
-second account.
+**Unless a round is verified, one account is one publisher.** Anyone may sign up, so someone who opens
+several accounts multiplies their quota and their lots. Nor can the service tell that a moderator
+claims through a second account.
 
 **An import that has a lookalike of an awarded name** is refused whole, with 409 `confusable`. To
 record such a name, take the award out with `/registry/remove`, and then import both names with
 `/registry/add`. The round's result stays as it was.
+
+## Verified rounds
+An admin may give any other account an **identity**, such as `acme.com`, of 1 to 100 lowercase ASCII
+letters, digits, `-` and `.`. Up to ten accounts may share one, and an eleventh gets 409
+`identity_full`. Identities only matter in a round that was opened with `verified_only`.
+
+**The service takes the admin's word for who is who.** It checks no domain, and can't tell that two
+identities are one person, or that a moderator with no identity works for a claimant.
+
+Anyone signed in may file, and the round goes by the identities as they stood at its lock. Your
+claims show your present identity until then, and afterwards the one that counts.
+- **An account with no identity** is told `unverified` for every claim. Those claims block nobody,
+  aren't in the results, are never shown to moderators, and don't hold up closing.
+- **Accounts that share an identity are one publisher,** with one quota, one lot and one list: all
+  their first choices, then all their second choices, and so on, with ties going by account name in
+  byte order. Each account still files and reads its own list, is graded by itself, and is the
+  `publisher` that's named in an award or as a `rival`.
+- **Staff** also get `has_claims` if an account that shared their identity at the lock has a claim.
+
+Each verified round's lock saves a copy of all the identities. Copying 500,000 took 1.4 s, and a
+lock that has over a million to copy, for all the rounds that are due, may be later than three seconds.
 
 ## How a round is settled
 **Two names are confusable** if they're the same after ignoring separators and case and treating
@@ -83,8 +125,9 @@ record such a name, take the award out with `/registry/remove`, and then import 
 makes them so. `bac` and `acb` are each confusable with `abc`, but not with each other.
 
 **One claim is stronger than another** if it has a better grade, or else if its publisher has the
-lower lot. A lot is the SHA-256 of the text `SEED:PUBLISHER_ID`, in hex. The seed's own SHA-256 is
-published when the round opens, and the seed when it closes, so anyone can check a draw.
+lower lot. A lot is the SHA-256 of the text `SEED:PUBLISHER_ID`, in hex, or in a verified round of
+`SEED:IDENTITY`. The seed's own SHA-256 is published when the round opens, and the seed when it
+closes, so anyone can check a draw.
 
 **Between a publisher's own lookalikes, rank decides,** whatever the grades. The lower waits until
 the higher wins or drops out. Against other publishers, each keeps its own grade.
@@ -101,45 +144,55 @@ The proofs take the store's word for what its tables do. They say nothing of a r
 which saves nothing, so it's only tested that a round can always be closed.
 
 **Proved of the stored data,** for every route, including any that's added later. Each of these is
-also checked at every change, in src/rules.stet.
+also checked at every change, in src/rules.stet, except that a lock leaves out no identity.
 - No awarded name is confusable with another awarded name or an existing one.
-- Nobody holds more of a round's awards than its quota.
-- A name is awarded only as its round closes, and only to someone who claimed it.
+- Nobody holds more of a round's awards than its quota. In a verified round, that goes for all the
+  accounts that shared an identity at the lock, taken together.
+- A name is awarded only as its round closes, and only to someone who claimed it. In a verified
+  round, they had an identity at the lock.
+- Only an admin changes an identity, and never their own. At most ten accounts share one.
+- A verified round is given every account's identity as it's locked, and those never change.
 - Only an admin changes the registry, or opens or closes a round. A round keeps its terms, names and
   seed, is closed only once it's locked, and never changes its result.
 - A round is never unlocked, and isn't locked before its deadline, unless it already has a grade.
 - Only its publisher changes a claim, and never once the round is locked, or over five minutes after
   the deadline, which is how long a list may wait to be saved. Between the lock and closing, it may
-  be graded by a moderator who has no claim in that round.
+  be graded by a moderator who has no claim in that round. In a verified round, nor has anyone who
+  shared their identity at the lock, and a claim from an account that had none isn't graded.
 
 **Proved of what a publisher is told,** from the list that they file to the list that they get back:
 - The route that takes their list saves it only if it arrived before the deadline.
 - Their claims are stored in the order that they gave, and each is shown with its own outcome.
-- Closing gives every claim an outcome, which is `awarded` just if they were given the name.
+- Closing gives every claim an outcome, which is `awarded` just if they were given the name, and
+  `unverified` just if the round is verified and they had no identity at the lock.
 - An existing name that's blamed was in the registry, and is confusable with theirs.
-- A rival that's blamed was awarded in this round, to the publisher who is named, and is confusable.
-  `decided_by` is `preference` just if it was higher in their own list. Otherwise it had a better
-  grade (`evidence`), or was someone else's, with the same grade and a lot that's no higher (`lot`).
-- The settlement goes by each claim's name, publisher, rank, grade and lot, and the order in which
-  it's given them makes no difference.
+- A rival that's blamed was awarded in this round, to the account that's named, and is confusable.
+  `decided_by` is `preference` just if it was higher in their own list, or their identity's one list.
+  Otherwise it had a better grade (`evidence`), or was another publisher's, with the same grade and a
+  lot that's no higher (`lot`).
+- The settlement goes by each claim's name, account, publisher, rank, grade and lot, and the order in
+  which it's given them makes no difference. In a verified round, the publisher is the identity at
+  the lock, and it's given no claim from an account that had none.
 
 **Proved of grading a publisher at once:** each of their claims in that round that's waiting gets
-the grade, and no other claim changes. The count in the reply is only tested.
+the grade, and no other claim changes. An unverified claim isn't waiting. The count in the reply is
+only tested.
 
 **Proved of secrets:**
 - A stored claim is opened only for its publisher, to check a change, or given a moderator's role
   and a round that takes no more lists, at any time on the clock.
-- The right to read or grade a round's evidence is given only for a member with no claim in it. That
-  the route for reading asks in its caller's name is only tested.
+- The right to read or grade a round's evidence is given only for a member with no claim in it, and
+  none from an account that shared their identity at the lock. That the route for reading asks in
+  its caller's name is only tested.
 - When a moderator looks up or grades one claim, neither the answer nor a refusal depends on any
-  rank, or on whether a claim with no evidence exists.
+  rank, or on whether a claim with no evidence, or an unverified one, exists.
 - The public results name a publisher only beside a name that they won. Reading them doesn't depend
-  on anyone's claims or outcomes. They do show which names were claimed.
+  on anyone's claims, outcomes or present identity. They do show which names were claimed.
 - A round's seed is 32 random bytes, drawn for that round. Until it's closed, its terms show no more
   of the seed than its hash.
 
 **Checked at each closing,** which is refused otherwise: a publisher who is told that their quota is
-full does have that many awards, and each publisher's ranks have no gaps.
+full does have that many awards, and each account's ranks have no gaps.
 
 **Only tested:**
 - Which characters are ignored or count as alike. The proofs take that table as given, and so too
@@ -147,9 +200,12 @@ full does have that many awards, and each publisher's ranks have no gaps.
 - Which of a publisher's claims give way to their quota or to their own lookalikes, and so which
   claims are revived. The proofs allow any choice. Crowded random rounds, with chains and mixed
   grades, have to match a plain model exactly, and to pass over or block a higher choice only for
-  one that's in a circle.
+  one that's in a circle. Colleagues have to be settled just as their one list would be.
 - Which blocker is named if there are several, how names are grouped into tangles, and that the
-  results leave out no award. Random rounds on the whole server are compared with that model.
+  results leave out no award, show its identity, and have no unverified claim's name. Random rounds
+  on the whole server, verified or not, are compared with that model.
+- The list of identities, the identity that's shown with your claims, and that an identity given after
+  the lock doesn't shut a moderator out.
 - The rest of secrecy, such as the pages and counts of evidence, and the other routes. The same
   scene is played with a secret and without it, and outsiders have to be sent the same bytes. Other
   tests look for an open round's seed in replies and the log. Nothing checks how long a reply takes.
@@ -158,4 +214,4 @@ full does have that many awards, and each publisher's ranks have no gaps.
   those is only tested, and so is that the lock comes at all, and that it outlasts a crash.
 - That sign-in finds the right caller and role, that valid requests are accepted, and that the routes
   call the proved code and send its answers. Those tests include crashes, races, a round of 20,000
-  names, and 20,000 existing names that all look alike.
+  names, 20,000 existing names that all look alike, and identities with 500 claims each.
