@@ -1,7 +1,10 @@
 # Notes
 
 ## Open questions for the owner
-None.
+- **Should a round be extended once its deadline has passed?** It isn't: that gets 409 `too_late`. The
+  round is locked within seconds, and staff may then have read its evidence, which leaves no record.
+  Reopening it could break rules 5, 9 and 11. So if an outage lasts past the deadline, the admin still
+  has to open a second round. Allowing it would take a later lock, or a record of each reading.
 
 ## Rules that must always hold
 1. No awarded name can be confused with another awarded name, or with an existing one.
@@ -21,6 +24,9 @@ None.
 9. Once staff have seen any evidence in a round, nobody's list in it changes.
 10. In a verified round, an account with no identity neither wins a name nor changes anyone's outcome.
 11. Once a round is locked, no change of identities alters its result, or who may grade it.
+12. Only an admin moves a deadline, and it never moves earlier.
+13. An extension leaves the round's title, quota, names, seed and `verified_only` as they were, and
+    loses nobody's claims.
 
 ## Other rules
 - A claim with no evidence is `unproven`. Moderators never see it, or the rank of any claim, though
@@ -42,8 +48,14 @@ None.
   and its `closed_at` is never before its deadline.
 - In data from before there were locks, a round that has a grade is locked at startup. A mere reading
   left no record, so such a round is only locked once the clock is past its deadline.
-- A round can't be edited or canceled, and can't release a name that's still in the registry. Two
-  rounds may release the same name, and it's then settled by whichever closes first.
+- Apart from extending its deadline, a round can't be edited or canceled. It can't release a name
+  that's still in the registry. Two rounds may release the same name, and it's then settled by
+  whichever closes first.
+- An extension meets the present deadline as a list does, by when it reaches the server. Its new
+  deadline has to be in the future when it's saved. An admin with claims in the round may extend it.
+- Giving the present deadline again gets 200 until the round is closed, even once it has passed. Any
+  other time that isn't in the future gets 400, and not `too_late`. A closed round answers `closed`
+  even if the time can't be read.
 - An awarded name joins the registry. Existing names may look like each other. Removing a name
   leaves past results as they were.
 - A member's name is whatever they typed. Even if it's an email address, nothing shows that it's
