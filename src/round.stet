@@ -19,6 +19,7 @@ pub type Round {
   pub readonly title: Title,
   pub readonly quota: Quota,
   pub readonly deadline: Moment,
+  pub readonly original_deadline: Moment? = none,  // only once it has been extended
   pub readonly verified_only: Bool = false,
   pub readonly closed_at: Moment? = none,
   was_locked: Bool = false,
@@ -43,6 +44,18 @@ pub fn Round.new(
 pub fn Round.is_locked(self) -> Bool { @was_locked or @closed_at is not none }
 
 pub fn Round.lock(edit self) { @was_locked = true }
+
+// A locked round is never reopened, since staff may have read its evidence.
+pub fn Round.may_extend_to(self, deadline: Moment) -> Bool {
+  not @is_locked() and deadline > @deadline
+}
+
+pub fn Round.extend(edit self, deadline: Moment) {
+  require @may_extend_to(deadline)
+
+  @original_deadline = @original_deadline else @deadline
+  @deadline = deadline
+}
 
 pub fn Round.phase(self, now: Moment) -> Phase {
   if @closed_at is not none { return :closed }

@@ -15,24 +15,40 @@ pub State is saved_state.Stored {
       or (registry.all_changes(before.registry, (_, _, _) => false)
         and rounds.all_changes(before.rounds, (_, earlier, later) => is_locking(earlier, later)))
 
-    kept_only_admins =
-      tx.keeps_rule("only an admin changes the registry, or opens or closes a round", only_admins)
+    kept_only_admins = tx.keeps_rule(
+      "only an admin changes the registry, or opens, extends or closes a round",
+      only_admins,
+    )
     proved require kept_only_admins
 
     terms_are_fixed = rounds.all_changes(before.rounds, (id, old_round, new_round) => {
       match (old_round, new_round) {
         (none, some(opened)) => not opened.is_locked()
         (some(earlier), some(later)) => is_closing(earlier, later, tx.now)
+          or is_extending(earlier, later, tx.now)
           or (is_locking(earlier, later) and (tx.now >= earlier.deadline or before.has_grades(id)))
         (_, none) => false
       }
     })
 
     kept_terms_are_fixed = tx.keeps_rule(
-      "a round keeps its terms, its seed and its lock, and isn't locked or closed early",
+      "a round only changes by an extension before its lock, or by a lock or a closing that's due",
       terms_are_fixed,
     )
     proved require kept_terms_are_fixed
+
+    takes_nothing_away = rounds.all_changes(before.rounds, (_, old_round, new_round) => {
+      (some(earlier), some(later)) = (old_round, new_round) else return true
+      later.deadline == earlier.deadline
+        or (later.deadline > earlier.deadline
+          and claims.all_changes(before.claims, (_, _, _) => false))
+    })
+
+    kept_takes_nothing_away = tx.keeps_rule(
+      "a deadline never moves earlier, and no claim changes as it moves",
+      takes_nothing_away,
+    )
+    proved require kept_takes_nothing_away
 
     are_vouched_for = identities.all_changes(before.identities, (account, _, _) => {
       tx.role >= Role.admin.level and account != tx.user_id
@@ -182,6 +198,13 @@ pub fn is_locking(before: Round?, after: Round?) -> Bool {
   if round.is_locked() { return false }
   round.lock()
   after == some(round)
+}
+
+fn is_extending(before: Round, after: Round, now: Moment) -> Bool {
+  if not before.may_extend_to(after.deadline) or after.deadline <= now { return false }
+  var extended = before
+  extended.extend(after.deadline)
+  after == extended
 }
 
 fn is_closing(before: Round, after: Round, now: Moment) -> Bool {

@@ -90,6 +90,40 @@ test "a round is locked no sooner than its deadline or a grade, and is never unl
   expect not allows(locked, user, role, deadline, state => state.rounds.put("r", graded.round("r")))
 }
 
+fn extend(edit state: State, to: Moment = deadline + 1h) {
+  _ = state.rounds.update("r", round => round.extend(to))
+}
+
+test "only an admin extends a round, and only into the future" {
+  role = each(Role.all)
+  expect (role is :admin) == allows(sample(), "mo", role, early, state => extend(edit state))
+  expect not allows(sample(), "root", :admin, deadline + 1h, state => extend(edit state))
+}
+
+test "an extension can't be undone, or reopen a locked round" {
+  original = sample()
+  var extended = copy original, locked = copy original
+  extend(edit extended)
+  lock(edit locked)
+  expect not admin_may(extended, state => state.rounds.put("r", original.round("r")))
+  expect not admin_may(locked, state => state.rounds.put("r", extended.round("r")))
+
+  lock(edit extended)
+  expect not admin_may(locked, state => state.rounds.put("r", extended.round("r")))
+}
+
+test "an extension keeps the round's seed, its names and even the admin's own claims" {
+  var before = sample()
+  put_claim(edit before, "root", "vue")
+  slip = each("none", "seed", "names", "claims")
+  expect (slip == "none") == admin_may(before, state => {
+    if slip == "seed" { state.rounds.put("r", Round("Spring", 1, deadline)) }
+    if slip == "names" { state.released.remove(("r", "react")) }
+    if slip == "claims" { state.claims.remove(("r", "root", "vue")) }
+    extend(edit state)
+  })
+}
+
 test "whatever the time, lists only change before the lock, and grades and results after it" {
   now = each(early, deadline, deadline + 1s)
   expect not allows(
