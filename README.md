@@ -62,7 +62,8 @@ Ann gets `react`, Cy is told `quota_full`, and Sock `unverified`.
 | `POST /registry/add`, `/registry/remove` | admin | Takes `{names}`, which now exist or are now free |
 | `GET /names/:name` | anyone | Whether it exists, and the existing names that look like it |
 | `POST /rounds` | admin | Takes `{title, quota, deadline, names, verified_only?}` |
-| `GET /rounds`, `/rounds/:id` | anyone | Terms, `phase` (`claiming`, `grading` or `closed`), `seed_hash`, and once closed, `seed` |
+| `PUT /rounds/:id/deadline` | admin | Takes a later `{deadline}`, and returns the round's terms |
+| `GET /rounds`, `/rounds/:id` | anyone | Terms, `phase` (`claiming`, `grading` or `closed`), `seed_hash`, once extended, `original_deadline`, and once closed, `seed` |
 | `GET /rounds/:id/names` | anyone | The released names |
 | `PUT /rounds/:id/claims` | signed in | Replaces your list with `{claims: [{name, evidence?}]}`, first choice first. An empty list withdraws |
 | `GET /rounds/:id/claims` | signed in | Your claims, with their `grade` and, once closed, their `outcome`. In a verified round, your `identity` is beside `claims` |
@@ -76,6 +77,11 @@ Once a round's deadline has passed, and every list that met it is saved, the ser
 then never takes a list or shows the phase `claiming` again, whatever the clock says. Until then,
 reading evidence, grading and closing get 409 `too_early`, which on an idle server lasts for at most
 three seconds after the deadline.
+
+**A round can be extended until its deadline,** any number of times, and the lists that were filed
+stand. A time that's earlier than the present deadline, or isn't in the future, gets 400, but giving
+the present deadline again gets 200 and changes nothing. Once the deadline has passed, an extension
+gets 409 `too_late`, since staff may have seen the evidence. A closed round always gets 409 `closed`.
 
 Staff who have any claim in a round, even one with no evidence, get 403 `has_claims` from its
 evidence routes, so a round needs a moderator who stays out of it. Withdrawing before the deadline

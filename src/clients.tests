@@ -38,6 +38,10 @@ pub fn open_verified(admin: TestClient, names: List<Text>, quota: Int = 1) -> Te
   "/rounds/{admin.post("/rounds", body).text_at("id")}"
 }
 
+pub fn extend_round(admin: TestClient, round: Str, deadline: Moment) -> Reply {
+  admin.put("{round}/deadline", json.object().put("deadline", deadline).finish())
+}
+
 // The identity that's shown with a publisher's claims.
 pub fn identity_in(publisher: TestClient, round: Str) -> Text? {
   filed = publisher.get("{round}/claims")

@@ -4,6 +4,7 @@ import json
 import random
 import sha256
 import tasks
+import time
 import server/access_test { Customer }
 import server/request_search
 import server/scenarios { Reply, TestClient, anonymous, kill, start, wait }
@@ -12,7 +13,7 @@ import ./bids { Bid, Grade }
 import ./clients {
   admin_settings, change_registry, file_claims, grade_next, grade_all, close_round, outcomes, id_of,
   set_role, log_in, open_round, sign_up, try_to_open, appoint, grade_claim, grade_rest, refusal,
-  set_identity, remove_identity, open_verified, identity_in,
+  set_identity, remove_identity, open_verified, identity_in, extend_round,
 }
 import ./plain { Model, chained, clash, is_preferred, merged, play }
 
@@ -201,6 +202,7 @@ test "before the deadline, not even an admin can tell that Ann has claimed anyth
       _ = outsider.put(anns_vue, `{"grade":"weak"}`)
       _ = grade_rest(outsider, round, id_of("ann"), "weak")
       _ = close_round(outsider, round)
+      _ = extend_round(outsider, round, today("23:00"))
     }
   })
 }
@@ -307,6 +309,7 @@ fn expect_hidden(outsider: Str, one_list: [Str], other_list: [Str]) {
       _ = admin.get("{round}/evidence?limit=1")
       _ = admin.get("{round}/evidence?limit=1&ungraded=true")
       _ = close_round(admin, round)  // The refusal counts the claims that are waiting.
+      _ = extend_round(admin, round, today("23:00"))
       anns_react = "{round}/evidence/{id_of("ann")}/react"
       for guesser in [bo, admin] { _ = guesser.put(anns_react, `{"grade":"weak"}`) }
 
@@ -1061,6 +1064,7 @@ test "staff can't tell that an account with no identity has claimed anything" {
       next = admin.get("{round}/evidence?limit=1").text_at("next")
       _ = admin.get("{round}/evidence?limit=1&ungraded=true&from={next}")
       _ = close_round(admin, round)  // The refusal counts the claims that are waiting.
+      _ = extend_round(admin, round, today("23:00"))
       _ = grade_claim(admin, round, "di", "react", "weak")
       _ = grade_rest(admin, round, id_of("di"), "weak")
       if is_closed { grade_all(admin, round) }
@@ -1292,6 +1296,177 @@ test "whatever fails around the lock, a round goes by the identities that staff 
   })
 }
 
+// A time such as "13:00", on the day that a scene begins.
+fn today(clock: Str) -> Moment {
+  time.parse("2027-03-01T{clock}:00Z") else panic("a valid time")
+}
+
+fn skip_to(clock: Str) {
+  scenarios.move_clock(today(clock) - Clock.now())
+  wait(3s)  // Any round that's due is locked by then.
+}
+
+// Opens a round at noon that takes claims until 13:00, and returns its path.
+fn open_at_noon(admin: TestClient, verified_only: Bool = false) -> Text {
+  skip_to("12:00")
+  names: List<Text> = ["react", "vue"]
+  terms = json.object().put("title", "Spring").put("quota", 1).put("names", names)
+  body = terms.put("deadline", today("13:00")).put("verified_only", verified_only).finish()
+  "/rounds/{admin.post("/rounds", body).text_at("id")}"
+}
+
+data Deadlines is json.Json { deadline: Moment, original_deadline: Moment? = none }
+
+fn deadlines(terms: Reply) -> Deadlines { json.decode<Deadlines>(terms.body) }
+
+fn extended_to(clock: Str) -> Deadlines {
+  Deadlines { deadline: today(clock), original_deadline: today("13:00") }
+}
+
+test "an extended round shows anyone both deadlines, and is otherwise as it was" {
+  with_server(() => {
+    admin = log_in("root")
+    round = open_at_noon(admin, verified_only: each(false, true))
+    (before, names) = (anonymous().get(round), anonymous().get("{round}/names").body)
+    expect not before.contains("original_deadline")
+    expect not anonymous().get("/rounds").contains("original_deadline")
+
+    skip_to("12:30")
+    reply = extend_round(admin, round, today("15:00"))
+    expect reply.status() == 200 and deadlines(reply) == extended_to("15:00")
+    expect reply.text_at("phase") == "claiming" and not reply.contains(`"seed"`)
+    for field in ["id", "title", "quota", "verified_only", "seed_hash"] {
+      expect reply.json_at(field) == before.json_at(field)
+    }
+
+    expect anonymous().get(round).body == reply.body
+    expect anonymous().get("/rounds").json_at("items.0") == reply.body
+    expect anonymous().get("{round}/names").body == names
+  })
+}
+
+test "a round goes by its new deadline, even after a restart, and keeps the lists that it had" {
+  with_server(() => {
+    (admin, ann, bo) = (log_in("root"), sign_up("ann"), sign_up("bo"))
+    (mo, round) = (appoint(admin, "mo"), open_at_noon(admin))
+    skip_to("12:10")
+    _ = file_claims(ann, round, ["react"])
+    skip_to("12:30")
+    expect extend_round(admin, round, today("15:00")).status() == 200
+    kill()
+    start([])
+
+    skip_to("14:00")
+    expect file_claims(bo, round, ["vue"]).status() == 204
+    expect refusal(mo.get("{round}/evidence")) == "409 too_early"
+    expect refusal(close_round(admin, round)) == "409 too_early"
+
+    skip_to("15:01")
+    expect refusal(file_claims(bo, round, ["react"])) == "409 too_late"
+    expect deadlines(close_round(admin, round)) == extended_to("15:00")
+    for (person, name) in [(ann, "react"), (bo, "vue")] {
+      expect outcomes(person, round) == ["awarded"]
+      expect person.get("{round}/claims").text_at("claims.0.name") == name
+    }
+  })
+}
+
+test "a round can be extended again, and its present deadline changes nothing" {
+  with_server(() => {
+    admin = log_in("root")
+    round = open_at_noon(admin)
+    before = anonymous().get(round).body
+    skip_to("12:30")
+    for same in [today("13:00"), today("13:00") + 900us] {
+      reply = extend_round(admin, round, same)
+      expect reply.status() == 200 and reply.body == before
+    }
+
+    for clock in ["15:00", "15:00", "17:00"] {
+      reply = extend_round(admin, round, today(clock))
+      expect reply.status() == 200 and deadlines(reply) == extended_to(clock)
+    }
+
+    expect extend_round(admin, round, today("15:00")).text_at("field") == "deadline"
+    expect deadlines(anonymous().get(round)) == extended_to("17:00")
+  })
+}
+
+test "an extension needs an admin, a round and a later time, or it changes nothing" {
+  with_server(() => {
+    (admin, ann) = (log_in("root"), sign_up("ann"))
+    (mo, round) = (appoint(admin, "mo"), open_at_noon(admin))
+    before = anonymous().get(round).body
+    skip_to("12:30")
+    for refused in [
+      extend_round(admin, round, today("12:45")),
+      extend_round(admin, round, today("12:15")),
+      admin.put("{round}/deadline", `{"deadline":"tomorrow"}`),
+      admin.put("{round}/deadline", `{}`),
+    ] {
+      expect refused.status() == 400 and refused.text_at("field") == "deadline"
+    }
+
+    statuses = [ann, mo, anonymous()].map(it => extend_round(it, round, today("15:00")).status())
+    expect statuses == [403, 403, 401]
+    expect extend_round(admin, "/rounds/nope", today("15:00")).status() == 404
+    expect anonymous().get(round).body == before
+  })
+}
+
+test "an extended round goes by the identities at its new deadline" {
+  with_server(() => {
+    (admin, ann) = (log_in("root"), sign_up("ann"))
+    round = open_at_noon(admin, verified_only: true)
+    skip_to("12:10")
+    _ = file_claims(ann, round, ["react"])
+    skip_to("12:30")
+    _ = extend_round(admin, round, today("15:00"))
+    skip_to("14:00")
+    _ = set_identity(admin, "ann", "acme.com")
+    skip_to("15:01")
+    expect close_round(admin, round).status() == 200
+    expect outcomes(ann, round) == ["awarded"]
+    expect anonymous().get("{round}/results").text_at("items.0.awards.0.identity") == "acme.com"
+  })
+}
+
+test "a closed round can't be extended, whatever time is given" {
+  with_server(() => {
+    (admin, ann) = (log_in("root"), sign_up("ann"))
+    round = open_at_noon(admin)
+    _ = file_claims(ann, round, ["react"])
+    skip_to("13:01")
+    (terms, results) = (close_round(admin, round).body, anonymous().get("{round}/results").body)
+    skip_to("13:30")
+    for clock in ["15:00", "13:15", "13:00", "12:00"] {
+      expect refusal(extend_round(admin, round, today(clock))) == "409 closed"
+    }
+
+    expect refusal(admin.put("{round}/deadline", `{"deadline":"tomorrow"}`)) == "409 closed"
+    expect anonymous().get(round).body == terms
+    expect anonymous().get("{round}/results").body == results
+  })
+}
+
+test "a round whose evidence may have been read isn't reopened, even if the clock is set back" {
+  with_server(() => {
+    (admin, ann) = (log_in("root"), sign_up("ann"))
+    (mo, round) = (appoint(admin, "mo"), open_at_noon(admin))
+    _ = file_claims(ann, round, ["react: I wrote it"])
+    skip_to("13:30")
+    expect mo.get("{round}/evidence").int_at("items.size") == 1
+    terms = anonymous().get(round).body
+    expect extend_round(admin, round, today("13:15")).text_at("field") == "deadline"
+    for now in ["13:31", "12:30"] {
+      skip_to(now)
+      expect refusal(extend_round(admin, round, today("15:00"))) == "409 too_late"
+      expect extend_round(admin, round, today("13:00")).body == terms
+      expect refusal(file_claims(mo, round, ["react: no, I did"])) == "409 too_late"
+    }
+  })
+}
+
 // Takes a publisher through one whole round, and leaves them with a claim in another that's open.
 fn set_up_publisher(name: Str) -> Customer {
   (admin, publisher, spare) = (log_in("root"), sign_up(name), log_in(name))
@@ -1310,7 +1485,7 @@ fn set_up_publisher(name: Str) -> Customer {
     staff: [admin, moderator],
     staff_only: [
       "POST /rounds", "/rounds/:id/close", "/rounds/:id/evidence/*", "/registry/*", "/members/*",
-      "/identities",
+      "/identities", "/rounds/:id/deadline",
     ],
     leavers: [(spare, spare.new_request("POST", "/logout", ""))],
   }

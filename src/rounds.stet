@@ -1,4 +1,4 @@
-// The routes that open a round and show its terms.
+// The routes that open a round, extend it and show its terms.
 import error
 import json { Json }
 import server/http { Anyone, Created, Reply, Request, Response }
@@ -12,6 +12,7 @@ import ./state { Released, database }
 
 pub fn add_routes(edit router: http.Router<Text>) {
   router.with(registry.bulk, group => group.write("POST /rounds", open))
+  router.write("PUT /rounds/:id/deadline", extend)
   router.read("GET /rounds", list)
   router.read("GET /rounds/:id", show)
   router.read("GET /rounds/:id/names", list_names)
@@ -22,6 +23,7 @@ pub data RoundView is Json {
   title: Text,
   quota: Int,
   deadline: Moment,
+  original_deadline: Moment?,
   verified_only: Bool,
   phase: Phase,
   seed_hash: Text,
@@ -35,6 +37,7 @@ pub fn view(id: Str, round: Round, now: Moment) -> RoundView {
     title: round.title,
     quota: round.quota,
     deadline: round.deadline,
+    original_deadline: round.original_deadline,
     verified_only: round.verified_only,
     phase: round.phase(now),
     seed_hash: round.seed_hash(),
@@ -47,6 +50,7 @@ pub fn view(id: Str, round: Round, now: Moment) -> RoundView {
 pub proof fn seed_is_hidden(id: Str, a: Round, b: Round, now: Moment) {
   require a.closed_at is none and b.closed_at is none
   require (a.title, a.quota, a.deadline) == (b.title, b.quota, b.deadline)
+  require a.original_deadline == b.original_deadline
   require a.verified_only == b.verified_only and a.is_locked() == b.is_locked()
   claim if a.seed_hash() == b.seed_hash() { view(id, a, now) == view(id, b, now) }
 }
@@ -62,10 +66,8 @@ data NewRound is Json {
 fn open(caller: Admin, request: Request, new: NewRound) -> Response {
   database.write(request, caller, (state, tx) => {
     access.require_admin(tx.role)
-    deadline = Moment.from_ms(new.deadline.ms())  // A change's time is in whole milliseconds too.
-    if deadline <= tx.now {
-      fail error.with_field(error.bad_request("must be in the future"), "deadline")
-    }
+    deadline = in_whole_ms(new.deadline)
+    if deadline <= tx.now { fail bad_deadline("must be in the future") }
 
     id = tx.new_id()
     for at, name in new.names {
@@ -82,6 +84,37 @@ fn open(caller: Admin, request: Request, new: NewRound) -> Response {
     round = Round(new.title, new.quota, deadline, new.verified_only)
     state.rounds.insert(id, round)
     Created(view(id, round, tx.now)).respond()
+  })
+}
+
+// A change's time is in whole milliseconds too.
+fn in_whole_ms(deadline: Moment) -> Moment { Moment.from_ms(deadline.ms()) }
+
+fn bad_deadline(why: error.Sentence) -> error.Error {
+  error.with_field(error.bad_request(why), "deadline")
+}
+
+data Extension is Json { deadline: Moment }
+
+// The body is read late, since a closed round answers `closed` whatever is in it.
+fn extend(caller: Admin, request: Request, id: Str, body: http.Later<Extension>) -> Response {
+  database.write(request, caller, (state, tx) => {
+    access.require_admin(tx.role)
+    var round = state.round(id)
+    round.require_not_closed()
+    deadline = in_whole_ms(body.read().deadline)
+    if deadline != round.deadline {
+      if deadline <= tx.now { fail bad_deadline("must be in the future") }
+      if deadline < round.deadline { fail bad_deadline("can't be earlier than the present one") }
+      if round.phase(tx.now) is not :claiming {
+        fail error.conflict("the deadline has passed, so staff may have seen evidence", "too_late")
+      }
+
+      round.extend(deadline)
+      state.rounds.put(id, round)
+    }
+
+    http.json_of(200, view(id, round, tx.now))
   })
 }
 
