@@ -1,5 +1,6 @@
 // The lists of claims that have arrived, and are waiting for their turn in the store. A list meets
-// a deadline by when it arrived, so a round isn't locked until those that did are saved.
+// a deadline by when it arrived, so a round isn't locked until those that did are saved. An
+// extension of the deadline counts as a list here.
 
 pub locked port Inbox = Waiting { receive, release, caught_up_to }
 

@@ -4,15 +4,19 @@ import json { Json }
 import server/http { Anyone, Created, Reply, Request, Response }
 import server/verbs { Verbs }
 import ./access { Admin }
+import ./inbox { Inbox }
 import ./names { NameList }
 import ./paging { Listed, Wanted, listed }
 import ./registry
-import ./round { Phase, Quota, Round, Title }
+import ./round { Phase, Quota, Round, Title, longest_wait }
 import ./state { Released, database }
 
 pub fn add_routes(edit router: http.Router<Text>) {
   router.with(registry.bulk, group => group.write("POST /rounds", open))
-  router.write("PUT /rounds/:id/deadline", extend)
+  router.with(http.Options { time_limit: longest_wait }, group => {
+    group.write("PUT /rounds/:id/deadline", extend)
+  })
+
   router.read("GET /rounds", list)
   router.read("GET /rounds/:id", show)
   router.read("GET /rounds/:id/names", list_names)
@@ -98,6 +102,8 @@ data Extension is Json { deadline: Moment }
 
 // The body is read late, since a closed round answers `closed` whatever is in it.
 fn extend(caller: Admin, request: Request, id: Str, body: http.Later<Extension>) -> Response {
+  // Like a list, this meets the deadline by when it arrived, and holds off the lock while it waits.
+  receipt = Inbox.receive()
   database.write(request, caller, (state, tx) => {
     access.require_admin(tx.role)
     var round = state.round(id)
@@ -106,7 +112,7 @@ fn extend(caller: Admin, request: Request, id: Str, body: http.Later<Extension>)
     if deadline != round.deadline {
       if deadline <= tx.now { fail bad_deadline("must be in the future") }
       if deadline < round.deadline { fail bad_deadline("can't be earlier than the present one") }
-      if round.phase(tx.now) is not :claiming {
+      if round.phase(receipt.arrived) is not :claiming {
         fail error.conflict("the deadline has passed, so staff may have seen evidence", "too_late")
       }
 

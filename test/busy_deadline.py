@@ -2,6 +2,7 @@
 # Lets a round's deadline pass while admins' imports keep every other write waiting. Each request
 # has to be judged by when it was sent, as on an idle server. A scene can't show that, since a change
 # takes none of its simulated time.
+import datetime
 import math
 import random
 import select
@@ -60,6 +61,10 @@ def main():
     round_path = "/rounds/" + call("POST", "/rounds", terms(NAMES, 1, deadline), admin)["id"]
     claims_path = f"{round_path}/claims"
 
+    # Two more rounds share that deadline. One's extension is sent in time, and the other's isn't.
+    extended, missed = ["/rounds/" + call("POST", "/rounds", terms(["koa"], 1, deadline), admin)["id"] for _ in range(2)]
+    extension = {"deadline": datetime.datetime.fromtimestamp(deadline + 3600, datetime.timezone.utc).isoformat()}
+
     # Each publisher has an earlier list, which may be empty, and then files, replaces or withdraws.
     plans = [(it, random_list(), random_list(), rng.random() < 0.7) for it in publishers]
     for publisher, earlier, _, _ in plans:
@@ -73,8 +78,9 @@ def main():
     sleep_until(deadline - 2.5)
     early_close = send("POST", f"{round_path}/close", None, admin)
     timely = send_lists(True)
+    timely_extension = send("PUT", f"{extended}/deadline", extension, admin)
     sleep_until(deadline + 0.1)
-    late = send_lists(False)
+    late = send_lists(False) + [send("PUT", f"{missed}/deadline", extension, admin)]
     assert len(select.select([it.sock for it in importing], [], [], 0)[0]) < len(importing), "nothing had to wait"
 
     # The store doesn't take writes in the order that they came, so this may get ahead of the lists.
@@ -85,6 +91,8 @@ def main():
     endings = {"in time": ends_of(timely), "late": ends_of(late), "early close": ends_of([early_close])}
     assert endings == {"in time": {204}, "late": {"too_late"}, "early close": {"too_early"}}, endings
     assert ends_of(importing) == {200}
+    assert ends_of([timely_extension]) == {200}
+    assert [call("GET", path)["phase"] for path in (extended, missed)] == ["claiming", "grading"]
     for publisher, earlier, later, in_time in plans:
         settled = call("GET", claims_path, member=publisher)["claims"]
         assert [claim["name"] for claim in settled if "outcome" in claim] == (later if in_time else earlier)
