@@ -161,6 +161,7 @@ test "whatever the clock does, no list changes once evidence has been shown or g
       }
 
       if was_seen {
+        expect refusal(extend_round(admin, round, Clock.now() + 24h)) == "409 too_late"
         expect refusal(file_claims([admin, ann][rng.below(2)], round, [])) == "409 too_late"
         expect anonymous().get(round).text_at("phase") == "grading"
         expect anonymous().get("/rounds").text_at("items.0.phase") == "grading"
@@ -1464,6 +1465,69 @@ test "a round whose evidence may have been read isn't reopened, even if the cloc
       expect extend_round(admin, round, today("13:00")).body == terms
       expect refusal(file_claims(mo, round, ["react: no, I did"])) == "409 too_late"
     }
+  })
+}
+
+test "when admins extend a round at once, the latest time stands, and a new list is kept" {
+  with_server(() => {
+    (admins, ann) = ([log_in("root"), sign_up("al")], sign_up("ann"))
+    _ = set_role(admins[0], "al", "admin")
+    round = open_at_noon(admins[0])
+    _ = file_claims(ann, round, ["react"])
+    replies = simulate(only: [], () => tasks.map_index(3, i => {
+      if i == 2 { return file_claims(ann, round, ["vue", "react"]) }
+      extend_round(admins[i], round, today(["17:00", "15:00"][i]))
+    }))
+
+    expect deadlines(replies[0]) == extended_to("17:00") and replies[2].status() == 204
+    if replies[1].status() == 200 {
+      expect deadlines(replies[1]) == extended_to("15:00")
+    } else {
+      expect replies[1].status() == 400 and replies[1].text_at("field") == "deadline"
+    }
+
+    expect deadlines(anonymous().get(round)) == extended_to("17:00")
+    expect ann.get("{round}/claims").int_at("claims.size") == 2
+  })
+}
+
+test "whatever fails around the deadline, a round is extended or shows its evidence, never both" {
+  with_server(() => {
+    (admin, ann) = (log_in("root"), sign_up("ann"))
+    round = open_at_noon(admin)
+    _ = file_claims(ann, round, ["vue: mine"])
+    skip_to("12:59")
+    wait(today("13:00") - Clock.now() - 10ms)
+    replies = simulate(() => tasks.map_index(3, i => {
+      wait(200ms * i)
+      if i == 0 {
+        extend_round(admin, round, today("15:00"))
+      } else {
+        admin.get("{round}/evidence")
+      }
+    }))
+
+    scenarios.power_loss()
+    start([])
+    skip_to("14:00")
+    expect ann.get("{round}/claims").int_at("claims.size") == 1
+    saved = deadlines(anonymous().get(round))
+    if saved == extended_to("15:00") {
+      expect not replies[1..].any(reply => reply.end is :status(200))
+      expect file_claims(ann, round, []).status() == 204
+    } else {
+      expect saved == Deadlines { deadline: today("13:00") } and replies[0].end is not :status(200)
+      expect refusal(file_claims(ann, round, [])) == "409 too_late"
+    }
+  })
+}
+
+test "an extension that comes at the deadline is too late, though the round isn't locked yet" {
+  with_server(() => {
+    admin = log_in("root")
+    round = open_at_noon(admin)
+    scenarios.move_clock(today("13:00") - Clock.now() + 1ms)  // It rounds down to a millisecond.
+    expect refusal(extend_round(admin, round, today("15:00"))) == "409 too_late"
   })
 }
 
