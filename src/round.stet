@@ -53,6 +53,12 @@ pub fn Round.may_extend_to(self, deadline: Moment) -> Bool {
 pub fn Round.extend(edit self, deadline: Moment) {
   require @may_extend_to(deadline)
 
+  // The stored rules compare a change with what this does, so they rest on these claims.
+  claim @deadline == deadline and not old @is_locked() and not @is_locked()
+  claim @title == old @title and @quota == old @quota and @seed == old @seed
+  claim @verified_only == old @verified_only
+  claim @original_deadline == some((old @original_deadline) else old @deadline)
+
   @original_deadline = @original_deadline else @deadline
   @deadline = deadline
 }

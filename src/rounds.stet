@@ -9,7 +9,7 @@ import ./names { NameList }
 import ./paging { Listed, Wanted, listed }
 import ./registry
 import ./round { Phase, Quota, Round, Title, longest_wait }
-import ./state { Released, database }
+import ./state { Released, State, database }
 
 pub fn add_routes(edit router: http.Router<Text>) {
   router.with(registry.bulk, group => group.write("POST /rounds", open))
@@ -102,11 +102,17 @@ data Extension is Json { deadline: Moment }
 
 // The body is read late, since a closed round answers `closed` whatever is in it.
 fn extend(caller: Admin, request: Request, id: Str, body: http.Later<Extension>) -> Response {
+  // In older data, evidence may have been read in a round that's past its deadline and has no lock.
+  claim before move_deadline(state, round_id, _) {
+    state.rounds.row(round_id) is some(round)
+      and any Inbox.receive() returned it { it.arrived < round.deadline }
+  }
+
   // Like a list, this meets the deadline by when it arrived, and holds off the lock while it waits.
   receipt = Inbox.receive()
   database.write(request, caller, (state, tx) => {
     access.require_admin(tx.role)
-    var round = state.round(id)
+    round = state.round(id)
     round.require_not_closed()
     deadline = in_whole_ms(body.read().deadline)
     if deadline != round.deadline {
@@ -116,12 +122,17 @@ fn extend(caller: Admin, request: Request, id: Str, body: http.Later<Extension>)
         fail error.conflict("the deadline has passed, so staff may have seen evidence", "too_late")
       }
 
-      round.extend(deadline)
-      state.rounds.put(id, round)
+      move_deadline(edit state, id, deadline)
     }
 
-    http.json_of(200, view(id, round, tx.now))
+    http.json_of(200, view(id, state.round(id), tx.now))
   })
+}
+
+fn move_deadline(edit state: State, id: Str, deadline: Moment) {
+  var round = state.round(id)
+  round.extend(deadline)
+  state.rounds.put(id, round)
 }
 
 fn list(_: Anyone, request: Request, wanted: Wanted) -> Listed<RoundView> {
