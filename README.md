@@ -82,6 +82,7 @@ three seconds after the deadline.
 stand. A time that's earlier than the present deadline, or isn't in the future, gets 400, but giving
 the present deadline again gets 200 and changes nothing. Once the deadline has passed, an extension
 gets 409 `too_late`, since staff may have seen the evidence. A closed round always gets 409 `closed`.
+A build from before there were extensions refuses data that has one.
 
 Staff who have any claim in a round, even one with no evidence, get 403 `has_claims` from its
 evidence routes, so a round needs a moderator who stays out of it. Withdrawing before the deadline
@@ -158,8 +159,11 @@ also checked at every change, in src/rules.stet, except that a lock leaves out n
   round, they had an identity at the lock.
 - Only an admin changes an identity, and never their own. At most ten accounts share one.
 - A verified round is given every account's identity as it's locked, and those never change.
-- Only an admin changes the registry, or opens or closes a round. A round keeps its terms, names and
-  seed, is closed only once it's locked, and never changes its result.
+- Only an admin changes the registry, or opens, extends or closes a round. A round keeps its title,
+  quota, names, seed and `verified_only`, is closed only once it's locked, and never changes its result.
+- A deadline only moves later, to a time in the future, and never once the round is locked. No claim
+  changes as it moves. The first extension saves the old one as `original_deadline`, and later ones
+  keep that.
 - A round is never unlocked, and isn't locked before its deadline, unless it already has a grade.
 - Only its publisher changes a claim, and never once the round is locked, or over five minutes after
   the deadline, which is how long a list may wait to be saved. Between the lock and closing, it may
@@ -179,6 +183,9 @@ also checked at every change, in src/rules.stet, except that a lock leaves out n
 - The settlement goes by each claim's name, account, publisher, rank, grade and lot, and the order in
   which it's given them makes no difference. In a verified round, the publisher is the identity at
   the lock, and it's given no claim from an account that had none.
+
+**Proved of extending a round:** the route moves a deadline only if the request arrived before it.
+That it saves the time that was given, and which refusal it sends, are only tested.
 
 **Proved of grading a publisher at once:** each of their claims in that round that's waiting gets
 the grade, and no other claim changes. An unverified claim isn't waiting. The count in the reply is
@@ -215,9 +222,9 @@ full does have that many awards, and each account's ranks have no gaps.
 - The rest of secrecy, such as the pages and counts of evidence, and the other routes. The same
   scene is played with a secret and without it, and outsiders have to be sent the same bytes. Other
   tests look for an open round's seed in replies and the log. Nothing checks how long a reply takes.
-- That a list which arrives in time is saved, and settled, even if the server is busy at the deadline.
-  It's proved that the lock holds off for the lists that are known to be waiting. Keeping track of
-  those is only tested, and so is that the lock comes at all, and that it outlasts a crash.
+- That a list or an extension which arrives in time is saved, and counts, even if the server is busy at
+  the deadline. It's proved that the lock holds off for those that are known to be waiting. Keeping
+  track of them is only tested, and so is that the lock comes at all, and that it outlasts a crash.
 - That sign-in finds the right caller and role, that valid requests are accepted, and that the routes
   call the proved code and send its answers. Those tests include crashes, races, a round of 20,000
   names, 20,000 existing names that all look alike, and identities with 500 claims each.
