@@ -1531,6 +1531,15 @@ test "an extension that comes at the deadline is too late, though the round isn'
   })
 }
 
+test "an extension that's begun before the deadline and finished after it is too late" {
+  with_server(() => {
+    admin = log_in("root")
+    round = open_at_noon(admin)
+    scenarios.move_clock(today("13:00") - Clock.now() - 5s)
+    expect refusal(extend_round(admin.with_slow_body(10s), round, today("15:00"))) == "409 too_late"
+  })
+}
+
 // Takes a publisher through one whole round, and leaves them with a claim in another that's open.
 fn set_up_publisher(name: Str) -> Customer {
   (admin, publisher, spare) = (log_in("root"), sign_up(name), log_in(name))
