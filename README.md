@@ -148,30 +148,36 @@ that can cost.
 
 ## What's proved, and what isn't
 The proofs take the store's word for what its tables do. They say nothing of a request that panics,
-which saves nothing, so it's only tested that a round can always be closed.
+which saves nothing, so it's only tested that a round can be closed. Closing fails if memory is full.
 
-**Proved of the stored data,** for every route, including any that's added later. Each of these is
-also checked at every change, in src/rules.stet, except that a lock leaves out no identity.
-- No awarded name is confusable with another awarded name or an existing one.
+**Proved of every change to the stored data,** by any route, including one that's added later. Nearly
+all of these are also checked as the change is saved, in src/rules.stet.
+- No awarded name is confusable with another awarded name or an existing one. An award that an admin
+  removes from the registry no longer counts.
 - Nobody holds more of a round's awards than its quota. In a verified round, that goes for all the
   accounts that shared an identity at the lock, taken together.
 - A name is awarded only as its round closes, and only to someone who claimed it. In a verified
   round, they had an identity at the lock.
 - Only an admin changes an identity, and never their own. At most ten accounts share one.
 - A verified round is given every account's identity as it's locked, and those never change.
-- Only an admin changes the registry, or opens, extends or closes a round. A round keeps its title,
-  quota, names, seed and `verified_only`, is closed only once it's locked, and never changes its result.
-- A deadline only moves later, to a time in the future, and never once the round is locked. No claim
-  changes as it moves. The first extension saves the old one as `original_deadline`, and later ones
-  keep that.
+- Only an admin changes the registry, or opens, extends or closes a round.
+- A round keeps its names, is closed only once it's locked, and never changes its result.
+- A round only changes by being extended, locked or closed. That locking and closing leave its terms
+  and its seed alone isn't proved.
+- An extension only moves the deadline later, to a time in the future, and never once the round is
+  locked. It keeps the title, quota, seed, `verified_only` and every claim. The first one saves the
+  old deadline as `original_deadline`, and later ones keep that.
 - A round is never unlocked, and isn't locked before its deadline, unless it already has a grade.
 - Only its publisher changes a claim, and never once the round is locked, or over five minutes after
-  the deadline, which is how long a list may wait to be saved. Between the lock and closing, it may
-  be graded by a moderator who has no claim in that round. In a verified round, nor has anyone who
-  shared their identity at the lock, and a claim from an account that had none isn't graded.
+  the deadline, which is how long a list may wait to be saved.
+- A claim is only graded between the lock and closing, by a moderator who has no claim in that round.
+- In a verified round, nobody grades if they shared an identity with a claimant at the lock. A claim
+  from an account that had no identity isn't graded.
+
+**Proved of meeting the deadline:** the routes save a list, or extend a round, only if the time that
+was noted for the request's arrival is before the deadline. That the right time is noted is only tested.
 
 **Proved of what a publisher is told,** from the list that they file to the list that they get back:
-- The route that takes their list saves it only if it arrived before the deadline.
 - Their claims are stored in the order that they gave, and each is shown with its own outcome.
 - Closing gives every claim an outcome, which is `awarded` just if they were given the name, and
   `unverified` just if the round is verified and they had no identity at the lock.
@@ -184,23 +190,21 @@ also checked at every change, in src/rules.stet, except that a lock leaves out n
   which it's given them makes no difference. In a verified round, the publisher is the identity at
   the lock, and it's given no claim from an account that had none.
 
-**Proved of extending a round:** the route moves a deadline only if the request arrived before it.
-That it saves the time that was given, and which refusal it sends, are only tested.
-
 **Proved of grading a publisher at once:** each of their claims in that round that's waiting gets
 the grade, and no other claim changes. An unverified claim isn't waiting. The count in the reply is
 only tested.
 
 **Proved of secrets:**
-- A stored claim is opened only for its publisher, to check a change, or given a moderator's role
-  and a round that takes no more lists, at any time on the clock.
+- A claim's evidence, rank and grade are read only for its publisher, for the store's own checks, or
+  for staff once the round is locked. That it stays secret who claimed which name is only tested.
 - The right to read or grade a round's evidence is given only for a member with no claim in it, and
   none from an account that shared their identity at the lock. That the route for reading asks in
   its caller's name is only tested.
 - When a moderator looks up or grades one claim, neither the answer nor a refusal depends on any
   rank, or on whether a claim with no evidence, or an unverified one, exists.
-- The public results name a publisher only beside a name that they won. Reading them doesn't depend
-  on anyone's claims, outcomes or present identity. They do show which names were claimed.
+- The results that closing saves name an account only beside a name that it won, though they do list
+  the names that were claimed. The public page of them doesn't depend on anyone's stored claims,
+  outcomes or present identity.
 - A round's seed is 32 random bytes, drawn for that round. Until it's closed, its terms show no more
   of the seed than its hash.
 
@@ -214,17 +218,19 @@ full does have that many awards, and each account's ranks have no gaps.
   claims are revived. The proofs allow any choice. Crowded random rounds, with chains and mixed
   grades, have to match a plain model exactly, and to pass over or block a higher choice only for
   one that's in a circle. Colleagues have to be settled just as their one list would be.
-- Which blocker is named if there are several, how names are grouped into tangles, and that the
-  results leave out no award, show its identity, and have no unverified claim's name. Random rounds
-  on the whole server, verified or not, are compared with that model.
+- Which blocker is named if there are several, and how names are grouped into tangles. That the public
+  results show every award, with the right winner and identity, and no unverified claim's name.
+  Random rounds on the whole server, verified or not, are compared with that model.
+- That an extension saves the time that was given, and which refusal it gets.
 - The list of identities, the identity that's shown with your claims, and that an identity given after
   the lock doesn't shut a moderator out.
 - The rest of secrecy, such as the pages and counts of evidence, and the other routes. The same
   scene is played with a secret and without it, and outsiders have to be sent the same bytes. Other
   tests look for an open round's seed in replies and the log. Nothing checks how long a reply takes.
 - That a list or an extension which arrives in time is saved, and counts, even if the server is busy at
-  the deadline. It's proved that the lock holds off for those that are known to be waiting. Keeping
-  track of them is only tested, and so is that the lock comes at all, and that it outlasts a crash.
-- That sign-in finds the right caller and role, that valid requests are accepted, and that the routes
-  call the proved code and send its answers. Those tests include crashes, races, a round of 20,000
-  names, 20,000 existing names that all look alike, and identities with 500 claims each.
+  the deadline. This is known to fail when very many are waiting at once (see REVIEWS.md).
+- That the lock waits for those requests, that it then comes, and that it outlasts a crash.
+- That only an admin appoints staff, and that sign-in finds the right caller and role.
+- That valid requests are accepted, and that the routes call the proved code and send its answers.
+  Those tests include crashes, races, a round of 20,000 names, 20,000 existing names that all look
+  alike, and identities with 500 claims each.
