@@ -491,6 +491,64 @@ test "a claim that loses to its publisher's higher choice is nobody's rival" {
   })
 }
 
+// Ann's bac waits for Bo's bca, but nothing of his is like her abc. Takes their lists and Cy's
+// through rounds until she and he have each had the lower lot.
+fn expect_told_with_fallback(quota: Int, cys: [Str], expected: [Text]) {
+  (admin, people) = (log_in("root"), ["ann", "bo", "cy"].map(name => sign_up(name)))
+  names: List<Text> = ["bac", "abc", "koa", "bca", "acb"]
+  var was_ann_lower = Set<Bool>()
+  while was_ann_lower.size < 2 {
+    _ = change_registry(admin, "remove", names)
+    round = open_round(admin, names, quota)
+    _ = file_claims(people[0], round, ["bac", "abc", "koa: strong"])
+    _ = file_claims(people[1], round, ["koa: weak", "bca: weak"])
+    _ = file_claims(people[2], round, cys)
+    wait_for_grading()
+    grade_all(admin, round)
+    seed = close_round(admin, round).text_at("seed")
+    expect told_to(people, round) == expected
+    was_ann_lower.add(hash("{seed}:{id_of("ann")}") < hash("{seed}:{id_of("bo")}"))
+  }
+}
+
+test "a claim drops out if its publisher is sure of one of two higher lookalikes" {
+  with_server(
+    () => expect_told_with_fallback(
+      1,
+      [],
+      ["awarded", "ann's bac, by preference", "quota_full", "awarded", "quota_full"],
+    )
+  )
+}
+
+test "two lookalikes make just one sure place" {
+  with_server(
+    () => expect_told_with_fallback(
+      2,
+      [],
+      ["bo's bca, by evidence", "awarded", "awarded", "ann's koa, by evidence", "awarded"],
+    )
+  )
+}
+
+test "two lookalikes that each have a stronger rival make no sure place" {
+  with_server(
+    () => expect_told_with_fallback(
+      1,
+      ["koa: weak", "acb: weak"],
+      [
+        "bo's bca, by evidence",
+        "cy's acb, by evidence",
+        "awarded",
+        "ann's koa, by evidence",
+        "awarded",
+        "ann's koa, by evidence",
+        "awarded",
+      ],
+    )
+  )
+}
+
 test "of several existing lookalikes, the first in ASCII order is blamed" {
   with_server(() => {
     (admin, ann) = (log_in("root"), sign_up("ann"))
