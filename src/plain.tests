@@ -47,17 +47,27 @@ fn Model.leads(self, bid: Bid) -> Bool { not @left.any(other => beats(other, bid
 
 fn Model.room(self, bid: Bid) -> Int { @quota - @won.count(it => it.publisher == bid.publisher) }
 
-fn Model.is_surplus(self, bid: Bid) -> Bool {
-  above = @left.filter(other => is_preferred(other, bid))
-  above.count(other => @leads(other) and not shares_a_place(other, above)) >= @room(bid)
+fn Model.has_stronger_rival(self, bid: Bid) -> Bool {
+  @left.any(other => other.publisher != bid.publisher and beats(other, bid))
 }
 
-// Whether one of these could displace both this bid and a higher one.
-fn shares_a_place(bid: Bid, own: [Bid]) -> Bool {
-  own.any(lower => {
-    could_displace(lower, bid)
-      and own.any(it => is_preferred(it, bid) and could_displace(lower, it))
-  })
+// Counts the sure places above this bid, as README.md says to.
+fn Model.is_surplus(self, bid: Bid) -> Bool {
+  above = @left.filter(other => is_preferred(other, bid)).sorted_by(it => it.rank)
+  var places = List<Bid>(), counted = List<Bid>()
+  for choice in above {
+    if places.size == @room(bid) { break }
+    together = above.filter(it => it == choice or beats(it, choice))
+    if places.first_where(it => could_displace(choice, it)) is some(first) {
+      places = places.filter(it => it == first or not could_displace(choice, it))
+      counted.push(choice)
+    } else if not @has_stronger_rival(choice) and not together.any(it => counted.has(it)) {
+      places.push(choice)
+      counted.extend(together)
+    }
+  }
+
+  places.size == @room(bid)
 }
 
 fn Model.is_sure(self, bid: Bid) -> Bool {

@@ -202,6 +202,30 @@ test "a choice is only passed over for one that's in a circle" (seed: u64, quota
   })
 }
 
+// Splits one list into families, in which a chain of lookalikes leads from any bid to any other.
+fn families(own: [Bid]) -> List<List<Bid>> {
+  var found = List<List<Bid>>()
+  for bid in own {
+    joined = found.filter(family => family.any(it => clash(it.name, bid.name)))
+    found.retain(family => not joined.has(family))
+    found.push(joined.flat_map(family => copy family) + [bid])
+  }
+
+  found
+}
+
+// No rival can keep a publisher from a family that has a bid with no stronger rival.
+test "nobody gets a choice below enough families that they can't lose" (seed: u64, quota: Quota) {
+  bids = random_bids(seed, chained, 4)
+  for won in winners(settlement.settle(bids, quota, Map())) {
+    rivals = bids.filter(it => it.publisher != won.publisher)
+    safe = families(bids.filter(it => is_preferred(it, won)))
+      .count(family => { family.any(bid => not rivals.any(it => beats(it, bid))) })
+
+    expect safe < quota
+  }
+}
+
 test "unless a circle has to be broken, the result is the only fair one" (seed: u64, quota: Quota) {
   bids = copy random_bids(seed, chained, 4).first_items(12)
   if not play(bids, quota, Map()).has_met_circle {
