@@ -37,6 +37,7 @@
 - A circle goes to its strongest claim, with no search for a kinder result. Its winner may fill a
   quota in place of a higher choice that nobody else claimed. It isn't broken while a higher
   lookalike that its winner would displace is only waiting for some other circle.
+- All publishers' sure places are counted at once, and again whenever a claim has won or dropped out.
 - If several things block a claim, the one that's named is an existing name (the first in ASCII
   order), or else the strongest award, or else the quota. A publisher's own lower choice is only
   named if it displaced the claim in a circle, and not if it won once the claim was out.

@@ -146,6 +146,13 @@ claims end up waiting for each other in a circle, the strongest in the circle wi
 place in its publisher's quota. Only then can a lower choice block a higher one. NOTES.md says what
 that can cost.
 
+**A publisher's sure places are counted down their list,** among the claims that are left. A choice
+with no stronger lookalike from another publisher makes one place, together with its own higher
+lookalikes, unless one of those is counted already. Choices that one circle's winner could displace
+together count once. That winner would knock out its lower lookalikes too, so they make no further
+place. The count looks no further than that. Once it reaches what's left of the quota, every lower
+claim drops out.
+
 ## What's proved, and what isn't
 The proofs take the store's word for what its tables do. They say nothing of a request that panics,
 which saves nothing, so it's only tested that a round can be closed. Closing fails if memory is full.

@@ -33,8 +33,8 @@ pub fn is_preferred(bid: Bid, other: Bid) -> Bool {
   bid.publisher == other.publisher and bid.rank < other.rank
 }
 
-// The steps at the top of preferences.stet, one bid at a time, with no queues and no list of whom
-// to look at again. `left` goes from the strongest to the weakest.
+// The steps at the top of preferences.stet, with no queues and no list of whom to look at again.
+// `left` goes from the strongest to the weakest.
 pub data Model {
   quota: Size,
   left: List<Bid>,
@@ -119,11 +119,11 @@ pub fn Model.blocker(self, bid: Bid) -> Bid? {
 pub fn play(bids: [Bid], quota: Size, taken: Taken) -> Model {
   var model = Model { quota, left: bids.filter(bid => not taken.has(bid.name)).sorted() }
   while not model.left.is_empty() {
-    if model.left.find_where(bid => model.is_surplus(bid)) is some(at) {
-      _ = model.left.remove(at)
-    } else if model.left.find_where(bid => model.is_sure(bid)) is some(at) {
-      model.award(model.left[at])
-    } else {
+    surplus = model.left.filter(bid => model.is_surplus(bid))
+    sure = model.left.filter(bid => model.is_sure(bid))
+    model.left.retain(bid => not surplus.has(bid))
+    for bid in sure { model.award(bid) }
+    if surplus.is_empty() and sure.is_empty() {
       model.has_met_circle = true
       model.award(model.circle().sorted()[0])
     }

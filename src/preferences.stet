@@ -3,7 +3,8 @@
 //
 // A bid leads once no lookalike is left ahead of it. Another publisher's is ahead if it's stronger,
 // and its own publisher's if it's ranked higher. These steps are repeated, and none is ever undone:
-// 1. A publisher who leads on enough names to fill their quota gives up all that they ranked lower.
+// 1. A publisher who is sure of enough places to fill their quota gives up all that they ranked
+//    lower. README.md says how those are counted.
 // 2. A leading bid wins if the quota has room for it and for all that are left above it. Its
 //    lookalikes then lose.
 // 3. If neither applies, some bids are waiting for each other in a circle, whose strongest wins.
@@ -84,32 +85,44 @@ fn Contest.new(bids: [Bid], links: Links, quota: Size, take fates: List<Fate>) -
   Contest { links, quota, fates, publisher_of, choices, higher_lookalikes, queues, pending }
 }
 
+// Everyone is reviewed before any step is taken, since the count of a publisher's sure places can
+// go down when a rival drops out, and it mustn't matter who is looked at first.
 fn Contest.review_pending(edit self) {
   while not @pending.is_empty() {
-    for publisher in replace(edit @pending, Set()) { @review(publisher) }
+    steps = replace(edit @pending, Set()).keys().flat_map(publisher => @review(publisher))
+    for (bid, fate) in steps {
+      if fate is :won { @award(bid) } else if @fates[bid] is :undecided { @drop(bid, fate) }
+    }
   }
 }
 
-// Takes steps 1 and 2 for one publisher.
-fn Contest.review(edit self, publisher: Size) {
+// Returns the bids of one publisher that steps 1 and 2 decide.
+fn Contest.review(self, publisher: Size) -> List<(Size, Fate)> {
   room = @quota - @choices[publisher].count(bid => @fates[bid] is :won)
 
-  // Each of the `sure` bids stands for one more award, however any circle ends.
-  var sure = List<Size>(), left = 0
-  for bid in copy @choices[publisher] {
-    if @fates[bid] is not :undecided { continue }
-    left += 1
+  // Each of the `sure` bids stands for one more award, however any circle ends. It can only lose to
+  // a lookalike in its own list, and no bid could knock out two of them.
+  var sure = List<Size>(), counted = Set<Size>(), steps = List<(Size, Fate)>()
+  for above, bid in @choices[publisher].filter(it => @fates[it] is :undecided) {
     if sure.size == room {
-      @drop(bid, :given_up)
-    } else if @leads(bid) {
+      steps.push((bid, :given_up))
+      continue
+    }
+
+    higher = @higher_lookalikes[bid].filter(it => @fates[it] is :undecided)
+    at_risk = higher.filter(it => it > bid and sure.has(it))
+    if not at_risk.is_empty() {
+      // If this bid won a circle, it would fill one place for all the choices that it knocked out.
+      sure.retain(it => not at_risk[1..].has(it))
+      counted.add(bid)
+    } else if not higher.any(it => counted.has(it)) and @strongest_near(bid) == bid {
       sure.push(bid)
-      if left <= room { @award(bid) }
-    } else {
-      // If this bid won a circle, it would fill one place for all of the choices that it displaced.
-      at_risk = @higher_lookalikes[bid].filter(it => it > bid and @fates[it] is :undecided)
-      sure.retain(it => not (at_risk.has(it) and it != at_risk[0]))
+      counted.extend(higher + [bid])
+      if higher.is_empty() and above < room { steps.push((bid, :won)) }
     }
   }
+
+  steps
 }
 
 fn Contest.leads(self, bid: Size) -> Bool {

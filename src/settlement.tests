@@ -115,6 +115,39 @@ test "a circle's winner that displaces two higher choices leaves room for a lowe
   ]
 }
 
+test "the choices on either side of a lookalike that could win a circle make one place" {
+  ann = wants("ann", [
+    ("bca", :weak),
+    ("bac", :moderate),
+    ("abc", :strong),
+    ("y", :moderate),
+    ("acb", :weak),
+    ("x", :strong),
+  ])
+
+  bo = wants("bo", [("bac", :moderate), ("x", :weak), ("bca", :moderate)])
+  expect told([ann, bo], quota: 3)[..6] == [
+    "ann bca lost to bo bca",
+    "ann bac lost to ann abc",
+    "ann abc won",
+    "ann y won",
+    "ann acb lost to ann abc",
+    "ann x won",
+  ]
+}
+
+test "places that were sure still count when a rival drops out at the same step" {
+  // Each of Ann's first two has a rival, and a fallback. Her third is like both, so once its rival
+  // is gone, they'd all make one place.
+  names = ["bacdef", "abcdfe", "abcdef", "badcef", "acbdfe"]
+  ann = wants("ann", names.map(name => (name, Grade.unproven)) + [("z", Grade.strong)])
+  bo = wants("bo", [("p", :weak), ("z", :weak), ("bcadef", :weak)])
+  cy = wants("cy", [("q", :weak), ("z", :weak), ("abcfde", :weak)])
+  other = wants(each("al", "di"), [("r", :strong), ("s", :strong), ("abcedf", :weak)])
+  ending = told([ann, bo, cy, other], quota: 2)
+  expect ending.has("ann bacdef won") and ending.has("bo z won")
+}
+
 test "a claim is revived when its only rival wins a name that they prefer" {
   ann = wants("ann", [("vue", :unproven), ("react", :strong)])
   expect told([ann, wants("bo", [("raect", :weak)])])
