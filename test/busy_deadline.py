@@ -8,7 +8,7 @@ import random
 import select
 import time
 
-from served import call, join, log_in_as_admin, receive, send, start, terms
+from served import call, end_of, join, listing, log_in_as_admin, send, sleep_until, start, terms
 
 NAMES, PUBLISHERS = ["vue", "react", "ember"], 40
 rng = random.Random(1)
@@ -34,22 +34,12 @@ def imports_lasting(seconds, admin):
     return [(long_import(), new_admin(1000 + number, admin)) for number in range(count)]
 
 
-def sleep_until(moment):
-    time.sleep(max(moment - time.time(), 0))
-
-
 def random_list():
     return rng.sample(NAMES, rng.randrange(len(NAMES) + 1))
 
 
-# The different ways in which these requests end: by a refusal's code, or else by a status.
 def ends_of(connections):
-    replies = [receive(connection) for connection in connections]
-    return {status if status < 300 else reply["error"] for status, reply in replies}
-
-
-def listing(names):
-    return {"claims": [{"name": name} for name in names]}
+    return {end_of(connection) for connection in connections}
 
 
 def main():
