@@ -1,11 +1,13 @@
 #!/usr/bin/env python3
 # Publishers send several lists while an import keeps every write waiting. Each one's last accepted
 # list has to stand.
+import random
 import time
 
 from served import call, end_of, join, keep_busy, listing, log_in_as_admin, send, sleep_until, start, terms
 
 PUBLISHERS = 60
+rng = random.Random(1)
 
 
 def claimed(path, publisher):
@@ -49,8 +51,39 @@ def second_thoughts(admin):
     assert (awarded(path), awarded(cys)) == ({"vue": ["vue"]}, {"react": ["react"]})
 
 
+# Lists of every kind and size go to two rounds, in waves, and some of their senders hang up.
+def any_lists(admin):
+    names = [f"name{number}" for number in range(50)]
+    paths = ["/rounds/" + call("POST", "/rounds", terms(names, 1, time.time() + 3600), admin)["id"] for _ in range(2)]
+    publishers = [join(1000 + number) for number in range(2 * PUBLISHERS)]
+    standing, replies = {(path, it["id"]): [] for path in paths for it in publishers}, []
+
+    with keep_busy(admin):
+        for _ in range(4):
+            for publisher in rng.sample(publishers, 100):
+                path, choices = rng.choice(paths), rng.sample(names, rng.choice([0, 1, 2, 49]))
+                ending = rng.choice([204, 204, "not_released"])
+                body = listing(choices if ending == 204 else choices + ["koa"], rng.choice([None, "e" * 2000]))
+                connection = send("PUT", f"{path}/claims", body, publisher)
+                if ending == 204:
+                    standing[path, publisher["id"]] = choices
+                if rng.random() < 0.3:
+                    connection.close()
+                else:
+                    replies.append((connection, ending))
+            time.sleep(0.5)
+    assert all(end_of(connection) == ending for connection, ending in replies)
+
+    # Nobody is told when a list whose sender hung up has been saved.
+    time.sleep(3)
+    restart()
+    wrong = [it["name"] for path in paths for it in publishers if claimed(path, it) != standing[path, it["id"]]]
+    assert not wrong, f"{len(wrong)} lists aren't the last that was accepted"
+
+
 server = start()
 try:
+    any_lists(log_in_as_admin())
     second_thoughts(log_in_as_admin())
 finally:
     server.kill()

@@ -66,8 +66,8 @@ def terms(names, quota, deadline):
     return {"title": "Spring", "quota": quota, "deadline": when, "names": names}
 
 
-def listing(names):
-    return {"claims": [{"name": name} for name in names]}
+def listing(names, evidence=None):
+    return {"claims": [{"name": name, "evidence": evidence} for name in names]}
 
 
 def sleep_until(moment):
