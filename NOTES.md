@@ -27,6 +27,7 @@
 12. Only an admin moves a deadline, and it never moves earlier.
 13. An extension leaves the round's title, quota, names, seed and `verified_only` as they were, and
     loses nobody's claims.
+14. My last accepted list is the one that counts, however busy the server was.
 
 ## Other rules
 - A claim with no evidence is `unproven`. Moderators never see it, or the rank of any claim, though

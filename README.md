@@ -78,6 +78,9 @@ then never takes a list or shows the phase `claiming` again, whatever the clock 
 reading evidence, grading and closing get 409 `too_early`, which on an idle server lasts for at most
 three seconds after the deadline.
 
+**Your last accepted list stands.** An account's lists in a round are judged in the order in which
+they reached the server, whether or not it waited for their answers. A refused list replaces nothing.
+
 **A round can be extended until its deadline,** any number of times, and the lists that were filed
 stand. A time that's earlier than the present deadline, or isn't in the future, gets 400, but giving
 the present deadline again gets 200 and changes nothing. Once the deadline has passed, an extension
@@ -236,6 +239,7 @@ full does have that many awards, and each account's ranks have no gaps.
   tests look for an open round's seed in replies and the log. Nothing checks how long a reply takes.
 - That a list or an extension which arrives in time is saved, and counts, even if the server is busy at
   the deadline. This is known to fail when very many are waiting at once (see REVIEWS.md).
+- That an account's lists are saved in the order that they came, however busy the server is.
 - That the lock waits for those requests, that it then comes, and that it outlasts a crash.
 - That only an admin appoints staff, and that sign-in finds the right caller and role.
 - That valid requests are accepted, and that the routes call the proved code and send its answers.

@@ -14,10 +14,12 @@ import ./state { Claim, ClaimKey, Evidence, Outcome, State, database }
 pub fn add_routes(edit router: http.Router<Text>) {
   router.read("GET /rounds/:id/claims", list)
 
-  // This fits the most evidence that's allowed, even if JSON escapes all of it.
-  router.with(http.Options { max_body: 640_000, time_limit: longest_wait }, group => {
-    group.write("PUT /rounds/:id/claims", file)
-  })
+  // This fits the most evidence that's allowed, even if JSON escapes all of it. A list is saved
+  // even if its sender has hung up.
+  router.with(
+    http.Options { max_body: 640_000, time_limit: longest_wait, slow: :finish },
+    group => { group.write("PUT /rounds/:id/claims", file) },
+  )
 }
 
 data Choice is Json { name: Name, evidence: Evidence? }
@@ -30,11 +32,15 @@ fn file(caller: SignedIn<Text>, request: Request, id: Str, filing: Filing) -> Re
   // The rules allow for a list's wait, so it's this that holds a publisher to the deadline itself.
   claim before replace_claims(state, round_id, _, _) {
     state.rounds.row(round_id) is some(round)
-      and any Inbox.receive() returned it { it.arrived < round.deadline }
+      and any Inbox.receive(_) returned it { it.arrived < round.deadline }
   }
 
+  // No list is saved while an earlier one could still overwrite it.
+  claim before replace_claims(_, _, _, _) { inbox.Receipt.wait_for_turn returned _ }
+
   // The whole list is here by now. The change may get its turn much later.
-  receipt = Inbox.receive()
+  receipt = Inbox.receive(:lists(id, caller.id))
+  receipt.wait_for_turn()
   database.write(request, caller, (state, tx) => {
     round = state.round(id)
     if round.phase(receipt.arrived) is not :claiming or not round.is_saving_lists(tx.now) {

@@ -1,29 +1,68 @@
 // The lists of claims that have arrived, and are waiting for their turn in the store. A list meets
 // a deadline by when it arrived, so a round isn't locked until those that did are saved. An
 // extension of the deadline counts as a list here.
+import error
+import tasks
 
-pub locked port Inbox = Waiting { receive, release, caught_up_to }
+pub locked port Inbox = Waiting { receive, release, ahead_of, caught_up_to }
+
+// The store takes overlapping writes in any order. So those whose order matters form a line, and
+// only its first is given to the store.
+pub type Line = lists(round: Text, account: Text) | extensions(round: Text)
 
 // A list is waiting until this is dropped, however its request ends.
 pub unique type Receipt { number: Int, pub readonly arrived: Moment } cleanup Inbox.release(number)
 
-pub type Waiting { arrivals: Map<Int, Moment> = Map(), received: Int = 0 }
+data Arrival { time: Moment, line: Line }
+
+pub type Waiting {
+  arrivals: Map<Int, Arrival> = Map(),
+  lines: Map<Line, List<Int>> = Map(),  // each from its earliest, and never empty
+  received: Int = 0,
+}
+
+// Each receipt's number derives a key of its own.
+const released = tasks.Notify.new()
 
 pub fn Waiting.new() -> Waiting { Waiting {} }
 
 // The clock is read under the lock, so that `caught_up_to` can't miss a list that came before it.
-fn Waiting.receive(edit self) -> Receipt {
+fn Waiting.receive(edit self, take line: Line) -> Receipt {
   @received += 1
   arrived = Clock.now()
-  @arrivals[@received] = arrived
+  @lines.get_or_insert(line, []).push(@received)
+  @arrivals[@received] = Arrival { time: arrived, line }
   Receipt { number: @received, arrived }
 }
 
-fn Waiting.release(edit self, number: Int) { _ = @arrivals.swap_remove(number) }
+fn Waiting.release(edit self, number: Int) {
+  Arrival { line, .. } = @arrivals.swap_remove(number) else return
+  if edit @lines.get(line) is some(numbers) {
+    numbers.retain(it => it != number)
+    if numbers.is_empty() { _ = @lines.swap_remove(line) }
+  }
+
+  released.derive(number).wake_all()
+}
+
+// Returns the one that's just ahead of this in its line.
+fn Waiting.ahead_of(self, number: Int) -> Int? {
+  numbers = try @lines.get(try @arrivals.get(number)?.line)
+  numbers.get(numbers.partition_point(it => it < number) - 1)
+}
+
+// Returns once all that were ahead of this one have been saved or refused.
+pub fn Receipt.wait_for_turn(self) {
+  while Inbox.ahead_of(@number) is some(ahead) {
+    if not released.derive(ahead).wait_until(() => Inbox.ahead_of(@number) != some(ahead)) {
+      fail error.unavailable("it waited too long behind an earlier request")
+    }
+  }
+}
 
 // Every list that arrived before this moment has been saved or refused. It's never in the future.
 pub fn Waiting.caught_up_to(self) -> Moment {
   var earliest = Clock.now()
-  for _, arrived in @arrivals { earliest = min(earliest, arrived) }
+  for _, arrival in @arrivals { earliest = min(earliest, arrival.time) }
   earliest
 }

@@ -8,7 +8,7 @@ test "the inbox has caught up to the oldest list that's waiting, whichever ends 
   tasks.all(
     () => tasks.map_index(3, i => {
       _ = tasks.sleep(2s * i)
-      receipt = Inbox.receive()
+      receipt = Inbox.receive(:lists("r", "ann"))
       _ = tasks.sleep(waits[i])
       expect receipt.arrived == began + 2s * i
     }),
@@ -24,10 +24,44 @@ test "the inbox has caught up to the oldest list that's waiting, whichever ends 
 test "a request that panics doesn't hold up a closing" {
   sim.allow_panics(1)
   tasks.isolated(() => {
-    receipt = Inbox.receive()
+    receipt = Inbox.receive(:lists("r", "ann"))
     panic("it arrived at {receipt.arrived}")
   }) catch _ {}
 
   _ = tasks.sleep(1s)
   expect Inbox.caught_up_to() == Clock.now()
+}
+
+// Each comes a second after the one before. It then takes its time in the store, or gives up early.
+data Sent { is_anns: Bool, is_in_first_round: Bool, seconds: u8, gives_up_after: u8? }
+
+test "a list's turn comes just when its account's earlier ones in that round have ended" (
+  all: List<Sent>,
+) {
+  sim.set_max_delay(0ms)
+  began = Clock.now()
+  spans: List<(Moment?, Moment)> = tasks.map_index(all.size, at => {
+    _ = tasks.sleep(1s * at)
+    Sent { is_anns, is_in_first_round, seconds, gives_up_after } = all[at]
+    receipt = Inbox.receive(:lists("{is_in_first_round}", "{is_anns}"))
+    patience = gives_up_after.map(it => 1s * it + 100ms) else 24h
+    tasks.limit_waits(patience, () => receipt.wait_for_turn()) catch _ {
+      return (none, Clock.now())
+    }
+
+    turn = Clock.now()
+    _ = tasks.sleep(1s * seconds)
+    (turn, Clock.now())
+  })
+
+  for at, (turn, ended) in spans {
+    var due = began + 1s * at
+    for earlier, other in all[..at] {
+      if (other.is_anns, other.is_in_first_round) == (all[at].is_anns, all[at].is_in_first_round) {
+        due = max(due, spans[earlier].1)
+      }
+    }
+
+    if turn is some(time) { expect time == due } else { expect ended <= due }
+  }
 }

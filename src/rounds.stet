@@ -105,11 +105,12 @@ fn extend(caller: Admin, request: Request, id: Str, body: http.Later<Extension>)
   // In older data, evidence may have been read in a round that's past its deadline and has no lock.
   claim before move_deadline(state, round_id, _) {
     state.rounds.row(round_id) is some(round)
-      and any Inbox.receive() returned it { it.arrived < round.deadline }
+      and any Inbox.receive(_) returned it { it.arrived < round.deadline }
   }
 
   // Like a list, this meets the deadline by when it arrived, and holds off the lock while it waits.
-  receipt = Inbox.receive()
+  receipt = Inbox.receive(:extensions(id))
+  receipt.wait_for_turn()
   database.write(request, caller, (state, tx) => {
     access.require_admin(tx.role)
     round = state.round(id)
