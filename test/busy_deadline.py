@@ -2,13 +2,12 @@
 # Lets a round's deadline pass while admins' imports keep every other write waiting. Each request
 # has to be judged by when it was sent, as on an idle server. A scene can't show that, since a change
 # takes none of its simulated time.
-import datetime
 import math
 import random
 import select
 import time
 
-from served import call, end_of, join, listing, log_in_as_admin, send, sleep_until, start, terms
+from served import call, end_of, extension, join, listing, log_in_as_admin, new_admin, send, sleep_until, start, terms
 
 NAMES, PUBLISHERS = ["vue", "react", "ember"], 40
 rng = random.Random(1)
@@ -16,12 +15,6 @@ rng = random.Random(1)
 
 def long_import():
     return {"names": [rng.randbytes(32).hex() for _ in range(20_000)]}
-
-
-def new_admin(number, admin):
-    member = join(number)
-    call("PUT", f"/members/{member['name']}/role", {"role": "admin"}, admin)
-    return member
 
 
 # Returns as many imports as it takes this machine about that long to save. The store takes its
@@ -53,7 +46,6 @@ def main():
 
     # Two more rounds share that deadline. One's extension is sent in time, and the other's isn't.
     extended, missed = ["/rounds/" + call("POST", "/rounds", terms(["koa"], 1, deadline), admin)["id"] for _ in range(2)]
-    extension = {"deadline": datetime.datetime.fromtimestamp(deadline + 3600, datetime.timezone.utc).isoformat()}
 
     # Each publisher has an earlier list, which may be empty, and then files, replaces or withdraws.
     plans = [(it, random_list(), random_list(), rng.random() < 0.7) for it in publishers]
@@ -68,9 +60,9 @@ def main():
     sleep_until(deadline - 2.5)
     early_close = send("POST", f"{round_path}/close", None, admin)
     timely = send_lists(True)
-    timely_extension = send("PUT", f"{extended}/deadline", extension, admin)
+    timely_extension = send("PUT", f"{extended}/deadline", extension(deadline + 3600), admin)
     sleep_until(deadline + 0.1)
-    late = send_lists(False) + [send("PUT", f"{missed}/deadline", extension, admin)]
+    late = send_lists(False) + [send("PUT", f"{missed}/deadline", extension(deadline + 3600), admin)]
     assert len(select.select([it.sock for it in importing], [], [], 0)[0]) < len(importing), "nothing had to wait"
 
     # The store doesn't take writes in the order that they came, so this may get ahead of the lists.

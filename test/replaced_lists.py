@@ -4,7 +4,7 @@
 import random
 import time
 
-from served import call, end_of, join, keep_busy, listing, log_in_as_admin, send, sleep_until, start, terms
+from served import call, end_of, join, keep_busy, listing, log_in_as_admin, long_imports, send, sleep_until, start, terms
 
 PUBLISHERS = 60
 rng = random.Random(1)
@@ -29,10 +29,10 @@ def restart():
 # Each Ann corrects her list, and each Bo hangs up and then withdraws. Cy's second list is refused.
 def second_thoughts(admin):
     anns, bos = [[join(first + number) for number in range(PUBLISHERS)] for first in (0, PUBLISHERS)]
-    cy, deadline = join(2 * PUBLISHERS), time.time() + 8
+    cy, imports, deadline = join(2 * PUBLISHERS), long_imports(admin), time.time() + 8
     path, cys = ["/rounds/" + call("POST", "/rounds", terms(["react", "vue"], 1, deadline), admin)["id"] for _ in range(2)]
 
-    with keep_busy(admin):
+    with keep_busy(imports):
         first = [send("PUT", f"{it}/claims", listing(["react"]), who) for it, who in [(cys, cy)] + [(path, ann) for ann in anns]]
         for bo in bos:
             send("PUT", f"{path}/claims", listing(["react"]), bo).close()
@@ -58,7 +58,7 @@ def any_lists(admin):
     publishers = [join(1000 + number) for number in range(2 * PUBLISHERS)]
     standing, replies = {(path, it["id"]): [] for path in paths for it in publishers}, []
 
-    with keep_busy(admin):
+    with keep_busy(long_imports(admin)):
         for _ in range(4):
             for publisher in rng.sample(publishers, 100):
                 path, choices = rng.choice(paths), rng.sample(names, rng.choice([0, 1, 2, 49]))

@@ -1,24 +1,45 @@
 # What the scripts here use to start the built server and call it. PROGRAM is the server, and PORT
 # is a free port.
+import concurrent.futures
 import contextlib
 import datetime
 import http.client
+import itertools
 import json
 import os
 import random
+import resource
 import select
+import shutil
 import subprocess
 import time
 
 PASSWORD = "a long password"
+spare_numbers = itertools.count(120_000)
+
+# Some scripts hold thousands of connections.
+resource.setrlimit(resource.RLIMIT_NOFILE, (resource.getrlimit(resource.RLIMIT_NOFILE)[1],) * 2)
 
 
-def start():
-    settings = {**os.environ, "DATA": "data", "ADMIN_NAME": "root", "ADMIN_PASSWORD": PASSWORD}
+def start(**more):
+    settings = {**os.environ, "DATA": "data", "ADMIN_NAME": "root", "ADMIN_PASSWORD": PASSWORD, **more}
     with open("server.log", "a") as log:
         server = subprocess.Popen([os.environ["PROGRAM"]], env=settings, stdout=subprocess.PIPE, stderr=log)
     assert server.stdout.readline().startswith(b"ready"), "the server didn't start"
     return server
+
+
+# Runs a server that has this much memory, on new data unless it's a restart.
+@contextlib.contextmanager
+def serving(memory, is_restart=False):
+    if not is_restart:
+        shutil.rmtree("data", ignore_errors=True)
+    server = start(STET_MEMORY=memory)
+    try:
+        yield
+    finally:
+        server.kill()
+        server.wait()
 
 
 # Sends a request, and returns the connection that its reply will come on.
@@ -61,9 +82,27 @@ def join(number):
     return call("POST", "/join", login, address=f"127.0.0.{1 + number // 500}")
 
 
+def in_parallel(work, items):
+    with concurrent.futures.ThreadPoolExecutor(8) as pool:
+        return list(pool.map(work, items))
+
+
+def join_many(count):
+    return in_parallel(join, range(count))
+
+
+def new_admin(number, admin):
+    member = join(number)
+    call("PUT", f"/members/{member['name']}/role", {"role": "admin"}, admin)
+    return member
+
+
+def extension(deadline):
+    return {"deadline": datetime.datetime.fromtimestamp(deadline, datetime.timezone.utc).isoformat()}
+
+
 def terms(names, quota, deadline):
-    when = datetime.datetime.fromtimestamp(deadline, datetime.timezone.utc).isoformat()
-    return {"title": "Spring", "quota": quota, "deadline": when, "names": names}
+    return {"title": "Spring", "quota": quota, "names": names, **extension(deadline)}
 
 
 def listing(names, evidence=None):
@@ -74,15 +113,22 @@ def sleep_until(moment):
     time.sleep(max(moment - time.time(), 0))
 
 
-# Keeps other writes waiting for a few seconds, with imports of the names that cost the most.
+# Each of these takes a few seconds. The store takes its callers in turn, so each has its own admin.
+def long_imports(admin):
+    return [({"names": costly_names()}, new_admin(next(spare_numbers), admin)) for _ in range(2)]
+
+
+def costly_names():
+    return ["".join(random.choices("mw", k=64)) for _ in range(20_000)]
+
+
+# Keeps other writes waiting until the end of the block, and for some time after it.
 @contextlib.contextmanager
-def keep_busy(admin):
-    batches = [{"names": ["".join(random.choices("mw", k=64)) for _ in range(20_000)]} for _ in range(2)]
-    importing = [send("POST", "/registry/add", batch, admin) for batch in batches]
+def keep_busy(imports):
+    importing = [send("POST", "/registry/add", body, admin) for body, admin in imports]
     time.sleep(0.3)
     yield
     assert not all(has_ended(it) for it in importing), "nothing had to wait"
-    assert {end_of(it) for it in importing} == {200}
 
 
 def has_ended(connection):
