@@ -3,11 +3,15 @@
 # write waiting. None that came in time may be told that it's late.
 import collections
 import hashlib
+import random
 import time
 
 from served import (
-    call, end_of, extension, join_many, keep_busy, listing, log_in_as_admin, long_imports, send, serving, sleep_until, terms,
+    PASSWORD, call, end_of, extension, has_ended, join_many, keep_busy, listing, log_in_as_admin, long_imports, send,
+    serving, sleep_until, terms,
 )
+
+rng = random.Random(1)
 
 
 def open_rounds(admin, deadline):
@@ -35,5 +39,45 @@ def rush_of_publishers():
     assert told == [{"type": "awarded"}] + [beaten] * 1999
 
 
+# Strangers send more of these kinds of request than can wait. Each has to get an idle server's answer,
+# or else 503 at once. They mustn't keep out a verified publisher or an admin who comes after them.
+def crowd_of(kinds):
+    admin = log_in_as_admin()
+    bo, *strangers = join_many(200)
+    call("PUT", f"/members/{bo['name']}/identity", {"identity": "bo.dev"}, admin)
+    imports, deadline = long_imports(admin), time.time() + 6
+    path, other = open_rounds(admin, deadline)
+
+    # A large list names what wasn't released, so that it takes no room.
+    def request(kind, number):
+        if kind == "sign-up":
+            login = {"name": f"new{number}", "password": PASSWORD}
+            return send("POST", "/join", login, address=f"127.0.1.{1 + number % 200}"), 200
+        count = {"small": 0, "middling": 30, "large": 49}[kind]
+        body = listing(["react"] + ["koa"] * count, "e" * 2000 if count else None)
+        return send("PUT", f"{path}/claims", body, rng.choice(strangers)), "not_released" if count else 204
+
+    with keep_busy(imports):
+        crowd = [request(rng.choice(kinds), number) for number in range(1700)]
+        time.sleep(1)
+        known = [send("PUT", f"{path}/claims", listing(["react"]), bo)]
+        known += [send("PUT", f"{other}/deadline", extension(deadline + 3600), admin)]
+        at_once = [has_ended(connection) for connection, _ in crowd]
+
+    # The extension may still be waiting, but it came first.
+    sleep_until(deadline + 0.2)
+    known += [send("PUT", f"{other}/claims", listing(["react"]), bo)]
+    endings = collections.Counter()
+    for (connection, usual), is_prompt in zip(crowd, at_once):
+        ending = end_of(connection)
+        endings["usual" if ending == usual else "turned away" if ending == "unavailable" and is_prompt else ending] += 1
+    print(kinds, dict(endings), flush=True)
+    assert endings.keys() == {"usual", "turned away"}, endings
+    assert [end_of(it) for it in known] == [204, 200, 204]
+
+
 with serving("512M"):
     rush_of_publishers()
+for kinds in [["small", "sign-up"], ["small", "middling", "large"], ["large"]]:
+    with serving("256M"):
+        crowd_of(kinds)
