@@ -1,11 +1,5 @@
 # Notes
 
-## Open questions for the owner
-- **Should a round be extended once its deadline has passed?** It isn't: that gets 409 `too_late`. The
-  round is locked within seconds, and staff may then have read its evidence, which leaves no record.
-  Reopening it could break rules 5, 9 and 11. So if an outage lasts past the deadline, the admin still
-  has to open a second round. Allowing it would take a later lock, or a record of each reading.
-
 ## Rules that must always hold
 1. No awarded name can be confused with another awarded name, or with an existing one.
 2. No publisher gets more names in a round than its quota. In a verified round, a publisher is an
@@ -44,7 +38,8 @@
   named if it displaced the claim in a circle, and not if it won once the claim was out.
 - Results name the winners, and show which names were claimed. Who lost is never made public.
 - A list meets the deadline if all of it has reached the server by then, even if it waits to be saved,
-  which it may for up to five minutes. The round isn't locked until it's saved.
+  which it may for up to five minutes. The round isn't locked until it's saved. Other requests that are
+  waiting never make it late.
 - A round is locked at its deadline whether or not staff look at it, so a clock that runs ahead ends
   the claiming for good. If the clock is set back, a locked round can still be graded and closed,
   and its `closed_at` is never before its deadline.
@@ -55,6 +50,7 @@
   whichever closes first.
 - An extension meets the present deadline as a list does, by when it reaches the server. Its new
   deadline has to be in the future when it's saved. An admin with claims in the round may extend it.
+- A list or an extension is judged by the extensions that came before it, even if they were waiting.
 - Giving the present deadline again gets 200 until the round is closed, even once it has passed. Any
   other time that isn't in the future gets 400, and not `too_late`. A closed round answers `closed`
   even if the time can't be read.

@@ -108,6 +108,20 @@ claims through a second account.
 record such a name, take the award out with `/registry/remove`, and then import both names with
 `/registry/add`. The round's result stays as it was.
 
+## Limits
+These go by the server's memory, which is `STET_MEMORY`, or else all that its machine or container has.
+
+**Only so many requests may wait,** as they do behind an import or a closing. Lists, extensions,
+sign-ups and logins count together, and one that's beyond the limit gets 503 `unavailable` at once.
+The server has 6 slots for each MiB, up to 100,000, or about 3/8 of `ulimit -Hn` if that's fewer, and
+logs the number as it starts. A request takes one slot, and 48,000 bytes plus three times its body.
+
+| A request is let in | While those waiting fit in | With 512 MiB |
+|-|-|-|
+| A list from an account with no identity | 2/3 of the slots, and 1/4 of the memory | 2,048 short lists, or about 380 of 100 KB |
+| A sign-up or a login | 3/4 of the slots, and 9/32 of the memory | 2,304 |
+| Any other list, or an extension | 5/6 of the slots, and 5/16 of the memory | 2,560 |
+
 ## Verified rounds
 An admin may give any other account an **identity**, such as `acme.com`, of 1 to 100 lowercase ASCII
 letters, digits, `-` and `.`. Up to ten accounts may share one, and an eleventh gets 409
@@ -238,7 +252,8 @@ full does have that many awards, and each account's ranks have no gaps.
   scene is played with a secret and without it, and outsiders have to be sent the same bytes. Other
   tests look for an open round's seed in replies and the log. Nothing checks how long a reply takes.
 - That a list or an extension which arrives in time is saved, and counts, even if the server is busy at
-  the deadline. This is known to fail when very many are waiting at once (see REVIEWS.md).
+  the deadline, unless it gets 503 at once. Its arrival is noted once the server has read it, which took
+  up to 0.8 s when 4,500 came at the same instant.
 - That an account's lists are saved in the order that they came, however busy the server is.
 - That the lock waits for those requests, that it then comes, and that it outlasts a crash.
 - That only an admin appoints staff, and that sign-in finds the right caller and role.

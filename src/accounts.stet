@@ -5,6 +5,7 @@ import server/http { Anyone, NoLimit, Request, Response, SignedIn }
 import server/members
 import server/verbs { Verbs }
 import ./access { Admin, Role }
+import ./lobby
 import ./state { database }
 
 pub fn add_routes(edit router: http.Router<Text>) {
@@ -19,11 +20,13 @@ pub fn add_routes(edit router: http.Router<Text>) {
 }
 
 // server/members limits how often these two are called.
-fn join(_: Anyone<NoLimit>, request: Request) -> Response {
+fn join(_: Anyone<NoLimit>, request: Request, body: http.Body) -> Response {
+  _seat = lobby.enter(:guest, body)
   members.sign_up_by_name(request, database)
 }
 
-fn log_in(_: Anyone<NoLimit>, request: Request) -> Response {
+fn log_in(_: Anyone<NoLimit>, request: Request, body: http.Body) -> Response {
+  _seat = lobby.enter(:guest, body)
   members.log_in_by_name(request, database)
 }
 

@@ -7,6 +7,7 @@ import server/verbs { Verbs }
 import ./access
 import ./bids { Grade }
 import ./inbox { Inbox }
+import ./lobby
 import ./names { Name }
 import ./round { Round, longest_wait, most_claims }
 import ./state { Claim, ClaimKey, Evidence, Outcome, State, database }
@@ -28,7 +29,13 @@ data Filing is Json { claims: Choices }
 
 // Replaces all of the caller's claims in the round, so an empty list withdraws them. The reply
 // never depends on what anyone else has claimed.
-fn file(caller: SignedIn<Text>, request: Request, id: Str, filing: Filing) -> Response {
+fn file(
+  caller: SignedIn<Text>,
+  request: Request,
+  id: Str,
+  filing: Filing,
+  body: http.Body,
+) -> Response {
   // The rules allow for a list's wait, so it's this that holds a publisher to the deadline itself.
   claim before replace_claims(state, round_id, _, _) {
     state.rounds.row(round_id) is some(round)
@@ -37,6 +44,9 @@ fn file(caller: SignedIn<Text>, request: Request, id: Str, filing: Filing) -> Re
 
   // No list is saved while an earlier one could still overwrite it.
   claim before replace_claims(_, _, _, _) { inbox.Receipt.wait_for_turn returned _ }
+
+  is_verified = database.state().identities.has(caller.id)
+  _seat = lobby.enter(if is_verified { :known } else { :stranger }, body)
 
   // The whole list is here by now. The change may get its turn much later.
   receipt = Inbox.receive(:lists(id, caller.id))

@@ -45,9 +45,18 @@ fn Waiting.release(edit self, number: Int) {
   released.derive(number).wake_all()
 }
 
-// Returns the one that's just ahead of this in its line.
+// Returns the one that's just ahead of this in its line. A list also waits for the extensions that
+// came before it, since it may only be in time by their deadline.
 fn Waiting.ahead_of(self, number: Int) -> Int? {
-  numbers = try @lines.get(try @arrivals.get(number)?.line)
+  line = try @arrivals.get(number)?.line
+  match line {
+    :lists(round, _) => @last_before(number, line) else @last_before(number, :extensions(round))
+    :extensions(_) => @last_before(number, line)
+  }
+}
+
+fn Waiting.last_before(self, number: Int, line: Line) -> Int? {
+  numbers = try @lines.get(line)
   numbers.get(numbers.partition_point(it => it < number) - 1)
 }
 

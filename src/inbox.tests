@@ -65,3 +65,11 @@ test "a list's turn comes just when its account's earlier ones in that round hav
     if turn is some(time) { expect time == due } else { expect ended <= due }
   }
 }
+
+test "a list waits for the extensions of its round that came before it, and for no other" {
+  (round, earlier) = (each("r", "other"), Inbox.receive(:lists("r", "bo")))
+  extension = Inbox.receive(:extensions(round))
+  (list, _later) = (Inbox.receive(:lists("r", "ann")), Inbox.receive(:extensions("r")))
+  expect Inbox.ahead_of(earlier.number) is none and Inbox.ahead_of(extension.number) is none
+  expect Inbox.ahead_of(list.number) == if round == "r" { some(extension.number) } else { none }
+}

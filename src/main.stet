@@ -17,6 +17,7 @@ import ./closing
 import ./grading
 import ./identities
 import ./inbox { Inbox }
+import ./lobby { Lobby }
 import ./locking
 import ./registry
 import ./results
@@ -76,7 +77,12 @@ fn main() {
   system.private_file_modes()  // so that this machine's other users can't read what it saves
   host = settings.host("HOST") else "127.0.0.1"
   port = settings.port("PORT") else 8080
-  http_config = http.Config { max_body: 65_536, staff_role: Role.admin.level }
+  http_config = http.Config {
+    max_body: 65_536,
+    staff_role: Role.admin.level,
+    max_long_running: 100_000,  // It's lowered to what the memory and the open files allow.
+    expected_memory_per_long_call: lobby.slot_bytes,
+  }
 
   // Check the settings first, since opening the data may upgrade it, and that can't be undone.
   http_config.validate(host)
@@ -86,7 +92,7 @@ fn main() {
       database.open(saved_state.Options { max_change_bytes: system.no_limit }) {
     members.add_admin_from_env("ADMIN_NAME", "ADMIN_PASSWORD", database, role: Role.admin.level)
     locking.lock_graded_rounds()
-    with Inbox = inbox.Waiting() {
+    with Inbox = inbox.Waiting(), Lobby = lobby.Seats() {
       cores.each(config.core_count(port), _ => {
         http.serve(
           host,

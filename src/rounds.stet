@@ -5,6 +5,7 @@ import server/http { Anyone, Created, Reply, Request, Response }
 import server/verbs { Verbs }
 import ./access { Admin }
 import ./inbox { Inbox }
+import ./lobby
 import ./names { NameList }
 import ./paging { Listed, Wanted, listed }
 import ./registry
@@ -101,12 +102,20 @@ fn bad_deadline(why: error.Sentence) -> error.Error {
 data Extension is Json { deadline: Moment }
 
 // The body is read late, since a closed round answers `closed` whatever is in it.
-fn extend(caller: Admin, request: Request, id: Str, body: http.Later<Extension>) -> Response {
+fn extend(
+  caller: Admin,
+  request: Request,
+  id: Str,
+  extension: http.Later<Extension>,
+  body: http.Body,
+) -> Response {
   // In older data, evidence may have been read in a round that's past its deadline and has no lock.
   claim before move_deadline(state, round_id, _) {
     state.rounds.row(round_id) is some(round)
       and any Inbox.receive(_) returned it { it.arrived < round.deadline }
   }
+
+  _seat = lobby.enter(:known, body)
 
   // Like a list, this meets the deadline by when it arrived, and holds off the lock while it waits.
   receipt = Inbox.receive(:extensions(id))
@@ -115,7 +124,7 @@ fn extend(caller: Admin, request: Request, id: Str, body: http.Later<Extension>)
     access.require_admin(tx.role)
     round = state.round(id)
     round.require_not_closed()
-    deadline = in_whole_ms(body.read().deadline)
+    deadline = in_whole_ms(extension.read().deadline)
     if deadline != round.deadline {
       if deadline <= tx.now { fail bad_deadline("must be in the future") }
       if deadline < round.deadline { fail bad_deadline("can't be earlier than the present one") }
