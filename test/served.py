@@ -15,7 +15,7 @@ import subprocess
 import time
 
 PASSWORD = "a long password"
-spare_numbers = itertools.count(120_000)
+spare_numbers = itertools.count(1_000_000)
 
 # Some scripts hold thousands of connections.
 resource.setrlimit(resource.RLIMIT_NOFILE, (resource.getrlimit(resource.RLIMIT_NOFILE)[1],) * 2)
@@ -79,7 +79,7 @@ def log_in_as_admin():
 def join(number):
     # The server limits the sign-ups from one address.
     login = {"name": f"p{number}", "password": PASSWORD}
-    return call("POST", "/join", login, address=f"127.0.0.{1 + number // 500}")
+    return call("POST", "/join", login, address=f"127.{number // 100_000}.0.{1 + number % 100_000 // 500}")
 
 
 def in_parallel(work, items):
