@@ -1,10 +1,17 @@
 # Notes
 
+## Open questions for the owner
+- **Should sign-ups be limited too?** Strangers' claims can't fill the memory, but enough accounts
+  can, and then lists and closings are refused. Only the rate from each address is limited.
+- **Is it all right that a 507 tells how full the server is?** By trying lists of different sizes,
+  anyone can work out how much others have filed in all, and when, though not who or which names.
+
 ## Rules that must always hold
 1. No awarded name can be confused with another awarded name, or with an existing one.
 2. No publisher gets more names in a round than its quota. In a verified round, a publisher is an
    identity, however many accounts it has.
-3. When I sent my claims makes no difference, as long as it was before the deadline.
+3. When I sent my claims makes no difference, as long as it was before the deadline and they were
+   taken. Only a 507 for room or a 503 for waiting depends on who came first.
 4. If I lose, I'm told the true reason: an existing name, a stronger claim that really was awarded,
    a higher choice of mine that was, my own full quota, or that I wasn't verified. A rival who dropped
    out doesn't block me, and nor does a name that merely resembles the same third name as mine. In a
@@ -17,11 +24,13 @@
    anyone who shared an identity with a claimant at the lock.
 9. Once staff have seen any evidence in a round, nobody's list in it changes.
 10. In a verified round, an account with no identity neither wins a name nor changes anyone's outcome.
+    Its claims do take some of the room.
 11. Once a round is locked, no change of identities alters its result, or who may grade it.
 12. Only an admin moves a deadline, and it never moves earlier.
 13. An extension leaves the round's title, quota, names, seed and `verified_only` as they were, and
     loses nobody's claims.
 14. My last accepted list is the one that counts, however busy the server was.
+15. However many claims strangers file, the round can be closed, and verified publishers can still file.
 
 ## Other rules
 - A claim with no evidence is `unproven`. Moderators never see it, or the rank of any claim, though
@@ -60,6 +69,8 @@
   theirs, so an admin should ask someone which account they have before appointing it.
 - An admin may set or remove another admin's identity. An identity is only shown to admins, to its own
   accounts, and beside an award.
+- A list that's wrong or late is told so, even if there's no room for it either. A list keeps its room
+  if its account's identity is later removed.
 - A verified round goes by the identities at its lock, and not at its deadline, so a change that's
   made between the two counts.
 - Accounts can't be deleted, since results refer to them.

@@ -111,6 +111,24 @@ record such a name, take the award out with `/registry/remove`, and then import 
 ## Limits
 These go by the server's memory, which is `STET_MEMORY`, or else all that its machine or container has.
 
+**A round only takes as many claims as it can be graded and closed with.** Until its round is closed,
+each claim has 5,000 bytes set aside for it, plus twice the size of its evidence. A list that there's
+no room for gets 507 `memory`, and the earlier list stands. **This refusal depends on who came first.**
+A withdrawal is never refused for room, and these limits let any list be replaced by one that's no
+larger. In any round, accounts that have no identity when they file are refused first.
+
+| A list is taken from | While all unclosed rounds' claims fit in | And its own round has at most | With 256 MiB | With 16 GiB |
+|-|-|-|-|-|
+| An account with no identity | 1/3 of the memory | 1,200,000 claims | 17,800 claims | 1,145,000 claims |
+| An account that has one | 1/2 of the memory | 1,800,000 claims | 26,800 claims | 1,717,000 claims |
+
+The last two columns are for claims with no evidence. If what the server holds, including past rounds,
+takes over a sixth of the memory, the excess comes off both shares. While an account's share is
+overdrawn, its lists' `idempotency-key` is ignored, since keeping keys takes memory too.
+
+Nothing is set aside against imports and sign-ups, so those can still fill the memory, and then a
+closing needs more. So may a round that was filled before there were these limits.
+
 **Only so many requests may wait,** as they do behind an import or a closing. Lists, extensions,
 sign-ups and logins count together, and one that's beyond the limit gets 503 `unavailable` at once.
 The server has 6 slots for each MiB, up to 100,000, or about 3/8 of `ulimit -Hn` if that's fewer, and
@@ -172,7 +190,7 @@ claim drops out.
 
 ## What's proved, and what isn't
 The proofs take the store's word for what its tables do. They say nothing of a request that panics,
-which saves nothing, so it's only tested that a round can be closed. Closing fails if memory is full.
+which saves nothing, so it's only tested that a round can be closed.
 
 **Proved of every change to the stored data,** by any route, including one that's added later. Nearly
 all of these are also checked as the change is saved, in src/rules.stet.
@@ -238,8 +256,8 @@ full does have that many awards, and each account's ranks have no gaps.
 **Only tested:**
 - Which characters are ignored or count as alike. The proofs take that table as given, and so too
   the order of the grades, that no evidence means `unproven`, and how a lot is worked out.
-- Which of a publisher's claims give way to their quota or to their own lookalikes, and so which
-  claims are revived. The proofs allow any choice. Crowded random rounds, with chains and mixed
+- Which of a publisher's claims give way to their quota or to their own lookalikes, and so how sure
+  places are counted and which claims are revived. The proofs allow any choice. Crowded random rounds, with chains and mixed
   grades, have to match a plain model exactly, and to pass over or block a higher choice only for
   one that's in a circle. Colleagues have to be settled just as their one list would be.
 - Which blocker is named if there are several, and how names are grouped into tangles. That the public
@@ -255,6 +273,9 @@ full does have that many awards, and each account's ranks have no gaps.
   the deadline, unless it gets 503 at once. Its arrival is noted once the server has read it, which took
   up to 0.8 s when 4,500 came at the same instant.
 - That an account's lists are saved in the order that they came, however busy the server is.
+- Which lists there's room for, and that a full round can be graded and closed. What's set aside for
+  a claim comes from measuring. Small servers are filled with the costliest claims until they refuse,
+  and slow/many_claims.py, which is run by hand, fills a large one.
 - That the lock waits for those requests, that it then comes, and that it outlasts a crash.
 - That only an admin appoints staff, and that sign-in finds the right caller and role.
 - That valid requests are accepted, and that the routes call the proved code and send its answers.

@@ -3,12 +3,14 @@ import error
 import json { Json }
 import server/http { Request, Response, SignedIn }
 import server/private_rows { Private }
+import server/rules
 import server/verbs { Verbs }
 import ./access
 import ./bids { Grade }
 import ./inbox { Inbox }
 import ./lobby
 import ./names { Name }
+import ./room
 import ./round { Round, longest_wait, most_claims }
 import ./state { Claim, ClaimKey, Evidence, Outcome, State, database }
 
@@ -28,7 +30,7 @@ type Choices = List<Choice> where it.size <= most_claims, "may have at most 50 c
 data Filing is Json { claims: Choices }
 
 // Replaces all of the caller's claims in the round, so an empty list withdraws them. The reply
-// never depends on what anyone else has claimed.
+// depends on how much others have claimed, but never on which names.
 fn file(
   caller: SignedIn<Text>,
   request: Request,
@@ -51,13 +53,27 @@ fn file(
   // The whole list is here by now. The change may get its turn much later.
   receipt = Inbox.receive(:lists(id, caller.id))
   receipt.wait_for_turn()
-  database.write(request, caller, (state, tx) => {
+
+  // An idempotency key takes memory too, and could be sent with any number of lists that add
+  // nothing.
+  most = room.most_for(is_verified)
+  var author = rules.caller(caller)
+  if room.load_of(database.state(), id).bytes > most.bytes {
+    author = author.ignore_idempotency_key()
+  }
+
+  database.write(request, author, (state, tx) => {
     round = state.round(id)
     if round.phase(receipt.arrived) is not :claiming or not round.is_saving_lists(tx.now) {
       fail error.conflict("the deadline has passed", "too_late")
     }
 
+    before = room.load_of(state, id)
     replace_claims(edit state, id, tx.user_id, filing.claims)
+    if not room.fits(before, room.load_of(state, id), most) {
+      fail error.new(507, "there's no room for this list", "memory")
+    }
+
     http.empty(204)
   })
 }

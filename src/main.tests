@@ -2,6 +2,7 @@
 import codec
 import json
 import random
+import runtime
 import sha256
 import tasks
 import time
@@ -183,6 +184,39 @@ test "a list that's refused leaves the earlier one in place" {
     expect file_claims(ann, round, ["vue:  "]).text_at("field") == "claims[0].evidence"
     expect file_claims(ann, "/rounds/nope", []).status() == 404
     expect ann.get("{round}/claims").int_at("claims.size") == 50
+  })
+}
+
+test "with no room, a list is refused and the earlier one stands, but a withdrawal isn't" {
+  with_server(() => {
+    (admin, ann, bo) = (log_in("root"), sign_up("ann"), sign_up("bo"))
+    round = open_round(admin, ["vue", "react"])
+    for person in [ann, bo] { _ = file_claims(person, round, ["vue: weak"]) }
+    runtime.simulate_memory_shortage(true)
+    refused = file_claims(ann, round, ["react: weak", "vue"])
+    expect refused.status() == 507
+      and refused.body == `{"error":"memory","message":"there's no room to save it"}`
+    expect refusal(file_claims(ann, round, ["react", "vue", "koa"])) == "400 not_released"
+    for key in ["first", "with nothing left to withdraw"] {
+      expect file_claims(bo.with_header("idempotency-key", key), round, []).status() == 204
+    }
+
+    wait_for_grading()
+    grade_all(admin, round)
+    expect close_round(admin, round).status() == 200
+    expect outcomes(ann, round) == ["awarded"] and outcomes(bo, round).is_empty()
+    expect anonymous().get("{round}/results").text_at("items.0.awards.0.name") == "vue"
+  })
+}
+
+test "a list that's repeated with its idempotency key doesn't replace a later one" {
+  with_server(() => {
+    (round, ann) = (open_round(log_in("root"), ["vue", "react"]), sign_up("ann"))
+    for name in ["vue", "react", "vue"] {
+      expect file_claims(ann.with_header("idempotency-key", name), round, [name]).status() == 204
+    }
+
+    expect ann.get("{round}/claims").text_at("claims.0.name") == "react"
   })
 }
 

@@ -38,11 +38,15 @@ pub RegistryIndexes is store.Indexes<Text, Listing> {
   }
 }
 
-pub data RoundIndexes { unlocked_deadline: store.Index<Moment> }
+pub data RoundIndexes {
+  unlocked_deadline: store.Index<Moment>,
+  unclosed_deadline: store.Index<Moment>,
+}
 
 pub RoundIndexes is store.Indexes<Text, Round> {
   fn add_keys(edit self, _id: Text, round: Round) {
     if not round.is_locked() { @unlocked_deadline.add(round.deadline) }
+    if round.closed_at is none { @unclosed_deadline.add(round.deadline) }
   }
 }
 
@@ -93,12 +97,15 @@ pub fn Claim.grade(self) -> Grade? {
 // A round, a publisher and a name.
 pub type ClaimKey = (Text, Text, Text)
 
-// Both are by round.
+// Both are by round. The first also adds up the evidence's bytes.
 pub data ClaimIndexes { with_evidence: store.Index<Text>, ungraded: store.Index<Text> }
 
 pub ClaimIndexes is store.Indexes<ClaimKey, Private<Claim>> {
   fn add_keys(edit self, key: ClaimKey, stored: Private<Claim>) {
-    if stored.read_for_index(@with_evidence).evidence is not none { @with_evidence.add(key.0) }
+    if stored.read_for_index(@with_evidence).evidence is some(evidence) {
+      @with_evidence.add_amount(key.0, evidence.size)
+    }
+
     if stored.read_for_index(@ungraded).grade() is none { @ungraded.add(key.0) }
   }
 }

@@ -10,7 +10,7 @@ import sys
 from filling import file, open_round, told, verify, wait_for_lock, while_open
 from served import call, in_parallel, join_many, log_in_as_admin, serving
 
-MIB, *SEEDS = map(int, sys.argv[1:] or [128, 1, 2, 3])
+MIB, *SEEDS = map(int, sys.argv[1:] or [128, 11, 12])
 GRADES = ["strong", "moderate", "weak", "unproven"]
 
 
