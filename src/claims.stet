@@ -17,12 +17,14 @@ import ./state { Claim, ClaimKey, Evidence, Outcome, State, database }
 pub fn add_routes(edit router: http.Router<Text>) {
   router.read("GET /rounds/:id/claims", list)
 
-  // This fits the most evidence that's allowed, even if JSON escapes all of it. A list is saved
-  // even if its sender has hung up.
-  router.with(
-    http.Options { max_body: 640_000, time_limit: longest_wait, slow: :finish },
-    group => { group.write("PUT /rounds/:id/claims", file) },
-  )
+  router.with(filing_options, group => group.write("PUT /rounds/:id/claims", file))
+}
+
+const filing_options = http.Options {
+  max_body: 640_000,  // This fits the most evidence that's allowed, even if JSON escapes all of it.
+  time_limit: longest_wait,
+  slow: :finish,  // A list is saved even if its sender has hung up.
+  cpu: 5s,        // A write may be given a step of the rewriting of a large journal.
 }
 
 data Choice is Json { name: Name, evidence: Evidence? }
