@@ -15,9 +15,8 @@ from served import call, in_parallel, join_many, listing, log_in_as_admin, recei
 MEMORY, ACCOUNTS = (sys.argv[1], int(sys.argv[2])) if len(sys.argv) > 1 else ("23G", 200_000)
 
 
-# One address has too few ports.
 def ask(method, path, body, member):
-    return receive(send(method, path, body, member, f"127.0.1.{random.randrange(1, 200)}"))
+    return receive(send(method, path, body, member))
 
 
 with serving(MEMORY):

@@ -52,7 +52,7 @@ def crowd_of(kinds):
     def request(kind, number):
         if kind == "sign-up":
             login = {"name": f"new{number}", "password": PASSWORD}
-            return send("POST", "/join", login, address=f"127.0.1.{1 + number % 200}"), 200
+            return send("POST", "/join", login), 200
         count = {"small": 0, "middling": 30, "large": 49}[kind]
         body = listing(["react"] + ["koa"] * count, "e" * 2000 if count else None)
         return send("PUT", f"{path}/claims", body, rng.choice(strangers)), "not_released" if count else 204
@@ -73,7 +73,8 @@ def crowd_of(kinds):
         endings["usual" if ending == usual else "turned away" if ending == "unavailable" and is_prompt else ending] += 1
     print(kinds, dict(endings), flush=True)
     assert endings.keys() == {"usual", "turned away"}, endings
-    assert [end_of(it) for it in known] == [204, 200, 204]
+    endings = [end_of(it) for it in known]
+    assert endings == [204, 200, 204], endings
 
 
 with serving("512M"):

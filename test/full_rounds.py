@@ -2,9 +2,11 @@
 # Strangers send a verified round more evidence than a small server can hold. A verified publisher
 # still has to be able to file, and the round to be graded and closed.
 import collections
+import json
+import time
 
 from filling import file, open_round, told, verify, wait_for_lock, while_open
-from served import call, join_many, log_in_as_admin, serving
+from served import call, connect, end_of, extension, join_many, listing, log_in_as_admin, send_on, serving
 
 MEMORY, EVIDENCE = "256M", "e" * 2000
 
@@ -29,3 +31,18 @@ with serving(MEMORY):
     call("POST", f"{path}/close", None, admin)
     assert (told(path, ann)[0], told(path, bo)[0]) == (("react", "awarded"), ("vue", "awarded"))
     assert all(told(path, it) == [(name, "unverified") for name in names] for it in taken)
+
+# When they all come at once, their connections take memory too.
+with serving(MEMORY):
+    admin, members = log_in_as_admin(), join_many(1020)
+    verified, strangers = members[:20], members[20:]
+    for member in verified:
+        verify(member, f"{member['name']}.dev", admin)
+    path = open_round(names, 1, True, admin)
+    call("PUT", f"{path}/deadline", extension(time.time() + 3600), admin)
+    for _ in range(3):
+        rush, text = [connect() for _ in strangers * 2], json.dumps(listing(names, EVIDENCE))
+        for connection, stranger in zip(rush, strangers * 2):
+            send_on(connection, "PUT", f"{path}/claims", text, stranger)
+        assert {end_of(it) for it in rush} <= {204, "memory", "unavailable"}
+    assert [file(path, names, EVIDENCE, it) for it in verified] == [204] * 20, "they were kept out"

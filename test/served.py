@@ -42,13 +42,24 @@ def serving(memory, is_restart=False):
         server.wait()
 
 
+# One address has too few ports for all the scripts.
+def connect(address=None):
+    source = (address or f"127.0.{random.randrange(1, 20)}.{random.randrange(1, 250)}", 0)
+    connection = http.client.HTTPConnection("127.0.0.1", int(os.environ["PORT"]), 300, source)
+    connection.connect()
+    return connection
+
+
 # Sends a request, and returns the connection that its reply will come on.
-def send(method, path, body=None, member=None, address="127.0.0.1"):
+def send(method, path, body=None, member=None, address=None):
+    return send_on(connect(address), method, path, None if body is None else json.dumps(body), member)
+
+
+def send_on(connection, method, path, text, member):
     headers = {"Content-Type": "application/json"}
     if member:
         headers["Authorization"] = f"Bearer {member['token']}"
-    connection = http.client.HTTPConnection("127.0.0.1", int(os.environ["PORT"]), 300, (address, 0))
-    connection.request(method, path, None if body is None else json.dumps(body), headers)
+    connection.request(method, path, text, headers)
     return connection
 
 
@@ -66,7 +77,7 @@ def end_of(connection):
     return status if status < 300 else reply["error"]
 
 
-def call(method, path, body=None, member=None, address="127.0.0.1"):
+def call(method, path, body=None, member=None, address=None):
     status, reply = receive(send(method, path, body, member, address))
     assert status < 300, (method, path, status, reply)
     return reply

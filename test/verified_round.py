@@ -15,14 +15,9 @@ IDENTITIES, UNVERIFIED = map(int, sys.argv[1:]) if len(sys.argv) > 1 else (12, 1
 rng = random.Random(1)
 
 
-# One address has too few ports for a large run.
-def spread(method, path, body=None, member=None):
-    return call(method, path, body, member, f"127.0.1.{rng.randrange(1, 200)}")
-
-
 def timed(method, path, body, member):
     began = time.monotonic()
-    reply = spread(method, path, body, member)
+    reply = call(method, path, body, member)
     print(f"{method} {path}: {time.monotonic() - began:.2f} s", flush=True)
     return reply
 
@@ -53,7 +48,7 @@ def main():
     for identity, team in teams.items():
         for member in team:
             member["identity"] = identity
-            spread("PUT", f"/members/{member['name']}/identity", {"identity": identity}, admin)
+            call("PUT", f"/members/{member['name']}/identity", {"identity": identity}, admin)
     listed = timed("GET", "/identities?limit=1000", None, admin)["items"]
     assert listed == [{"identity": it, "members": sorted(m["name"] for m in teams[it])} for it in sorted(teams)[:1000]]
 
@@ -64,14 +59,14 @@ def main():
     for member in members:
         member["list"] = rng.sample(names, CLAIMS)
         evidence = {} if "identity" in member else {"evidence": "I wrote it."}
-        spread("PUT", f"{path}/claims", {"claims": [{"name": it, **evidence} for it in member["list"]]}, member)
+        call("PUT", f"{path}/claims", {"claims": [{"name": it, **evidence} for it in member["list"]]}, member)
 
     time.sleep(max(deadline - time.time(), 0) + 3)
     assert timed("GET", f"{path}/evidence", None, admin) == {"items": [], "next": None}
 
     # The identities at the lock are really on the disk.
     for member in members[:ACCOUNTS]:
-        spread("DELETE", f"/members/{member['name']}/identity", None, admin)
+        call("DELETE", f"/members/{member['name']}/identity", None, admin)
     server.kill()
     server.wait()
     server = start()
@@ -79,7 +74,7 @@ def main():
     expected = expected_outcomes(timed("POST", f"{path}/close", None, admin)["seed"], teams)
     endings = collections.Counter()
     for member in members:
-        told = spread("GET", f"{path}/claims", member=member)
+        told = call("GET", f"{path}/claims", member=member)
         assert told.get("identity") == member.get("identity")
         types = [claim["outcome"]["type"] for claim in told["claims"]]
         assert types == [expected.get((member["id"], name), "unverified") for name in member["list"]]
