@@ -122,9 +122,10 @@ larger. In any round, accounts that have no identity when they file are refused 
 | An account with no identity | 1/3 of the memory | 1,200,000 claims | 17,800 claims | 1,145,000 claims |
 | An account that has one | 1/2 of the memory | 1,800,000 claims | 26,800 claims | 1,717,000 claims |
 
-The last two columns are for claims with no evidence. If what the server holds, including past rounds,
-takes over a sixth of the memory, the excess comes off both shares. While an account's share is
-overdrawn, its lists' `idempotency-key` is ignored, since keeping keys takes memory too.
+The last two columns are for claims with no evidence. The shares shrink if the server holds much else,
+such as a large registry or past rounds: with all of that, those claims have to fit in 1/2 of the
+memory, or 7/10 for an account that has an identity. While an account's share is overdrawn, its lists'
+`idempotency-key` is ignored, since keeping keys takes memory too.
 
 Nothing is set aside against imports and sign-ups, so those can still fill the memory, and then a
 closing needs more. So may a round that was filled before there were these limits.

@@ -58,7 +58,7 @@ fn file(
 
   // An idempotency key takes memory too, and could be sent with any number of lists that add
   // nothing.
-  most = room.most_for(is_verified)
+  most = room.most_for(database.state(), is_verified)
   var author = rules.caller(caller)
   if room.load_of(database.state(), id).bytes > most.bytes {
     author = author.ignore_idempotency_key()

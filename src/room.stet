@@ -16,29 +16,37 @@ pub data Load {
   claims: Int,  // in one round
 }
 
-pub fn load_of(state: State, id: Str) -> Load {
-  unclosed = state.rounds.all_by(it => it.unclosed_deadline).keys()
-  bytes = unclosed.sum(round => {
-    evidence_bytes = state.claims.sum_by(it => it.with_evidence, round)
-    state.claims.count_under(round) * claim_bytes + 2 * evidence_bytes
-  })
+fn unclosed(state: State) -> List<Text> { state.rounds.all_by(it => it.unclosed_deadline).keys() }
 
-  Load { bytes, claims: state.claims.count_under(id) }
+// A long row may take up to twice its size.
+fn evidence_bytes(state: State) -> Int {
+  2 * unclosed(state).sum(id => state.claims.sum_by(it => it.with_evidence, id))
+}
+
+pub fn load_of(state: State, id: Str) -> Load {
+  all_claims = unclosed(state).sum(round => state.claims.count_under(round))
+  Load {
+    bytes: all_claims * claim_bytes + evidence_bytes(state),
+    claims: state.claims.count_under(id),
+  }
 }
 
 // Returns the most that one account's list may bring the load to.
-pub fn most_for(is_verified: Bool) -> Load {
+pub fn most_for(state: State, is_verified: Bool) -> Load {
   memory = runtime.read(:memory_limit) else Int.max_value()
-  share_of(memory, runtime.read(:memory_long_lived) else 0, is_verified)
+  in_use = runtime.read(:memory_long_lived) else 0
+
+  // Evidence is in use already, and is also part of the load.
+  share_of(memory, in_use - evidence_bytes(state), is_verified)
 }
 
-// The data that's stored is taken to need at least a sixth of the memory, so that it can grow.
-fn share_of(memory: Int, stored: Int, is_verified: Bool) -> Load {
-  sixth = memory / 6
+// `other` is the memory that's in use apart from the load. A rush of connections adds up to 15% of
+// the memory to it for a while, so verified publishers are left more than that.
+fn share_of(memory: Int, other: Int, is_verified: Bool) -> Load {
   if is_verified {
-    Load { bytes: 4 * sixth - max(stored, sixth), claims: most_in_round }
+    Load { bytes: min(memory / 2, memory / 10 * 7 - other), claims: most_in_round }
   } else {
-    Load { bytes: 3 * sixth - max(stored, sixth), claims: most_in_round / 3 * 2 }
+    Load { bytes: min(memory / 3, memory / 2 - other), claims: most_in_round / 3 * 2 }
   }
 }
 

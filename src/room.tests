@@ -28,11 +28,11 @@ type Mebibytes = Int where 64 <= it <= 100_000
 
 test "whatever strangers are allowed, the longest verified list fits after it" (
   memory: Mebibytes,
-  stored: u32,
+  other: u32,
 ) {
-  theirs = share_of(memory << 20, stored, is_verified: false)
+  theirs = share_of(memory << 20, other, is_verified: false)
   after = Load { bytes: theirs.bytes + 50 * (claim_bytes + 4000), claims: theirs.claims + 50 }
-  expect fits(theirs, after, share_of(memory << 20, stored, is_verified: true))
+  expect fits(theirs, after, share_of(memory << 20, other, is_verified: true))
 }
 
 test "a list that adds nothing fits, however little room there is" (before: u32, removed: u8) {
