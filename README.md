@@ -141,6 +141,8 @@ logs the number as it starts. A request takes one slot, and 48,000 bytes plus th
 | A sign-up or a login | 3/4 of the slots, and 9/32 of the memory | 2,304 |
 | Any other list, or an extension | 5/6 of the slots, and 5/16 of the memory | 2,560 |
 
+While over half of the memory is in use, a sudden burst of any requests may also get 503 at once.
+
 ## Verified rounds
 An admin may give any other account an **identity**, such as `acme.com`, of 1 to 100 lowercase ASCII
 letters, digits, `-` and `.`. Up to ten accounts may share one, and an eleventh gets 409

@@ -26,6 +26,7 @@ def rush_of_publishers():
     with keep_busy(imports):
         lists = [send("PUT", f"{path}/claims", listing(["react"]), it) for it in publishers]
         extending = send("PUT", f"{other}/deadline", extension(deadline + 3600), admin)
+    assert time.time() < deadline, "the script itself was late"
     sleep_until(deadline + 1)
     late = send("PUT", f"{path}/claims", listing(["react"]), latecomer)
     endings = collections.Counter(end_of(it) for it in lists), end_of(extending), end_of(late)
@@ -63,6 +64,7 @@ def crowd_of(kinds):
         known = [send("PUT", f"{path}/claims", listing(["react"]), bo)]
         known += [send("PUT", f"{other}/deadline", extension(deadline + 3600), admin)]
         at_once = [has_ended(connection) for connection, _ in crowd]
+    assert time.time() < deadline, "the script itself was late"
 
     # The extension may still be waiting, but it came first.
     sleep_until(deadline + 0.2)

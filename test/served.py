@@ -7,11 +7,13 @@ import http.client
 import itertools
 import json
 import os
+import pathlib
 import random
 import resource
 import select
 import shutil
 import subprocess
+import sys
 import time
 
 PASSWORD = "a long password"
@@ -36,10 +38,20 @@ def serving(memory, is_restart=False):
         shutil.rmtree("data", ignore_errors=True)
     server = start(STET_MEMORY=memory)
     try:
+        skip_development_build()
         yield
     finally:
         server.kill()
         server.wait()
+
+
+# It takes three times the memory for each request. Only such a build logs the requests that succeed.
+def skip_development_build():
+    call("GET", "/rounds")
+    time.sleep(0.2)
+    if "GET /rounds 200" in pathlib.Path("server.log").read_text():
+        pathlib.Path(os.environ["SKIP_FILE"]).write_text("it measures memory, so it needs --thorough's optimized build")
+        sys.exit(0)
 
 
 # One address has too few ports for all the scripts.
