@@ -98,7 +98,8 @@ and `?from=NEXT`. A refusal is `{error, message, field?}`. `GET /healthz` says w
 
 A name has up to 64 ASCII letters, digits and `-_.`, with no separator at either end. A round or an
 import has up to 20,000 names, and a publisher up to 50 claims a round, each with up to 2,000 bytes
-of evidence. Closing 250,000 claims took 3 to 6 s and about 400 MB. Other writes wait for it.
+of evidence. Closing 250,000 claims took 3 to 6 s and about 400 MB, and the most that a round takes
+up to 50 s and 7 GiB. Other writes wait for it.
 
 **Unless a round is verified, one account is one publisher.** Anyone may sign up, so someone who opens
 several accounts multiplies their quota and their lots. Nor can the service tell that a moderator
@@ -128,7 +129,8 @@ memory, or 7/10 for an account that has an identity. While an account's share is
 `idempotency-key` is ignored, since keeping keys takes memory too.
 
 Nothing is set aside against imports and sign-ups, so those can still fill the memory, and then a
-closing needs more. So may a round that was filled before there were these limits.
+closing needs more. So may a round that was filled before there were these limits, and one that took
+well over five million claims then can't be closed.
 
 **Only so many requests may wait,** as they do behind an import or a closing. Lists, extensions,
 sign-ups and logins count together, and one that's beyond the limit gets 503 `unavailable` at once.
