@@ -1,11 +1,5 @@
 # Notes
 
-## Open questions for the owner
-- **Should sign-ups be limited too?** Strangers' claims can't fill the memory, but enough accounts
-  can, and then lists and closings are refused. Only the rate from each address is limited.
-- **Is it all right that a 507 tells how full the server is?** By trying lists of different sizes,
-  anyone can work out how much others have filed in all, and when, though not who or which names.
-
 ## Rules that must always hold
 1. No awarded name can be confused with another awarded name, or with an existing one.
 2. No publisher gets more names in a round than its quota. In a verified round, a publisher is an
@@ -26,51 +20,43 @@
 10. In a verified round, an account with no identity neither wins a name nor changes anyone's outcome.
     Its claims do take some of the room.
 11. Once a round is locked, no change of identities alters its result, or who may grade it.
-12. Only an admin moves a deadline, and it never moves earlier.
-13. An extension leaves the round's title, quota, names, seed and `verified_only` as they were, and
-    loses nobody's claims.
-14. My last accepted list is the one that counts, however busy the server was.
-15. However many claims strangers file, the round can be closed, and verified publishers can still file.
+12. Only an admin moves a deadline, and only to a later time. That keeps the round's title, quota,
+    names, seed and `verified_only`, and everyone's claims.
+13. My last accepted list is the one that counts, however busy the server was.
+14. However many claims strangers file, the round can be closed, and verified publishers can still file.
 
 ## Other rules
-- A claim with no evidence is `unproven`. Moderators never see it, or the rank of any claim, though
-  the public results do show its name, unless it's `unverified`.
-- Staff may claim names too, and that round's evidence then stays shut to them even after it closes,
-  and even if their claims are `unverified`.
-  Any other moderator may change a grade until closing. An admin can't change an admin's role.
-- A circle goes to its strongest claim, with no search for a kinder result. Its winner may fill a
-  quota in place of a higher choice that nobody else claimed. It isn't broken while a higher
-  lookalike that its winner would displace is only waiting for some other circle.
+These are the rules that a user would notice, and that neither SPEC.md nor README.md gives.
+
+### Deadlines and locks
+- A list or an extension meets the deadline if all of it has reached the server by then, counting any
+  extension that came before it. It may then wait up to five minutes to be saved, and the lock waits
+  for it. Other waiting requests never make it late.
+- An extension's new deadline has to be in the future when it's saved, or it gets 400, and not
+  `too_late`. But the present deadline gets 200 even once it has passed, and a closed round answers
+  `closed` even if the time can't be read.
+- A round is locked whether or not staff look at it, so a clock that runs ahead ends the claiming for
+  good. If the clock is set back, a locked round can still be graded and closed, and its `closed_at`
+  is never before its deadline.
+- In data from before there were locks, a round that has a grade is locked at startup. Reading
+  evidence left no record, so any other round is locked once the clock is past its deadline.
+
+### Filing and grading
+- A list that's wrong or late is told so, even if there's no room for it either. A list keeps its room
+  if its account's identity is later removed.
+- Moderators never see a claim that has no evidence, or the rank of any claim.
+- Staff who have claims in a round are kept from its evidence even after it closes, and even if those
+  claims are `unverified`. Any other moderator may change a grade until closing.
+
+### Settling
 - All publishers' sure places are counted at once, and again whenever a claim has won or dropped out.
+- A circle is broken with no search for a kinder result, but not while a higher lookalike that its
+  winner would displace is only waiting for some other circle.
 - If several things block a claim, the one that's named is an existing name (the first in ASCII
   order), or else the strongest award, or else the quota. A publisher's own lower choice is only
   named if it displaced the claim in a circle, and not if it won once the claim was out.
-- Results name the winners, and show which names were claimed. Who lost is never made public.
-- A list meets the deadline if all of it has reached the server by then, even if it waits to be saved,
-  which it may for up to five minutes. The round isn't locked until it's saved. Other requests that are
-  waiting never make it late.
-- A round is locked at its deadline whether or not staff look at it, so a clock that runs ahead ends
-  the claiming for good. If the clock is set back, a locked round can still be graded and closed,
-  and its `closed_at` is never before its deadline.
-- In data from before there were locks, a round that has a grade is locked at startup. A mere reading
-  left no record, so such a round is only locked once the clock is past its deadline.
-- Apart from extending its deadline, a round can't be edited or canceled. It can't release a name
-  that's still in the registry. Two rounds may release the same name, and it's then settled by
-  whichever closes first.
-- An extension meets the present deadline as a list does, by when it reaches the server. Its new
-  deadline has to be in the future when it's saved. An admin with claims in the round may extend it.
-- A list or an extension is judged by the extensions that came before it, even if they were waiting.
-- Giving the present deadline again gets 200 until the round is closed, even once it has passed. Any
-  other time that isn't in the future gets 400, and not `too_late`. A closed round answers `closed`
-  even if the time can't be read.
-- An awarded name joins the registry. Existing names may look like each other. Removing a name
-  leaves past results as they were.
-- A member's name is whatever they typed. Even if it's an email address, nothing shows that it's
-  theirs, so an admin should ask someone which account they have before appointing it.
+
+### Names and accounts
+- Existing names may look like each other.
 - An admin may set or remove another admin's identity. An identity is only shown to admins, to its own
   accounts, and beside an award.
-- A list that's wrong or late is told so, even if there's no room for it either. A list keeps its room
-  if its account's identity is later removed.
-- A verified round goes by the identities at its lock, and not at its deadline, so a change that's
-  made between the two counts.
-- Accounts can't be deleted, since results refer to them.

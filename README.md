@@ -89,7 +89,7 @@ A build from before there were extensions refuses data that has one.
 
 Staff who have any claim in a round, even one with no evidence, get 403 `has_claims` from its
 evidence routes, so a round needs a moderator who stays out of it. Withdrawing before the deadline
-lifts that. An admin with claims may still close the round.
+lifts that. An admin with claims may still extend or close the round.
 
 An outcome's `type` is `awarded`, `existing_name` (with that `name`), `quota_full`, `unverified`, or
 `rival`, with the winning `name`, its `publisher`, and whether it was `decided_by` `evidence`, `lot`
@@ -108,6 +108,23 @@ claims through a second account.
 **An import that has a lookalike of an awarded name** is refused whole, with 409 `confusable`. To
 record such a name, take the award out with `/registry/remove`, and then import both names with
 `/registry/add`. The round's result stays as it was.
+
+## What to know before you rely on it
+- **Admins are trusted.** One can knock out a rival by importing a lookalike of their name, or grade
+  a colleague by changing an identity before the lock.
+- **An admin can't be dismissed, and no password can be changed.** Nor can an account be deleted.
+- **Accounts can have lookalike names,** and nothing shows that a name such as an email address is
+  its holder's. Ask someone which account is theirs before you give it a role or an identity.
+- **A round can't be canceled or edited,** apart from extending it. It can't release a name that's
+  still in the registry, which each awarded name joins.
+- **A name that's in two rounds is settled by the first to close,** even in favor of a moderator who
+  read its evidence in the other.
+- **A name whose import was refused isn't protected,** so a later round may award a lookalike of it.
+- **A round can look shut while its extension waits to be saved.** It shows the phase `grading`, and
+  then `claiming` again.
+- **Through a circle, an unrelated publisher's lot can decide which name you get.** A circle's winner
+  may also fill your quota in place of a higher choice that nobody else claimed.
+- **The results show every name that was claimed,** apart from `unverified` claims, but never who lost.
 
 ## Limits
 These go by the server's memory, which is `STET_MEMORY`, or else all that its machine or container has.
@@ -128,8 +145,9 @@ such as a large registry or past rounds: with all of that, those claims have to 
 memory, or 7/10 for an account that has an identity. While an account's share is overdrawn, its lists'
 `idempotency-key` is ignored, since keeping keys takes memory too.
 
-Nothing is set aside against imports and sign-ups, so those can still fill the memory, and then a
-closing needs more. So may a round that was filled before there were these limits, and one that took
+A 507 may tell anyone how full the server is, though not who claimed what. Sign-ups are only limited by
+their rate from each address, and nothing is set aside against them or against imports. So those can
+still fill the memory, and then a closing needs more. So may a round that was filled before there were these limits, and one that took
 well over five million claims then can't be closed.
 
 **Only so many requests may wait,** as they do behind an import or a closing. Lists, extensions,
@@ -183,8 +201,7 @@ the higher wins or drops out. Against other publishers, each keeps its own grade
 choice of their publisher's that has, or if their publisher is sure to fill their quota with names
 that they ranked higher. A claim that drops out blocks nobody, so those behind it are revived. If
 claims end up waiting for each other in a circle, the strongest in the circle wins, and uses up a
-place in its publisher's quota. Only then can a lower choice block a higher one. NOTES.md says what
-that can cost.
+place in its publisher's quota. Only then can a lower choice block a higher one.
 
 **A publisher's sure places are counted down their list,** among the claims that are left. A choice
 with no stronger lookalike from another publisher makes one place, together with its own higher
