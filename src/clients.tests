@@ -21,43 +21,58 @@ pub fn change_registry(client: TestClient, verb: Str, names: List<Text>) -> Repl
   client.post("/registry/{verb}", json.object().put("names", names).finish())
 }
 
-pub fn try_to_open(client: TestClient, names: List<Text>, quota: Int, lasts: Duration) -> Reply {
-  terms = json.object().put("title", "Spring").put("quota", quota)
-  client.post("/rounds", terms.put("deadline", Clock.now() + lasts).put("names", names).finish())
+// `verified_only` is only sent if it's given.
+pub fn try_to_open(
+  client: TestClient,
+  names: List<Text>,
+  quota: Int = 1,
+  deadline: Moment? = none,
+  verified_only: Bool? = none,
+  title: Str = "Spring",
+) -> Reply {
+  terms = Terms { title, quota, deadline: deadline else Clock.now() + 1h, names, verified_only }
+  client.post("/rounds", json.encode(terms))
 }
 
-// Opens a round that takes claims for an hour, and returns its path.
-pub fn open_round(admin: TestClient, names: List<Text>, quota: Int = 1) -> Text {
-  "/rounds/{try_to_open(admin, names, quota, 1h).text_at("id")}"
+data Terms is json.Json {
+  title: Text,
+  quota: Int,
+  deadline: Moment,
+  names: List<Text>,
+  verified_only: Bool?,
 }
 
-// The same, for verified publishers only.
-pub fn open_verified(admin: TestClient, names: List<Text>, quota: Int = 1) -> Text {
-  terms = json.object().put("title", "Spring").put("quota", quota).put("verified_only", true)
-  body = terms.put("deadline", Clock.now() + 1h).put("names", names).finish()
-  "/rounds/{admin.post("/rounds", body).text_at("id")}"
+// Returns the round's path. It takes claims for an hour, unless it's given a deadline.
+pub fn open_round(
+  admin: TestClient,
+  names: List<Text>,
+  quota: Int = 1,
+  deadline: Moment? = none,
+  verified_only: Bool? = none,
+) -> Text {
+  "/rounds/{try_to_open(admin, names, quota, deadline, verified_only).text_at("id")}"
 }
 
 pub fn extend_round(admin: TestClient, round: Str, deadline: Moment) -> Reply {
   admin.put("{round}/deadline", json.object().put("deadline", deadline).finish())
 }
 
-// The identity that's shown with a publisher's claims.
-pub fn identity_in(publisher: TestClient, round: Str) -> Text? {
-  filed = publisher.get("{round}/claims")
+// The identity that's shown with an account's claims.
+pub fn identity_in(client: TestClient, round: Str) -> Text? {
+  filed = client.get("{round}/claims")
   if filed.contains(`"identity"`) { filed.text_at("identity") } else { none }
 }
 
 data Choice is json.Json { name: Text, evidence: Text? }
 
 // Each choice is a name, or a name and its evidence, as in "vue: I wrote it".
-pub fn file_claims(publisher: TestClient, round: Str, choices: [Str]) -> Reply {
+pub fn file_claims(client: TestClient, round: Str, choices: [Str]) -> Reply {
   claims = choices.map(choice => {
     (name, evidence) = choice.cut_text(": ")
     Choice { name, evidence }
   })
 
-  publisher.put("{round}/claims", json.object().put("claims", claims).finish())
+  client.put("{round}/claims", json.object().put("claims", claims).finish())
 }
 
 pub fn set_role(admin: TestClient, member: Str, role: Str) -> Reply {
@@ -78,14 +93,13 @@ pub fn appoint(admin: TestClient, name: Str) -> TestClient {
   moderator
 }
 
-pub fn grade_claim(staff: TestClient, round: Str, publisher: Str, name: Str, grade: Str) -> Reply {
-  path = "{round}/evidence/{id_of(publisher)}/{name}"
-  staff.put(path, json.object().put("grade", grade).finish())
+pub fn grade_claim(staff: TestClient, round: Str, account_id: Str, name: Str, grade: Str) -> Reply {
+  staff.put("{round}/evidence/{account_id}/{name}", json.object().put("grade", grade).finish())
 }
 
-// Grades all of a publisher's evidence that's waiting.
-pub fn grade_rest(staff: TestClient, round: Str, publisher_id: Str, grade: Str) -> Reply {
-  staff.put("{round}/evidence/{publisher_id}", json.object().put("grade", grade).finish())
+// Grades all of an account's evidence that's waiting.
+pub fn grade_rest(staff: TestClient, round: Str, account_id: Str, grade: Str) -> Reply {
+  staff.put("{round}/evidence/{account_id}", json.object().put("grade", grade).finish())
 }
 
 // The status and the code of a refusal, as in "409 too_late".
@@ -94,8 +108,8 @@ pub fn refusal(reply: Reply) -> Text { "{reply.status()} {reply.text_at("error")
 // Grades the first claim that's waiting.
 pub fn grade_next(moderator: TestClient, round: Str, grade: Str) -> Reply {
   waiting = moderator.get("{round}/evidence?ungraded=true")
-  path = "{round}/evidence/{waiting.text_at("items.0.publisher")}/{waiting.text_at("items.0.name")}"
-  moderator.put(path, json.object().put("grade", grade).finish())
+  (account_id, name) = (waiting.text_at("items.0.publisher"), waiting.text_at("items.0.name"))
+  grade_claim(moderator, round, account_id, name, grade)
 }
 
 pub fn close_round(admin: TestClient, round: Str) -> Reply { admin.post("{round}/close", "") }
@@ -109,8 +123,17 @@ pub fn grade_all(moderator: TestClient, round: Str) {
   }
 }
 
-// How each of a publisher's claims ended, in their order of preference.
-pub fn outcomes(publisher: TestClient, round: Str) -> List<Text> {
-  filed = publisher.get("{round}/claims")
-  List.filled_by(filed.int_at("claims.size"), at => filed.text_at("claims.{at}.outcome.type"))
+// How each of these people's claims ended, in their order of preference. That's the outcome's type,
+// or for a rival, who has to be one of them, a text such as "bo's vue, by lot".
+pub fn told_to(people: [TestClient], round: Str) -> List<Text> {
+  people.flat_map(person => {
+    filed = person.get("{round}/claims")
+    List.filled_by(filed.int_at("claims.size"), at => {
+      field = "claims.{at}.outcome"
+      if filed.text_at("{field}.type") != "rival" { return filed.text_at("{field}.type") }
+      rival = people.first_where(it => id_of(it.name) == filed.text_at("{field}.publisher"))
+        else panic("a stranger is blamed")
+      "{rival.name}'s {filed.text_at("{field}.name")}, by {filed.text_at("{field}.decided_by")}"
+    })
+  })
 }

@@ -12,9 +12,9 @@ import server/scenarios { Reply, TestClient, anonymous, kill, start, wait }
 import server/two_worlds
 import ./bids { Bid, Grade }
 import ./clients {
-  admin_settings, change_registry, file_claims, grade_next, grade_all, close_round, outcomes, id_of,
+  admin_settings, change_registry, file_claims, grade_next, grade_all, close_round, told_to, id_of,
   set_role, log_in, open_round, sign_up, try_to_open, appoint, grade_claim, grade_rest, refusal,
-  set_identity, remove_identity, open_verified, identity_in, extend_round,
+  set_identity, remove_identity, identity_in, extend_round,
 }
 import ./plain { Model, chained, clash, is_preferred, merged, play }
 
@@ -73,16 +73,16 @@ test "a round shows its terms and names to anyone, but not its seed" {
 test "a round needs an admin, sound terms, and names that have been freed" {
   with_server(() => {
     admin = log_in("root")
-    expect try_to_open(sign_up("ann"), ["vue"], 1, 1h).status() == 403
-    expect try_to_open(admin, [], 1, 1h).status() == 400
-    expect try_to_open(admin, ["vue"], 0, 1h).text_at("field") == "quota"
-    expect try_to_open(admin, ["vue"], 1, 0s).text_at("field") == "deadline"
+    expect try_to_open(sign_up("ann"), ["vue"]).status() == 403
+    expect try_to_open(admin, []).status() == 400
+    expect try_to_open(admin, ["vue"], quota: 0).text_at("field") == "quota"
+    expect try_to_open(admin, ["vue"], deadline: Clock.now()).text_at("field") == "deadline"
 
     _ = change_registry(admin, "add", ["vue"])
-    refused = try_to_open(admin, ["react", "vue"], 1, 1h)
+    refused = try_to_open(admin, ["react", "vue"])
     expect refused.text_at("error") == "name_exists" and refused.text_at("field") == "names[1]"
     expect change_registry(admin, "remove", ["vue", "react"]).int_at("changed") == 1
-    expect try_to_open(admin, ["react", "vue"], 1, 1h).status() == 201
+    expect try_to_open(admin, ["react", "vue"]).status() == 201
   })
 }
 
@@ -155,7 +155,7 @@ test "whatever the clock does, no list changes once evidence has been shown or g
           start([])
         }
         4 => if admin.get("{round}/evidence").status() == 200 { was_seen = true }
-        5 => if grade_claim(admin, round, "ann", "react", "weak").status() == 204 {
+        5 => if grade_claim(admin, round, id_of("ann"), "react", "weak").status() == 204 {
           was_seen = true
         }
         else => _ = file_claims(ann, round, ["react: I did write it"])
@@ -204,7 +204,7 @@ test "with no room, a list is refused and the earlier one stands, but a withdraw
     wait_for_grading()
     grade_all(admin, round)
     expect close_round(admin, round).status() == 200
-    expect outcomes(ann, round) == ["awarded"] and outcomes(bo, round).is_empty()
+    expect told_to([ann], round) == ["awarded"] and told_to([bo], round).is_empty()
     expect anonymous().get("{round}/results").text_at("items.0.awards.0.name") == "vue"
   })
 }
@@ -232,9 +232,8 @@ test "before the deadline, not even an admin can tell that Ann has claimed anyth
     )
 
     _ = file_claims(bo, round, ["vue: no, I did"])
-    anns_vue = "{round}/evidence/{id_of("ann")}/vue"
     for outsider in [bo, admin] {
-      _ = outsider.put(anns_vue, `{"grade":"weak"}`)
+      _ = grade_claim(outsider, round, id_of("ann"), "vue", "weak")
       _ = grade_rest(outsider, round, id_of("ann"), "weak")
       _ = close_round(outsider, round)
       _ = extend_round(outsider, round, today("23:00"))
@@ -256,11 +255,11 @@ test "a moderator grades evidence after the deadline, and sees no other claims" 
     expect waiting.int_at("items.size") == 1 and waiting.text_at("items.0.evidence") == "I wrote it"
     expect waiting.text_at("items.0.publisher_name") == "ann"
 
-    anns = "{round}/evidence/{waiting.text_at("items.0.publisher")}"
-    expect mo.put("{anns}/react", `{"grade":"strong"}`).status() == 404
-    expect mo.put("{anns}/vue", `{"grade":"superb"}`).status() == 400
-    expect mo.put("{anns}/vue", `{"grade":"weak"}`).status() == 204
-    expect admin.put("{anns}/vue", `{"grade":"strong"}`).status() == 204
+    anns_id = waiting.text_at("items.0.publisher")
+    expect grade_claim(mo, round, anns_id, "react", "strong").status() == 404
+    expect grade_claim(mo, round, anns_id, "vue", "superb").status() == 400
+    expect grade_claim(mo, round, anns_id, "vue", "weak").status() == 204
+    expect grade_claim(admin, round, anns_id, "vue", "strong").status() == 204
     expect mo.get("{round}/evidence?ungraded=true").int_at("items.size") == 0
     expect mo.get("{round}/evidence").text_at("items.0.grade") == "strong"
   })
@@ -281,7 +280,7 @@ test "a moderator grades all of a publisher's ungraded evidence at once" {
     expect grade_rest(cy, round, anns_id, "unproven").status() == 403
     expect grade_rest(mo, round, anns_id, "superb").status() == 400
     expect grade_rest(mo, "/rounds/nope", anns_id, "unproven").status() == 404
-    expect grade_claim(mo, round, "ann", "react", "strong").status() == 204
+    expect grade_claim(mo, round, id_of("ann"), "react", "strong").status() == 204
     graded = grade_rest(mo, round, anns_id, "unproven")
     expect graded.status() == 200 and graded.body == `{"changed":2}`
     for id in [anns_id, id_of("bo"), id_of("cy"), "nobody"] {
@@ -345,8 +344,9 @@ fn expect_hidden(outsider: Str, one_list: [Str], other_list: [Str]) {
       _ = admin.get("{round}/evidence?limit=1&ungraded=true")
       _ = close_round(admin, round)  // The refusal counts the claims that are waiting.
       _ = extend_round(admin, round, today("23:00"))
-      anns_react = "{round}/evidence/{id_of("ann")}/react"
-      for guesser in [bo, admin] { _ = guesser.put(anns_react, `{"grade":"weak"}`) }
+      for guesser in [bo, admin] {
+        _ = grade_claim(guesser, round, id_of("ann"), "react", "weak")
+      }
 
       if is_closed { grade_all(admin, round) }
       for guesser in [bo, admin] { _ = grade_rest(guesser, round, id_of("ann"), "weak") }
@@ -385,7 +385,7 @@ test "only an admin appoints a moderator, who can't grade their own claim" {
     expect set_role(admin, "nobody", "moderator").status() == 404
 
     wait_for_grading()
-    expect refusal(grade_claim(mo, round, "mo", "vue", "strong")) == "403 has_claims"
+    expect refusal(grade_claim(mo, round, id_of("mo"), "vue", "strong")) == "403 has_claims"
     _ = set_role(admin, "mo", "publisher")
     expect refusal(mo.get("{round}/evidence")) == "403 forbidden"
   })
@@ -398,17 +398,16 @@ test "a moderator with a claim can't read or grade the evidence, and so can't ta
     for person in [ann, mo] { _ = file_claims(person, round, ["react: I wrote it"]) }
     expect refusal(mo.get("{round}/evidence")) == "409 too_early"
     wait_for_grading()
-    expect grade_claim(admin, round, "ann", "react", "strong").status() == 204
-    expect grade_claim(admin, round, "mo", "react", "weak").status() == 204
+    expect grade_claim(admin, round, id_of("ann"), "react", "strong").status() == 204
+    expect grade_claim(admin, round, id_of("mo"), "react", "weak").status() == 204
 
-    expect refusal(grade_claim(mo, round, "ann", "react", "unproven")) == "403 has_claims"
-    expect refusal(grade_claim(mo, round, "mo", "react", "strong")) == "403 has_claims"
+    expect refusal(grade_claim(mo, round, id_of("ann"), "react", "unproven")) == "403 has_claims"
+    expect refusal(grade_claim(mo, round, id_of("mo"), "react", "strong")) == "403 has_claims"
     expect refusal(grade_rest(mo, round, id_of("ann"), "unproven")) == "403 has_claims"
     expect refusal(mo.get("{round}/evidence")) == "403 has_claims"
 
     _ = close_round(admin, round)
-    expect outcomes(ann, round) == ["awarded"] and outcomes(mo, round) == ["rival"]
-    expect mo.get("{round}/claims").text_at("claims.0.outcome.decided_by") == "evidence"
+    expect told_to([ann, mo], round) == ["awarded", "ann's react, by evidence"]
     expect refusal(mo.get("{round}/evidence")) == "403 has_claims"
   })
 }
@@ -424,12 +423,12 @@ test "any claim keeps staff from grading that round, unless it's withdrawn, but 
     _ = file_claims(mo, round, ["vue"])
     _ = file_claims(mo, round, [])
     wait_for_grading()
-    expect refusal(grade_claim(admin, round, "ann", "react", "weak")) == "403 has_claims"
-    expect grade_claim(mo, round, "ann", "react", "weak").status() == 204
+    expect refusal(grade_claim(admin, round, id_of("ann"), "react", "weak")) == "403 has_claims"
+    expect grade_claim(mo, round, id_of("ann"), "react", "weak").status() == 204
     expect grade_next(admin, other, "weak").status() == 204
 
     expect close_round(admin, round).status() == 200
-    expect outcomes(admin, round) == ["awarded"] and outcomes(ann, round) == ["awarded"]
+    expect told_to([admin], round) == ["awarded"] and told_to([ann], round) == ["awarded"]
   })
 }
 
@@ -458,9 +457,9 @@ test "closing awards the names, and tells each loser what blocked them" {
     grade_all(admin, round)
     expect close_round(admin, round).text_at("phase") == "closed"
 
-    expect outcomes(ann, round) == ["existing_name", "awarded", "quota_full"]
+    expect told_to([ann], round) == ["existing_name", "awarded", "quota_full"]
     expect ann.get("{round}/claims").text_at("claims.0.outcome.name") == "lodash"
-    expect outcomes(bo, round) == ["awarded"]
+    expect told_to([bo], round) == ["awarded"]
     expect cy.get("{round}/claims").json_at("claims.0.outcome")
       == json.object()
         .put("type", "rival")
@@ -471,116 +470,98 @@ test "closing awards the names, and tells each loser what blocked them" {
   })
 }
 
-// Takes Ann's list and Bo's through a round, and returns what each of their claims is told.
-fn told_in_round(quota: Int, anns: [Str], bos: [Str]) -> List<Text> {
-  (admin, ann, bo) = (log_in("root"), sign_up("ann"), sign_up("bo"))
-  round = open_round(admin, ["left-pad", "leftpad", "vue", "bac", "abc", "acb"], quota)
-  _ = file_claims(ann, round, anns)
-  _ = file_claims(bo, round, bos)
-  wait_for_grading()
-  grade_all(admin, round)
-  _ = close_round(admin, round)
-  told_to([ann, bo], round)
-}
-
-// What each of these people's claims is told. Any rival has to be one of them.
-fn told_to(people: [TestClient], round: Str) -> List<Text> {
-  name_of = Map.of(people, person => (id_of(person.name), person.name))
-  people.flat_map(publisher => {
-    filed = publisher.get("{round}/claims")
-    List.filled_by(filed.int_at("claims.size"), at => {
-      field = "claims.{at}.outcome"
-      if filed.text_at("{field}.type") != "rival" { return filed.text_at("{field}.type") }
-      whose = name_of.get(filed.text_at("{field}.publisher")) else panic("a stranger is blamed")
-      "{whose}'s {filed.text_at("{field}.name")}, by {filed.text_at("{field}.decided_by")}"
-    })
+// Takes Ann's, Bo's and Cy's lists through rounds, until she and Bo have each had the lower lot.
+// Their claims have to end as expected every time.
+fn expect_told(quota: Int, anns: [Str], bos: [Str], cys: [Str], expected: [Text]) {
+  with_server(() => {
+    (admin, people) = (log_in("root"), ["ann", "bo", "cy"].map(name => sign_up(name)))
+    names: List<Text> = ["left-pad", "leftpad", "vue", "koa", "bac", "abc", "bca", "acb"]
+    var was_ann_lower = Set<Bool>()
+    while was_ann_lower.size < 2 {
+      _ = change_registry(admin, "remove", names)
+      round = open_round(admin, names, quota)
+      for at, list in [anns, bos, cys] { _ = file_claims(people[at], round, list) }
+      wait_for_grading()
+      grade_all(admin, round)
+      seed = close_round(admin, round).text_at("seed")
+      expect told_to(people, round) == expected
+      was_ann_lower.add(lot(seed, id_of("ann")) < lot(seed, id_of("bo")))
+    }
   })
 }
 
 test "a lone publisher gets her first choice, and not its better graded lookalike" {
-  with_server(() => {
-    expect told_in_round(2, ["left-pad", "leftpad: strong"], [])
-      == ["awarded", "ann's left-pad, by preference"]
-  })
+  expect_told(
+    2,
+    ["left-pad", "leftpad: strong"],
+    [],
+    [],
+    ["awarded", "ann's left-pad, by preference"],
+  )
 }
 
 test "a rival who comes between a publisher's lookalikes makes a circle, which evidence wins" {
-  with_server(() => {
-    expect told_in_round(1, ["left-pad", "leftpad: strong"], ["left-pad: moderate"])
-      == ["ann's leftpad, by evidence", "awarded", "ann's leftpad, by evidence"]
-  })
+  expect_told(
+    1,
+    ["left-pad", "leftpad: strong"],
+    ["left-pad: moderate"],
+    [],
+    ["ann's leftpad, by evidence", "awarded", "ann's leftpad, by evidence"],
+  )
 }
 
 test "there's no circle once that rival has dropped out" {
-  with_server(() => {
-    expect told_in_round(1, ["left-pad", "leftpad: strong"], ["vue", "left-pad: moderate"])
-      == ["awarded", "ann's left-pad, by preference", "awarded", "quota_full"]
-  })
+  expect_told(
+    1,
+    ["left-pad", "leftpad: strong"],
+    ["vue", "left-pad: moderate"],
+    [],
+    ["awarded", "ann's left-pad, by preference", "awarded", "quota_full"],
+  )
 }
 
 test "a claim that loses to its publisher's higher choice is nobody's rival" {
-  with_server(() => {
-    expect told_in_round(2, ["bac: weak", "abc: strong"], ["acb: moderate"])
-      == ["awarded", "ann's bac, by preference", "awarded"]
-  })
+  expect_told(
+    2,
+    ["bac: weak", "abc: strong"],
+    ["acb: moderate"],
+    [],
+    ["awarded", "ann's bac, by preference", "awarded"],
+  )
 }
 
-// Ann's bac waits for Bo's bca, but nothing of his is like her abc. Takes their lists and Cy's
-// through rounds until she and he have each had the lower lot.
-fn expect_told_with_fallback(quota: Int, cys: [Str], expected: [Text]) {
-  (admin, people) = (log_in("root"), ["ann", "bo", "cy"].map(name => sign_up(name)))
-  names: List<Text> = ["bac", "abc", "koa", "bca", "acb"]
-  var was_ann_lower = Set<Bool>()
-  while was_ann_lower.size < 2 {
-    _ = change_registry(admin, "remove", names)
-    round = open_round(admin, names, quota)
-    _ = file_claims(people[0], round, ["bac", "abc", "koa: strong"])
-    _ = file_claims(people[1], round, ["koa: weak", "bca: weak"])
-    _ = file_claims(people[2], round, cys)
-    wait_for_grading()
-    grade_all(admin, round)
-    seed = close_round(admin, round).text_at("seed")
-    expect told_to(people, round) == expected
-    was_ann_lower.add(hash("{seed}:{id_of("ann")}") < hash("{seed}:{id_of("bo")}"))
-  }
-}
-
+// In these three, Ann's bac waits for Bo's bca, but nothing of his is like her abc.
 test "a claim drops out if its publisher is sure of one of two higher lookalikes" {
-  with_server(
-    () => expect_told_with_fallback(
-      1,
-      [],
-      ["awarded", "ann's bac, by preference", "quota_full", "awarded", "quota_full"],
-    )
+  expect_told(
+    1,
+    ["bac", "abc", "koa: strong"],
+    ["koa: weak", "bca: weak"],
+    [],
+    ["awarded", "ann's bac, by preference", "quota_full", "awarded", "quota_full"],
   )
 }
 
 test "two lookalikes make just one sure place" {
-  with_server(
-    () => expect_told_with_fallback(
-      2,
-      [],
-      ["bo's bca, by evidence", "awarded", "awarded", "ann's koa, by evidence", "awarded"],
-    )
+  expect_told(
+    2,
+    ["bac", "abc", "koa: strong"],
+    ["koa: weak", "bca: weak"],
+    [],
+    ["bo's bca, by evidence", "awarded", "awarded", "ann's koa, by evidence", "awarded"],
   )
 }
 
 test "two lookalikes that each have a stronger rival make no sure place" {
-  with_server(
-    () => expect_told_with_fallback(
-      1,
-      ["koa: weak", "acb: weak"],
-      [
-        "bo's bca, by evidence",
-        "cy's acb, by evidence",
-        "awarded",
-        "ann's koa, by evidence",
-        "awarded",
-        "ann's koa, by evidence",
-        "awarded",
-      ],
-    )
-  )
+  (bos, cys) = (["koa: weak", "bca: weak"], ["koa: weak", "acb: weak"])
+  expect_told(1, ["bac", "abc", "koa: strong"], bos, cys, [
+    "bo's bca, by evidence",
+    "cy's acb, by evidence",
+    "awarded",
+    "ann's koa, by evidence",
+    "awarded",
+    "ann's koa, by evidence",
+    "awarded",
+  ])
 }
 
 test "of several existing lookalikes, the first in ASCII order is blamed" {
@@ -597,8 +578,8 @@ test "of several existing lookalikes, the first in ASCII order is blamed" {
 
 test "a round closes once, when its deadline has passed and all of its evidence is graded" {
   with_server(() => {
-    (admin, ann, mo) = (log_in("root"), sign_up("ann"), sign_up("mo"))
-    _ = set_role(admin, "mo", "moderator")
+    (admin, ann) = (log_in("root"), sign_up("ann"))
+    mo = appoint(admin, "mo")
     round = open_round(admin, ["vue", "v-ue"], quota: 2)
     _ = file_claims(ann, round, ["vue: weak", "v-ue: weak"])
     expect close_round(admin, round).text_at("error") == "too_early"
@@ -613,12 +594,13 @@ test "a round closes once, when its deadline has passed and all of its evidence 
     scenarios.move_clock(-30m)
     expect close_round(admin, round).text_at("error") == "closed"
     expect file_claims(ann, round, []).text_at("error") == "too_late"
-    regraded = mo.put("{round}/evidence/{id_of("ann")}/vue", `{"grade":"strong"}`)
-    expect regraded.text_at("error") == "closed"
+    expect grade_claim(mo, round, id_of("ann"), "vue", "strong").text_at("error") == "closed"
   })
 }
 
 fn hash(text: Str) -> Text { codec.hex(sha256.sha256(text)) }
+
+fn lot(seed: Str, publisher: Str) -> Text { hash("{seed}:{publisher}") }
 
 test "a tie goes to the lowest lot, which anyone can check, whoever claimed first" {
   with_server(() => {
@@ -635,8 +617,8 @@ test "a tie goes to the lowest lot, which anyone can check, whoever claimed firs
     seed = anonymous().get(round).text_at("seed")
     expect hash(seed) == promised
 
-    by_lot = people.sorted_by(person => hash("{seed}:{id_of(person.name)}"))
-    expect outcomes(by_lot[0], round) == ["awarded"]
+    by_lot = people.sorted_by(person => lot(seed, id_of(person.name)))
+    expect told_to([by_lot[0]], round) == ["awarded"]
     for loser in by_lot[1..] {
       expect loser.get("{round}/claims").text_at("claims.0.outcome.decided_by") == "lot"
     }
@@ -646,14 +628,13 @@ test "a tie goes to the lowest lot, which anyone can check, whoever claimed firs
 test "rounds with the same terms get different seeds, even across a restart" {
   with_server(() => {
     admin = log_in("root")
-    terms = `{"title":"Spring","quota":1,"deadline":"2030-01-01T00:00:00Z","names":["vue"]}`
     hashes = List.filled_by(6, i => {
       if i == 3 {
         kill()
         start([])
       }
 
-      admin.post("/rounds", terms).text_at("seed_hash")
+      try_to_open(admin, ["vue"], deadline: today("23:00")).text_at("seed_hash")
     })
 
     expect Set.of(hashes).size == 6
@@ -670,7 +651,7 @@ fn read_everything(clients: [TestClient], path_values: [Text]) -> List<Reply> {
 test "no reply or log has the seed or a lot until the round is closed" {
   with_server(() => {
     (admin, ann, since) = (log_in("root"), sign_up("ann"), scenarios.checkpoint())
-    opened = try_to_open(admin, ["vue"], 1, 1h)
+    opened = try_to_open(admin, ["vue"])
     (id, everyone) = (opened.text_at("id"), [admin, ann, anonymous()])
     round = "/rounds/{id}"
     var replies: List<Reply> = [opened, file_claims(ann, round, ["vue: weak"])]
@@ -683,7 +664,7 @@ test "no reply or log has the seed or a lot until the round is closed" {
     replies.push(grade_next(admin, round, "weak"))
     replies.extend(read_everything(everyone, [id, "vue"]))
     seed = close_round(admin, round).text_at("seed")
-    for secret in [seed, hash("{seed}:{id_of("ann")}")] {
+    for secret in [seed, lot(seed, id_of("ann"))] {
       expect not replies.any(reply => reply.contains(secret))
       expect since.places_reached(secret).is_empty()
     }
@@ -716,7 +697,7 @@ test "an awarded name keeps its lookalikes out of other rounds and out of the re
     _ = file_claims(bo, second, ["vue", "veu"])
     wait_for_grading()
     for round in [first, second] { _ = close_round(admin, round) }
-    expect outcomes(bo, second) == ["existing_name", "existing_name"]
+    expect told_to([bo], second) == ["existing_name", "existing_name"]
 
     expect change_registry(admin, "add", ["vue"]).int_at("changed") == 0
     expect change_registry(admin, "add", ["ember", "v.ue"]).text_at("field") == "names[1]"
@@ -725,7 +706,7 @@ test "an awarded name keeps its lookalikes out of other rounds and out of the re
     // This is README.md's way to record such a name.
     _ = change_registry(admin, "remove", ["vue"])
     expect change_registry(admin, "add", ["vue", "v.ue"]).int_at("changed") == 2
-    expect outcomes(ann, first) == ["awarded"]
+    expect told_to([ann], first) == ["awarded"]
   })
 }
 
@@ -806,7 +787,7 @@ test "two overlapping rounds tell everyone just what the plain model does" (seed
         for rank, (name, grade) in lists[number][at] {
           bids.push(Bid {
             tier: grade.tier,
-            lot: hash("{lot_seed}:{publisher}"),
+            lot: lot(lot_seed, publisher),
             publisher,
             rank,
             account: publisher,
@@ -954,7 +935,7 @@ test "whatever fails, a round is closed wholly or not at all" {
     expect anonymous().get("/names/vue").json_at("exists") == "{is_closed}"
 
     expect close_round(admin, round).status() == if is_closed { 409 } else { 200 }
-    expect outcomes(ann, round) == ["awarded", "quota_full"]
+    expect told_to([ann], round) == ["awarded", "quota_full"]
   })
 }
 
@@ -1055,7 +1036,7 @@ test "identities are listed in byte order, a page at a time, each with all of it
 test "a verified round shows the caller's present identity, and from its lock the one that counts" {
   with_server(() => {
     Cast { admin, ann, bo, sock, .. } = new_cast()
-    round = open_verified(admin, ["vue"])
+    round = open_round(admin, ["vue"], verified_only: true)
     expect anonymous().get(round).json_at("verified_only") == "true"
     expect bo.get("{round}/claims").body == `{"claims":[],"identity":"bo.dev"}`
     expect sock.get("{round}/claims").body == `{"claims":[]}`
@@ -1063,7 +1044,7 @@ test "a verified round shows the caller's present identity, and from its lock th
     expect identity_in(bo, round) == some("bo.org")
 
     wait_for_grading()
-    later = open_verified(admin, ["vue"])
+    later = open_round(admin, ["vue"], verified_only: true)
     _ = remove_identity(admin, "ann")
     for name in ["bo", "sock"] { _ = set_identity(admin, name, "sock.io") }
     scenarios.power_loss()
@@ -1085,10 +1066,10 @@ test "in a round that isn't verified, identities play no part" {
     _ = file_claims(sock, round, ["koa: mine"])
     expect identity_in(ann, round) is none
     wait_for_grading()
-    expect grade_claim(mo, round, "sock", "koa", "weak").status() == 204
+    expect grade_claim(mo, round, id_of("sock"), "koa", "weak").status() == 204
     expect close_round(admin, round).status() == 200
     for person in [ann, cy, sock] {
-      expect outcomes(person, round) == ["awarded"] and identity_in(person, round) is none
+      expect told_to([person], round) == ["awarded"] and identity_in(person, round) is none
     }
 
     expect not anonymous().get("{round}/results").contains("identity")
@@ -1098,7 +1079,7 @@ test "in a round that isn't verified, identities play no part" {
 test "an account with no identity blocks nobody, and its evidence doesn't hold up closing" {
   with_server(() => {
     Cast { admin, mo, bo, sock, .. } = new_cast()
-    round = open_verified(admin, ["react", "vue"])
+    round = open_round(admin, ["react", "vue"], verified_only: true)
     _ = file_claims(sock, round, ["react: mine", "vue"])
     _ = file_claims(bo, round, ["react"])
     wait_for_grading()
@@ -1106,12 +1087,12 @@ test "an account with no identity blocks nobody, and its evidence doesn't hold u
       expect mo.get("{round}/evidence{query}").body == `{"items":[],"next":null}`
     }
 
-    expect grade_claim(mo, round, "sock", "react", "strong").status() == 404
+    expect grade_claim(mo, round, id_of("sock"), "react", "strong").status() == 404
     expect grade_rest(mo, round, id_of("sock"), "strong").body == `{"changed":0}`
 
     expect close_round(admin, round).status() == 200
-    expect outcomes(bo, round) == ["awarded"]
-    expect outcomes(sock, round) == ["unverified", "unverified"]
+    expect told_to([bo], round) == ["awarded"]
+    expect told_to([sock], round) == ["unverified", "unverified"]
     expect sock.get("{round}/claims").json_at("claims.0")
       == `{"name":"react","evidence":"mine","outcome":{"type":"unverified"}}`
     results = anonymous().get("{round}/results")
@@ -1125,12 +1106,12 @@ test "being unverified comes before an existing name, and still keeps staff from
   with_server(() => {
     Cast { admin, mo, .. } = new_cast()
     _ = change_registry(admin, "add", ["lodash"])
-    round = open_verified(admin, ["l0dash"])
+    round = open_round(admin, ["l0dash"], verified_only: true)
     _ = file_claims(mo, round, ["l0dash"])
     wait_for_grading()
     expect refusal(mo.get("{round}/evidence")) == "403 has_claims"
     _ = close_round(admin, round)
-    expect outcomes(mo, round) == ["unverified"]
+    expect told_to([mo], round) == ["unverified"]
   })
 }
 
@@ -1142,7 +1123,7 @@ test "staff can't tell that an account with no identity has claimed anything" {
     with_server,
     worlds => {
       (admin, ann, di, bo) = (log_in("root"), sign_up("ann"), sign_up("di"), sign_up("bo"))
-      round = open_verified(admin, ["react", "vue"])
+      round = open_round(admin, ["react", "vue"], verified_only: true)
       for person in [ann, bo] {
         _ = set_identity(admin, person.name, "{person.name}.dev")
         _ = file_claims(person, round, ["react: weak"])
@@ -1158,7 +1139,7 @@ test "staff can't tell that an account with no identity has claimed anything" {
       _ = admin.get("{round}/evidence?limit=1&ungraded=true&from={next}")
       _ = close_round(admin, round)  // The refusal counts the claims that are waiting.
       _ = extend_round(admin, round, today("23:00"))
-      _ = grade_claim(admin, round, "di", "react", "weak")
+      _ = grade_claim(admin, round, id_of("di"), "react", "weak")
       _ = grade_rest(admin, round, id_of("di"), "weak")
       if is_closed { grade_all(admin, round) }
       wait(end_of_grading - Clock.now())
@@ -1171,13 +1152,13 @@ test "staff can't tell that an account with no identity has claimed anything" {
 test "colleagues' lists become one, by rank and then by name, with one quota" {
   with_server(() => {
     Cast { admin, ann, cy, .. } = new_cast()
-    round = open_verified(admin, ["koa", "express", "react", "vue"], quota: 3)
+    round = open_round(admin, ["koa", "express", "react", "vue"], quota: 3, verified_only: true)
     _ = file_claims(cy, round, ["koa", "express"])
     _ = file_claims(ann, round, ["react", "vue"])
     wait_for_grading()
     _ = close_round(admin, round)
-    expect outcomes(ann, round) == ["awarded", "awarded"]
-    expect outcomes(cy, round) == ["awarded", "quota_full"]
+    expect told_to([ann], round) == ["awarded", "awarded"]
+    expect told_to([cy], round) == ["awarded", "quota_full"]
     for (person, names) in [(ann, ["react", "vue"]), (cy, ["koa", "express"])] {
       filed = person.get("{round}/claims")
       expect filed.text_at("identity") == "acme.com"
@@ -1189,7 +1170,8 @@ test "colleagues' lists become one, by rank and then by name, with one quota" {
 test "rank decides between colleagues' lookalikes, unless a rival makes a circle" {
   with_server(() => {
     Cast { admin, mo, ann, bo, cy, .. } = new_cast()
-    (round, has_rival) = (open_verified(admin, ["left-pad", "leftpad"], 2), each(false, true))
+    (round, has_rival) =
+      (open_round(admin, ["left-pad", "leftpad"], quota: 2, verified_only: true), each(false, true))
     _ = file_claims(ann, round, ["left-pad"])
     _ = file_claims(cy, round, ["leftpad: strong"])
     if has_rival { _ = file_claims(bo, round, ["left-pad: moderate"]) }
@@ -1212,12 +1194,12 @@ test "colleagues who claim the same name have one lot between them, which is the
     var winners = Set<Text>()
     while winners.size < 2 {
       _ = change_registry(admin, "remove", ["react"])
-      round = open_verified(admin, ["react"])
+      round = open_round(admin, ["react"], verified_only: true)
       for person in [cy, bo, ann] { _ = file_claims(person, round, ["react"]) }
       wait_for_grading()
       seed = close_round(admin, round).text_at("seed")
       told = told_to([ann, cy, bo], round)
-      if hash("{seed}:acme.com") < hash("{seed}:bo.dev") {
+      if lot(seed, "acme.com") < lot(seed, "bo.dev") {
         expect told == ["awarded", "ann's react, by preference", "ann's react, by lot"]
         winners.add("ann")
       } else {
@@ -1231,7 +1213,7 @@ test "colleagues who claim the same name have one lot between them, which is the
 test "a round is settled by the identities at its lock, whatever happens to them afterwards" {
   with_server(() => {
     Cast { admin, ann, bo, cy, sock, .. } = new_cast()
-    round = open_verified(admin, ["react", "express", "koa", "vue"])
+    round = open_round(admin, ["react", "express", "koa", "vue"], verified_only: true)
     for (person, name) in [(ann, "react"), (cy, "express"), (bo, "koa"), (sock, "vue")] {
       _ = file_claims(person, round, [name])
     }
@@ -1257,7 +1239,10 @@ test "a round is settled by the identities at its lock, whatever happens to them
 test "staff who shared a claimant's identity at the lock can't read or grade the evidence" {
   with_server(() => {
     Cast { admin, mo, ann, bo, .. } = new_cast()
-    (round, other) = (open_verified(admin, ["react"]), open_verified(admin, ["vue"]))
+    (round, other) = (
+      open_round(admin, ["react"], verified_only: true),
+      open_round(admin, ["vue"], verified_only: true),
+    )
     _ = set_identity(admin, "mo", "acme.com")
     _ = file_claims(ann, round, ["react"])
     _ = file_claims(bo, round, ["react: mine"])
@@ -1265,16 +1250,16 @@ test "staff who shared a claimant's identity at the lock can't read or grade the
     wait_for_grading()
     for _ in 0..2 {
       expect refusal(mo.get("{round}/evidence")) == "403 has_claims"
-      expect refusal(grade_claim(mo, round, "bo", "react", "unproven")) == "403 has_claims"
+      expect refusal(grade_claim(mo, round, id_of("bo"), "react", "unproven")) == "403 has_claims"
       expect refusal(grade_rest(mo, round, id_of("bo"), "unproven")) == "403 has_claims"
       expect remove_identity(admin, "mo").status() == 204
     }
 
     // His colleagues have no claim in the other round, and a new identity comes too late for it.
     _ = set_identity(admin, "mo", "bo.dev")
-    expect grade_claim(mo, other, "bo", "vue", "weak").status() == 204
+    expect grade_claim(mo, other, id_of("bo"), "vue", "weak").status() == 204
 
-    expect grade_claim(admin, round, "bo", "react", "weak").status() == 204
+    expect grade_claim(admin, round, id_of("bo"), "react", "weak").status() == 204
     _ = close_round(admin, round)
     expect told_to([bo, ann], round) == ["awarded", "bo's react, by evidence"]
   })
@@ -1283,7 +1268,7 @@ test "staff who shared a claimant's identity at the lock can't read or grade the
 test "a claimant's colleague who is only appointed after the lock is refused too" {
   with_server(() => {
     Cast { admin, ann, cy, .. } = new_cast()
-    round = open_verified(admin, ["react"])
+    round = open_round(admin, ["react"], verified_only: true)
     _ = file_claims(ann, round, ["react: mine"])
     wait_for_grading()
     _ = remove_identity(admin, each("ann", "cy"))
@@ -1317,7 +1302,7 @@ test "a verified round tells everyone just what the plain model does" (seed: u64
     var rng = random.new(seed), existing: List<Text> = ["c-abd"]
     _ = change_registry(admin, "add", existing)
     quota = 1 + rng.below(3)
-    round = open_verified(admin, chained, quota)
+    round = open_round(admin, chained, quota, verified_only: true)
 
     // Only the second set of identities is there at the lock.
     _ = identify_at_random(edit rng, admin, people)
@@ -1332,11 +1317,10 @@ test "a verified round tells everyone just what the plain model does" (seed: u64
     ids = people.map(person => id_of(person.name))
     for at, person in people {
       publisher = identities[at] else continue
-      lot = hash("{lot_seed}:{publisher}")
       for rank, (name, grade) in lists[at] {
         filed.push(Bid {
           tier: grade.tier,
-          lot,
+          lot: lot(lot_seed, publisher),
           publisher,
           rank,
           account_name: person.name,
@@ -1366,7 +1350,7 @@ test "a verified round tells everyone just what the plain model does" (seed: u64
 test "whatever fails around the lock, a round goes by the identities that staff were shown" {
   with_server(() => {
     (admin, ann) = (log_in("root"), sign_up("ann"))
-    (round, deadline) = (open_verified(admin, ["vue"]), Clock.now() + 1h)
+    (round, deadline) = (open_round(admin, ["vue"], verified_only: true), Clock.now() + 1h)
     _ = file_claims(ann, round, ["vue: weak"])
     wait(deadline - Clock.now())
     replies = simulate(() => tasks.map_index(3, i => {
@@ -1385,7 +1369,7 @@ test "whatever fails around the lock, a round goes by the identities that staff 
     _ = if counts { remove_identity(admin, "ann") } else { set_identity(admin, "ann", "acme.com") }
     grade_all(admin, round)
     _ = close_round(admin, round)
-    expect outcomes(ann, round) == [if counts { "awarded" } else { "unverified" }]
+    expect told_to([ann], round) == [if counts { "awarded" } else { "unverified" }]
   })
 }
 
@@ -1402,10 +1386,7 @@ fn skip_to(clock: Str) {
 // Opens a round at noon that takes claims until 13:00, and returns its path.
 fn open_at_noon(admin: TestClient, verified_only: Bool = false) -> Text {
   skip_to("12:00")
-  names: List<Text> = ["react", "vue"]
-  terms = json.object().put("title", "Spring").put("quota", 1).put("names", names)
-  body = terms.put("deadline", today("13:00")).put("verified_only", verified_only).finish()
-  "/rounds/{admin.post("/rounds", body).text_at("id")}"
+  open_round(admin, ["react", "vue"], deadline: today("13:00"), verified_only: verified_only)
 }
 
 data Deadlines is json.Json { deadline: Moment, original_deadline: Moment? = none }
@@ -1458,7 +1439,7 @@ test "a round goes by its new deadline, even after a restart, and keeps the list
     expect refusal(file_claims(bo, round, ["react"])) == "409 too_late"
     expect deadlines(close_round(admin, round)) == extended_to("15:00")
     for (person, name) in [(ann, "react"), (bo, "vue")] {
-      expect outcomes(person, round) == ["awarded"]
+      expect told_to([person], round) == ["awarded"]
       expect person.get("{round}/claims").text_at("claims.0.name") == name
     }
   })
@@ -1519,7 +1500,7 @@ test "an extended round goes by the identities at its new deadline" {
     _ = set_identity(admin, "ann", "acme.com")
     skip_to("15:01")
     expect close_round(admin, round).status() == 200
-    expect outcomes(ann, round) == ["awarded"]
+    expect told_to([ann], round) == ["awarded"]
     expect anonymous().get("{round}/results").text_at("items.0.awards.0.identity") == "acme.com"
   })
 }
@@ -1640,11 +1621,12 @@ fn set_up_publisher(name: Str) -> Customer {
   past = open_round(admin, ["vue", "veu"])
   _ = file_claims(publisher, past, ["vue: {name} wrote it", "veu"])
   wait_for_grading()
-  moderator = sign_up("{name}mod")
-  _ = set_role(admin, "{name}mod", "moderator")
+  moderator = appoint(admin, "{name}mod")
   _ = grade_next(moderator, past, "weak")
   _ = close_round(admin, past)
-  _ = file_claims(publisher, open_verified(admin, ["react"]), ["react: {name} wrote it"])
+  _ = file_claims(publisher, open_round(admin, ["react"], verified_only: true), [
+    "react: {name} wrote it",
+  ])
   Customer {
     people: [publisher],
     staff: [admin, moderator],
