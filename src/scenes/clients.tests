@@ -1,8 +1,9 @@
-// What the scenario tests do as each kind of caller.
+// The steps that the scenes share: what each kind of caller does, and the passing of time.
+import codec
 import json
-import server/scenarios { Reply, TestClient, anonymous, as_user }
-
-pub const admin_settings: List<Text> = ["ADMIN_NAME=root", "ADMIN_PASSWORD=root password"]
+import sha256
+import time
+import server/scenarios { Reply, TestClient, anonymous, as_user, wait }
 
 pub fn sign_up(name: Str) -> TestClient {
   as_user(name).with_login(anonymous().post("/join", "name={name}&password={name}+password", :form))
@@ -136,4 +137,36 @@ pub fn told_to(people: [TestClient], round: Str) -> List<Text> {
       "{rival.name}'s {filed.text_at("{field}.name")}, by {filed.text_at("{field}.decided_by")}"
     })
   })
+}
+
+pub fn hash(text: Str) -> Text { codec.hex(sha256.sha256(text)) }
+
+pub fn lot(seed: Str, publisher: Str) -> Text { hash("{seed}:{publisher}") }
+
+// Lets a new round's hour pass, and the three seconds in which staff may still be too early.
+pub fn wait_for_grading() { wait(1h + 3s) }
+
+// A time such as "13:00", on the day that a scene begins.
+pub fn today(clock: Str) -> Moment {
+  time.parse("2027-03-01T{clock}:00Z") else panic("a valid time")
+}
+
+pub data Cast {
+  admin: TestClient,
+  mo: TestClient,
+  ann: TestClient,
+  bo: TestClient,
+  cy: TestClient,
+  sock: TestClient,
+}
+
+// Ann and Cy are acme.com, and Bo is bo.dev. Sock, the moderator Mo and the admin have no identity.
+// Cy signs up before Ann, so that their ids aren't in the order of their names.
+pub fn new_cast() -> Cast {
+  (admin, cy, bo, ann) = (log_in("root"), sign_up("cy"), sign_up("bo"), sign_up("ann"))
+  for (name, identity) in [("cy", "acme.com"), ("bo", "bo.dev"), ("ann", "acme.com")] {
+    expect set_identity(admin, name, identity).status() == 204
+  }
+
+  Cast { admin, mo: appoint(admin, "mo"), ann, bo, cy, sock: sign_up("sock") }
 }
