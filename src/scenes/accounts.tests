@@ -2,7 +2,8 @@
 import server/scenarios
 import /src/main { with_server }
 import ./clients {
-  file_claims, grade_claim, id_of, log_in, open_round, refusal, set_role, sign_up, wait_for_grading,
+  file_claims, grade_claim, id_of, log_in, open_round, refusal, set_identity, set_role, sign_up,
+  wait_for_grading,
 }
 
 with scenarios
@@ -33,5 +34,25 @@ test "a member can be appointed, and dismissed, whatever name they signed up wit
     expect member.get("{round}/evidence").status() == 200
     expect set_role(admin, name, "publisher").status() == 204
     expect member.get("{round}/evidence").status() == 403
+  })
+}
+
+test "logging out ends one session, and leaves the account's others and its claims" {
+  with_server(() => {
+    (first, second) = (sign_up("ann"), log_in("ann"))
+    round = open_round(log_in("root"), ["vue"])
+    expect file_claims(first, round, ["vue"]).status() == 204
+    expect first.post("/logout", "").status() == 204
+    expect file_claims(first, round, []).status() == 401
+    expect second.get("{round}/claims").text_at("claims.0.name") == "vue"
+  })
+}
+
+test "an admin can't be dismissed, but can be given an identity" {
+  with_server(() => {
+    (admin, _) = (log_in("root"), sign_up("al"))
+    expect set_role(admin, "al", "admin").status() == 204
+    expect refusal(set_role(admin, "al", "publisher")) == "403 outranked"
+    expect set_identity(admin, "al", "al.dev").status() == 204
   })
 }

@@ -106,6 +106,12 @@ pub fn grade_rest(staff: TestClient, round: Str, account_id: Str, grade: Str) ->
 // The status and the code of a refusal, as in "409 too_late".
 pub fn refusal(reply: Reply) -> Text { "{reply.status()} {reply.text_at("error")}" }
 
+// The field that's blamed in a reply, which has to be a 400.
+pub fn bad_field(reply: Reply) -> Text {
+  expect reply.status() == 400
+  reply.text_at("field")
+}
+
 // Grades the first claim that's waiting.
 pub fn grade_next(moderator: TestClient, round: Str, grade: Str) -> Reply {
   waiting = moderator.get("{round}/evidence?ungraded=true")

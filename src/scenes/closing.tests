@@ -4,7 +4,7 @@ import server/scenarios { anonymous }
 import /src/main { with_server }
 import ./clients {
   appoint, change_registry, close_round, file_claims, grade_all, grade_claim, id_of, log_in,
-  open_round, sign_up, told_to, wait_for_grading,
+  open_round, refusal, sign_up, told_to, wait_for_grading,
 }
 
 with scenarios
@@ -107,5 +107,21 @@ test "whatever fails, a round is closed wholly or not at all" {
 
     expect close_round(admin, round).status() == if is_closed { 409 } else { 200 }
     expect told_to([ann], round) == ["awarded", "quota_full"]
+  })
+}
+
+test "a closing that's refused says how many claims are still to be graded" {
+  with_server(() => {
+    (admin, ann, bo) = (log_in("root"), sign_up("ann"), sign_up("bo"))
+    round = open_round(admin, ["vue", "koa"])
+    _ = file_claims(ann, round, ["vue: mine", "koa: mine"])
+    _ = file_claims(bo, round, ["vue"])
+    wait_for_grading()
+    refused = close_round(admin, round)
+    expect refusal(refused) == "409 ungraded"
+    expect refused.text_at("message") == "claims still to be graded: 2"
+
+    _ = grade_claim(admin, round, id_of("ann"), "vue", "weak")
+    expect close_round(admin, round).text_at("message") == "claims still to be graded: 1"
   })
 }

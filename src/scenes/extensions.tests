@@ -244,3 +244,15 @@ test "an extension that's begun before the deadline and finished after it is too
     expect refusal(extend_round(admin.with_slow_body(10s), round, today("15:00"))) == "409 too_late"
   })
 }
+
+test "an admin who has a claim may extend the round, and the claim stands" {
+  with_server(() => {
+    (admin, al) = (log_in("root"), sign_up("al"))
+    _ = set_role(admin, "al", "admin")
+    _ = set_identity(admin, "al", "al.dev")
+    round = open_at_noon(admin)
+    expect file_claims(al, round, ["vue"]).status() == 204
+    expect extend_round(al, round, today("15:00")).status() == 200
+    expect al.get("{round}/claims").text_at("claims.0.name") == "vue"
+  })
+}

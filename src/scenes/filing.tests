@@ -4,7 +4,7 @@ import tasks
 import server/scenarios { anonymous, wait }
 import /src/main { with_server }
 import ./clients {
-  close_round, file_claims, grade_all, log_in, open_round, refusal, sign_up, told_to,
+  bad_field, close_round, file_claims, grade_all, log_in, open_round, refusal, sign_up, told_to,
   wait_for_grading,
 }
 
@@ -86,5 +86,15 @@ test "whatever fails, a list of claims is saved whole, and is kept once it's ack
       saved = people[i].get("{round}/claims").int_at("claims.size")
       expect saved == 2 or (saved == 0 and reply.end is not :status(204))
     }
+  })
+}
+
+test "evidence may have 2,000 bytes, however few characters that is" {
+  with_server(() => {
+    (round, ann) = (open_round(log_in("root"), ["vue"]), sign_up("ann"))
+    longest = "é".repeat(1000)
+    expect file_claims(ann, round, ["vue: {longest}"]).status() == 204
+    expect bad_field(file_claims(ann, round, ["vue: {longest}x"])) == "claims[0].evidence"
+    expect ann.get("{round}/claims").text_at("claims.0.evidence") == longest
   })
 }

@@ -1,7 +1,7 @@
 // Opening a round, and what anyone can see of it.
 import server/scenarios { anonymous, wait }
 import /src/main { with_server }
-import ./clients { change_registry, log_in, open_round, sign_up, try_to_open }
+import ./clients { bad_field, change_registry, log_in, open_round, sign_up, try_to_open }
 
 with scenarios
 
@@ -38,5 +38,33 @@ test "a round needs an admin, sound terms, and names that have been freed" {
     expect refused.text_at("error") == "name_exists" and refused.text_at("field") == "names[1]"
     expect change_registry(admin, "remove", ["vue", "react"]).int_at("changed") == 1
     expect try_to_open(admin, ["react", "vue"]).status() == 201
+  })
+}
+
+test "a title may have 200 characters, and a quota may be 50" {
+  with_server(() => {
+    admin = log_in("root")
+    expect try_to_open(admin, ["vue"], quota: 50, title: "é".repeat(200)).status() == 201
+    expect bad_field(try_to_open(admin, ["vue"], quota: 50, title: "é".repeat(201))) == "title"
+    expect bad_field(try_to_open(admin, ["vue"], quota: 51, title: "é".repeat(200))) == "quota"
+  })
+}
+
+test "rounds are listed from the newest, up to 1,000 to a page" {
+  with_server(() => {
+    admin = log_in("root")
+    for title in ["A", "B", "C"] { _ = try_to_open(admin, ["vue"], title: title) }
+    first = anonymous().get("/rounds?limit=2")
+    expect first.int_at("items.size") == 2
+    expect first.text_at("items.0.title") == "C" and first.text_at("items.1.title") == "B"
+
+    last = anonymous().get("/rounds?limit=2&from={first.text_at("next")}")
+    expect last.int_at("items.size") == 1 and last.text_at("items.0.title") == "A"
+    expect last.json_at("next") == "null"
+
+    expect anonymous().get("/rounds?limit=1000").status() == 200
+    for limit in [0, 1001] {
+      expect bad_field(anonymous().get("/rounds?limit={limit}")) == "limit"
+    }
   })
 }

@@ -76,3 +76,21 @@ test "two rounds that close at once, during an import, never yield two lookalike
     expect anonymous().get("/names/v_ue").int_at("lookalikes.size") == 1
   })
 }
+
+test "a name is only removed as it's spelled, so a round may release one that nobody can win" {
+  with_server(() => {
+    (admin, ann) = (log_in("root"), sign_up("ann"))
+    _ = change_registry(admin, "add", ["Left-Pad"])
+    removal = change_registry(admin, "remove", ["left-pad"])
+    expect removal.status() == 200 and removal.int_at("changed") == 0
+
+    round = open_round(admin, ["left-pad"])
+    expect file_claims(ann, round, ["left-pad"]).status() == 204
+    wait_for_grading()
+    _ = close_round(admin, round)
+    expect ann.get("{round}/claims").json_at("claims.0.outcome")
+      == `{"type":"existing_name","name":"Left-Pad"}`
+    expect anonymous().get("{round}/results").json_at("items")
+      == `[{"names":["left-pad"],"awards":[]}]`
+  })
+}
