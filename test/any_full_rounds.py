@@ -58,7 +58,7 @@ def settle(rng, admin, members, path, lists):
 
 def try_seed(seed):
     rng = random.Random(seed)
-    with serving(f"{MIB}M"):
+    with serving(f"{MIB}M") as server:
         admin, members = log_in_as_admin(), join_many(MIB * 10)
         strangers, verified = members[: MIB * 8], members[MIB * 8 :]
         for number, member in enumerate(verified):
@@ -70,7 +70,7 @@ def try_seed(seed):
         paths, lists = fill(rng, admin, strangers, verified)
         settle(rng, admin, members, paths[0], lists)
 
-    with serving(f"{MIB}M", is_restart=True):
+        server.restart()
         for path in paths[1:]:
             settle(rng, admin, members, path, lists)
     assert not any(lists[path, it["id"]] for path in paths for it in (strangers[-1], verified[-1])), "it never filled up"

@@ -7,7 +7,9 @@ import random
 import select
 import time
 
-from served import call, end_of, extension, join, listing, log_in_as_admin, new_admin, send, sleep_until, start, terms
+from served import (
+    call, end_of, extension, join, listing, log_in_as_admin, new_admin, send, serving, sleep_until, terms, timed,
+)
 
 NAMES, PUBLISHERS = ["vue", "react", "ember"], 40
 rng = random.Random(1)
@@ -21,9 +23,9 @@ def long_import():
 # callers in turn, so each has an admin of its own.
 def imports_lasting(seconds, admin):
     sample = long_import()
-    began = time.monotonic()
-    call("POST", "/registry/add", sample, admin)
-    count = math.ceil(seconds / (time.monotonic() - began))
+    with timed("an import") as watch:
+        call("POST", "/registry/add", sample, admin)
+    count = math.ceil(seconds / watch.seconds)
     return [(long_import(), new_admin(1000 + number, admin)) for number in range(count)]
 
 
@@ -80,8 +82,5 @@ def main():
         assert [claim["name"] for claim in settled if "outcome" in claim] == (later if in_time else earlier)
 
 
-server = start()
-try:
+with serving():
     main()
-finally:
-    server.kill()

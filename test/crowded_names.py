@@ -5,7 +5,7 @@
 import random
 import time
 
-from served import call, join, log_in_as_admin, start, terms
+from served import call, join, log_in_as_admin, serving, terms, timed
 
 EXISTING, PUBLISHERS, CLAIMS = 20_000, 60, 50
 rng = random.Random(1)
@@ -44,16 +44,14 @@ def main():
     names = {crowd: draw(EXISTING + PUBLISHERS * CLAIMS, new_name) for crowd, new_name in CROWDS.items()}
     usual = {}
 
-    def timed(step, crowd, method, path, body=None):
-        began = time.monotonic()
-        call(method, path, body, admin)
-        taken = time.monotonic() - began
-        print(f"{step}, {crowd}: {taken:.2f} s", flush=True)
-        assert taken < 3 * usual.setdefault(step, taken) + 1, f"{step}, {crowd}: too slow"
+    def expect_usual_speed(step, crowd, method, path, body=None):
+        with timed(f"{step}, {crowd}") as watch:
+            call(method, path, body, admin)
+        assert watch.seconds < 3 * usual.setdefault(step, watch.seconds) + 1, f"{step}, {crowd}: too slow"
 
     for crowd in CROWDS:
-        timed("import", crowd, "POST", "/registry/add", {"names": names[crowd][:EXISTING]})
-        timed("lookup", crowd, "GET", f"/names/{names[crowd][0]}")
+        expect_usual_speed("import", crowd, "POST", "/registry/add", {"names": names[crowd][:EXISTING]})
+        expect_usual_speed("lookup", crowd, "GET", f"/names/{names[crowd][0]}")
 
     deadline, paths = time.time() + 15, {}
     for crowd in CROWDS:
@@ -65,11 +63,8 @@ def main():
 
     time.sleep(max(deadline - time.time(), 0) + 3)
     for crowd in CROWDS:
-        timed("closing", crowd, "POST", f"{paths[crowd]}/close")
+        expect_usual_speed("closing", crowd, "POST", f"{paths[crowd]}/close")
 
 
-server = start()
-try:
+with serving():
     main()
-finally:
-    server.kill()

@@ -8,19 +8,12 @@ import random
 import sys
 import time
 
-from served import call, join, log_in_as_admin, start, terms
+from served import call, join, log_in_as_admin, serving, terms, timed
 
 NAMES, LENGTH, CLAIMS, QUOTA = 20_000, 64, 50, 5
 PUBLISHERS = int(sys.argv[1]) if len(sys.argv) > 1 else 60
 GRADES = ["strong", "moderate", "weak", "unproven"]
 rng = random.Random(1)
-
-
-def timed(method, path, body, member):
-    began = time.monotonic()
-    reply = call(method, path, body, member)
-    print(f"{method} {path}: {time.monotonic() - began:.2f} s", flush=True)
-    return reply
 
 
 def every_item(path, member=None):
@@ -98,15 +91,16 @@ def check(round_path, seed, publishers, existing):
     assert len(endings) == 4
 
 
-def main():
-    global server
+def main(server):
     released, existing = make_names()
     admin = log_in_as_admin()
     publishers = [join(number) for number in range(PUBLISHERS)]
-    timed("POST", "/registry/add", {"names": existing}, admin)
+    with timed("import"):
+        call("POST", "/registry/add", {"names": existing}, admin)
 
     deadline = time.time() + 15 + PUBLISHERS * 0.015
-    round_path = "/rounds/" + timed("POST", "/rounds", terms(released, QUOTA, deadline), admin)["id"]
+    with timed("opening"):
+        round_path = "/rounds/" + call("POST", "/rounds", terms(released, QUOTA, deadline), admin)["id"]
     for number, publisher in enumerate(publishers):
         claims = [{"name": name} for name in rng.sample(released[: PUBLISHERS * 10], CLAIMS)]
 
@@ -117,25 +111,22 @@ def main():
     assert sorted(every_item(f"{round_path}/names")) == sorted(released)
 
     time.sleep(max(deadline - time.time(), 0) + 3)
-    graded = timed("PUT", f"{round_path}/evidence/{publishers[0]['id']}", {"grade": "weak"}, admin)
+    with timed("grading a whole list"):
+        graded = call("PUT", f"{round_path}/evidence/{publishers[0]['id']}", {"grade": "weak"}, admin)
     assert graded == {"changed": CLAIMS}
     for item in every_item(f"{round_path}/evidence", admin):
         path = f"{round_path}/evidence/{item['publisher']}/{item['name']}"
         call("PUT", path, {"grade": rng.choice(GRADES)}, admin)
-    seed = timed("POST", f"{round_path}/close", None, admin)["seed"]
+    with timed("closing"):
+        seed = call("POST", f"{round_path}/close", None, admin)["seed"]
 
     # The result is really on the disk.
-    server.kill()
-    server.wait()
-    server = start()
+    server.restart()
     check(round_path, seed, publishers, set(existing))
-    assert timed("POST", "/registry/remove", {"names": existing}, admin)["changed"] == NAMES
-    server.terminate()
-    assert server.wait(30) == 0
+    with timed("removal"):
+        assert call("POST", "/registry/remove", {"names": existing}, admin)["changed"] == NAMES
+    assert server.shut_down() == 0
 
 
-server = start()
-try:
-    main()
-finally:
-    server.kill()
+with serving() as server:
+    main(server)

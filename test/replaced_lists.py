@@ -4,7 +4,9 @@
 import random
 import time
 
-from served import call, end_of, join, keep_busy, listing, log_in_as_admin, long_imports, send, sleep_until, start, terms
+from served import (
+    call, end_of, join, keep_busy, listing, log_in_as_admin, long_imports, send, serving, sleep_until, terms,
+)
 
 PUBLISHERS = 60
 rng = random.Random(1)
@@ -19,15 +21,8 @@ def awarded(path):
     return {name: [award["name"] for award in tangle["awards"]] for tangle in tangles for name in tangle["names"]}
 
 
-def restart():
-    global server
-    server.kill()
-    server.wait()
-    server = start()
-
-
 # Each Ann corrects her list, and each Bo hangs up and then withdraws. Cy's second list is refused.
-def second_thoughts(admin):
+def second_thoughts(server, admin):
     anns, bos = [[join(first + number) for number in range(PUBLISHERS)] for first in (0, PUBLISHERS)]
     cy, imports, deadline = join(2 * PUBLISHERS), long_imports(admin), time.time() + 8
     path, cys = ["/rounds/" + call("POST", "/rounds", terms(["react", "vue"], 1, deadline), admin)["id"] for _ in range(2)]
@@ -43,7 +38,7 @@ def second_thoughts(admin):
     assert {end_of(it) for it in first + second} == {204}
     assert end_of(refused) == "not_released"
 
-    restart()
+    server.restart()
     assert [claimed(path, it) for it in anns + bos] == [["vue"]] * PUBLISHERS + [[]] * PUBLISHERS
     sleep_until(max(deadline, time.time()) + 3)
     for it in (path, cys):
@@ -52,7 +47,7 @@ def second_thoughts(admin):
 
 
 # Lists of every kind and size go to two rounds, in waves, and some of their senders hang up.
-def any_lists(admin):
+def any_lists(server, admin):
     names = [f"name{number}" for number in range(50)]
     paths = ["/rounds/" + call("POST", "/rounds", terms(names, 1, time.time() + 3600), admin)["id"] for _ in range(2)]
     publishers = [join(1000 + number) for number in range(2 * PUBLISHERS)]
@@ -76,14 +71,11 @@ def any_lists(admin):
 
     # Nobody is told when a list whose sender hung up has been saved.
     time.sleep(3)
-    restart()
+    server.restart()
     wrong = [it["name"] for path in paths for it in publishers if claimed(path, it) != standing[path, it["id"]]]
     assert not wrong, f"{len(wrong)} lists aren't the last that was accepted"
 
 
-server = start()
-try:
-    any_lists(log_in_as_admin())
-    second_thoughts(log_in_as_admin())
-finally:
-    server.kill()
+with serving() as server:
+    any_lists(server, log_in_as_admin())
+    second_thoughts(server, log_in_as_admin())

@@ -15,6 +15,7 @@ import shutil
 import subprocess
 import sys
 import time
+import types
 
 PASSWORD = "a long password"
 spare_numbers = itertools.count(1_000_000)
@@ -23,26 +24,43 @@ spare_numbers = itertools.count(1_000_000)
 resource.setrlimit(resource.RLIMIT_NOFILE, (resource.getrlimit(resource.RLIMIT_NOFILE)[1],) * 2)
 
 
-def start(**more):
-    settings = {**os.environ, "DATA": "data", "ADMIN_NAME": "root", "ADMIN_PASSWORD": PASSWORD, **more}
-    with open("server.log", "a") as log:
-        server = subprocess.Popen([os.environ["PROGRAM"]], env=settings, stdout=subprocess.PIPE, stderr=log)
-    assert server.stdout.readline().startswith(b"ready"), "the server didn't start"
-    return server
+class Server:
+    def __init__(self, settings):
+        self.settings = {**os.environ, "DATA": "data", "ADMIN_NAME": "root", "ADMIN_PASSWORD": PASSWORD, **settings}
+
+    def start(self):
+        with open("server.log", "a") as log:
+            program = [os.environ["PROGRAM"]]
+            self.process = subprocess.Popen(program, env=self.settings, stdout=subprocess.PIPE, stderr=log)
+        assert self.process.stdout.readline().startswith(b"ready"), "the server didn't start"
+
+    def kill(self):
+        self.process.kill()
+        self.process.wait()
+
+    # Only what's on the disk outlasts this.
+    def restart(self):
+        self.kill()
+        self.start()
+
+    # Sends SIGTERM, and returns the exit code.
+    def shut_down(self):
+        self.process.terminate()
+        return self.process.wait(30)
 
 
-# Runs a server that has this much memory, on new data unless it's a restart.
+# Runs a server on new data. A script that limits its memory is skipped on a development build.
 @contextlib.contextmanager
-def serving(memory, is_restart=False):
-    if not is_restart:
-        shutil.rmtree("data", ignore_errors=True)
-    server = start(STET_MEMORY=memory)
+def serving(memory=None):
+    shutil.rmtree("data", ignore_errors=True)
+    server = Server({"STET_MEMORY": memory} if memory else {})
+    server.start()
     try:
-        skip_development_build()
-        yield
+        if memory:
+            skip_development_build()
+        yield server
     finally:
         server.kill()
-        server.wait()
 
 
 # It takes three times the memory for each request. Only such a build logs the requests that succeed.
@@ -93,6 +111,15 @@ def call(method, path, body=None, member=None, address=None):
     status, reply = receive(send(method, path, body, member, address))
     assert status < 300, (method, path, status, reply)
     return reply
+
+
+# Prints how long the block took, and leaves that in the `seconds` of what it yields.
+@contextlib.contextmanager
+def timed(step):
+    watch, began = types.SimpleNamespace(), time.monotonic()
+    yield watch
+    watch.seconds = time.monotonic() - began
+    print(f"{step}: {watch.seconds:.2f} s", flush=True)
 
 
 def log_in_as_admin():

@@ -8,18 +8,11 @@ import random
 import sys
 import time
 
-from served import call, join, log_in_as_admin, start, terms
+from served import call, join, log_in_as_admin, serving, terms, timed
 
 ACCOUNTS, CLAIMS, QUOTA = 10, 50, 50
 IDENTITIES, UNVERIFIED = map(int, sys.argv[1:]) if len(sys.argv) > 1 else (12, 100)
 rng = random.Random(1)
-
-
-def timed(method, path, body, member):
-    began = time.monotonic()
-    reply = call(method, path, body, member)
-    print(f"{method} {path}: {time.monotonic() - began:.2f} s", flush=True)
-    return reply
 
 
 # No two of these names look alike, and no claim that counts has evidence. So the identities take
@@ -39,8 +32,7 @@ def expected_outcomes(seed, teams):
     return outcomes
 
 
-def main():
-    global server
+def main(server):
     admin = log_in_as_admin()
     members = [join(number) for number in range(IDENTITIES * ACCOUNTS + UNVERIFIED)]
     rng.shuffle(members)
@@ -49,29 +41,32 @@ def main():
         for member in team:
             member["identity"] = identity
             call("PUT", f"/members/{member['name']}/identity", {"identity": identity}, admin)
-    listed = timed("GET", "/identities?limit=1000", None, admin)["items"]
+    with timed("listing identities"):
+        listed = call("GET", "/identities?limit=1000", None, admin)["items"]
     assert listed == [{"identity": it, "members": sorted(m["name"] for m in teams[it])} for it in sorted(teams)[:1000]]
 
     names = ["".join(rng.choices("abcdefghjk", k=64)) for _ in range(min(IDENTITIES * 60, 20_000))]
     deadline = time.time() + 10 + len(members) * 0.01
     opening = {**terms(names, QUOTA, deadline), "verified_only": True}
-    path = "/rounds/" + timed("POST", "/rounds", opening, admin)["id"]
+    with timed("opening"):
+        path = "/rounds/" + call("POST", "/rounds", opening, admin)["id"]
     for member in members:
         member["list"] = rng.sample(names, CLAIMS)
         evidence = {} if "identity" in member else {"evidence": "I wrote it."}
         call("PUT", f"{path}/claims", {"claims": [{"name": it, **evidence} for it in member["list"]]}, member)
 
     time.sleep(max(deadline - time.time(), 0) + 3)
-    assert timed("GET", f"{path}/evidence", None, admin) == {"items": [], "next": None}
+    with timed("listing evidence"):
+        assert call("GET", f"{path}/evidence", None, admin) == {"items": [], "next": None}
 
     # The identities at the lock are really on the disk.
     for member in members[:ACCOUNTS]:
         call("DELETE", f"/members/{member['name']}/identity", None, admin)
-    server.kill()
-    server.wait()
-    server = start()
+    server.restart()
 
-    expected = expected_outcomes(timed("POST", f"{path}/close", None, admin)["seed"], teams)
+    with timed("closing"):
+        seed = call("POST", f"{path}/close", None, admin)["seed"]
+    expected = expected_outcomes(seed, teams)
     endings = collections.Counter()
     for member in members:
         told = call("GET", f"{path}/claims", member=member)
@@ -83,8 +78,5 @@ def main():
     assert len(endings) == 4
 
 
-server = start()
-try:
-    main()
-finally:
-    server.kill()
+with serving() as server:
+    main(server)
