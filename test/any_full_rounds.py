@@ -6,9 +6,13 @@ import collections
 import itertools
 import random
 import sys
+import time
 
-from filling import file, open_round, told, verify, wait_for_lock, while_open
-from served import call, in_parallel, join_many, log_in_as_admin, serving
+from clients import (
+    SPARE_SECONDS, close_round, file, join_many, log_in_as_admin, open_round, set_identity, told, wait_for_lock,
+    while_open,
+)
+from served import call, in_parallel, serving
 
 MIB, *SEEDS = map(int, sys.argv[1:] or [128, 11, 12])
 GRADES = ["strong", "moderate", "weak", "unproven"]
@@ -23,7 +27,9 @@ def draw_round(rng):
 
 def fill(rng, admin, strangers, verified):
     drawn = [draw_round(rng) for _ in range(rng.randint(1, 3))]
-    rounds = {open_round(names, 50, is_verified, admin): (names, evidence) for names, evidence, is_verified in drawn}
+    rounds = {}
+    for names, evidence, is_verified in drawn:
+        rounds[open_round(names, 50, time.time() + SPARE_SECONDS, admin, is_verified)] = names, evidence
     print([(names[0][:4], len(evidence or ""), is_verified) for names, evidence, is_verified in drawn], flush=True)
     lists, starts = {}, {path: itertools.count(0, 50) for path in rounds}
 
@@ -32,7 +38,7 @@ def fill(rng, admin, strangers, verified):
         for path, (names, evidence) in rounds.items():
             start = next(starts[path])
             choices = [names[(start + rank) % len(names)] for rank in range(50)]
-            statuses.append(file(path, choices, evidence, member))
+            statuses.append(file(path, choices, member, evidence))
             lists[path, member["id"]] = choices if statuses[-1] == 204 else []
         return statuses
 
@@ -44,15 +50,15 @@ def fill(rng, admin, strangers, verified):
     # Even now, anyone may reorder their list or withdraw it.
     for (path, (_, evidence)), member in itertools.product(rounds.items(), strangers[:2] + verified[:2]):
         lists[path, member["id"]] = lists[path, member["id"]][::-1] if rng.random() < 0.5 else []
-        assert file(path, lists[path, member["id"]], evidence, member) == 204
+        assert file(path, lists[path, member["id"]], member, evidence) == 204
     return list(rounds), lists
 
 
 def settle(rng, admin, members, path, lists):
-    wait_for_lock(path, admin)
+    wait_for_lock(path, admin, seconds=50)
     claimants = [it for it in members if lists[path, it["id"]]]
     in_parallel(lambda it: call("PUT", f"{path}/evidence/{it['id']}", {"grade": rng.choice(GRADES)}, admin), claimants)
-    call("POST", f"{path}/close", None, admin)
+    close_round(path, admin)
     assert all([name for name, _ in told(path, it)] == lists[path, it["id"]] for it in members)
 
 
@@ -62,7 +68,7 @@ def try_seed(seed):
         admin, members = log_in_as_admin(), join_many(MIB * 10)
         strangers, verified = members[: MIB * 8], members[MIB * 8 :]
         for number, member in enumerate(verified):
-            verify(member, f"team{number // 10}.".ljust(100, "x"), admin)
+            set_identity(member, f"team{number // 10}.".ljust(100, "x"), admin)
 
         # The registry may have a good part of the memory already.
         for _ in range(rng.choice([0, MIB // 12])):

@@ -7,9 +7,8 @@ import random
 import select
 import time
 
-from served import (
-    call, end_of, extension, join, listing, log_in_as_admin, new_admin, send, serving, sleep_until, terms, timed,
-)
+from clients import file, join, log_in_as_admin, new_admin, open_round, send_extension, send_list, told
+from served import call, end_of, send, serving, sleep_until, timed
 
 NAMES, PUBLISHERS = ["vue", "react", "ember"], 40
 rng = random.Random(1)
@@ -43,28 +42,27 @@ def main():
     publishers = [join(number) for number in range(PUBLISHERS)]
     imports = imports_lasting(12, admin)
     deadline = time.time() + 8
-    round_path = "/rounds/" + call("POST", "/rounds", terms(NAMES, 1, deadline), admin)["id"]
-    claims_path = f"{round_path}/claims"
+    round_path = open_round(NAMES, 1, deadline, admin)
 
     # Two more rounds share that deadline. One's extension is sent in time, and the other's isn't.
-    extended, missed = ["/rounds/" + call("POST", "/rounds", terms(["koa"], 1, deadline), admin)["id"] for _ in range(2)]
+    extended, missed = [open_round(["koa"], 1, deadline, admin) for _ in range(2)]
 
     # Each publisher has an earlier list, which may be empty, and then files, replaces or withdraws.
     plans = [(it, random_list(), random_list(), rng.random() < 0.7) for it in publishers]
     for publisher, earlier, _, _ in plans:
-        call("PUT", claims_path, listing(earlier), publisher)
+        assert file(round_path, earlier, publisher) == 204
 
     def send_lists(in_time):
-        return [send("PUT", claims_path, listing(later), it) for it, _, later, when in plans if when == in_time]
+        return [send_list(round_path, later, it) for it, _, later, when in plans if when == in_time]
 
     sleep_until(deadline - 4)
     importing = [send("POST", "/registry/add", body, importer) for body, importer in imports]
     sleep_until(deadline - 2.5)
     early_close = send("POST", f"{round_path}/close", None, admin)
     timely = send_lists(True)
-    timely_extension = send("PUT", f"{extended}/deadline", extension(deadline + 3600), admin)
+    timely_extension = send_extension(extended, deadline + 3600, admin)
     sleep_until(deadline + 0.1)
-    late = send_lists(False) + [send("PUT", f"{missed}/deadline", extension(deadline + 3600), admin)]
+    late = send_lists(False) + [send_extension(missed, deadline + 3600, admin)]
     assert len(select.select([it.sock for it in importing], [], [], 0)[0]) < len(importing), "nothing had to wait"
 
     # The store doesn't take writes in the order that they came, so this may get ahead of the lists.
@@ -78,8 +76,7 @@ def main():
     assert ends_of([timely_extension]) == {200}
     assert [call("GET", path)["phase"] for path in (extended, missed)] == ["claiming", "grading"]
     for publisher, earlier, later, in_time in plans:
-        settled = call("GET", claims_path, member=publisher)["claims"]
-        assert [claim["name"] for claim in settled if "outcome" in claim] == (later if in_time else earlier)
+        assert [name for name, _ in told(round_path, publisher)] == (later if in_time else earlier)
 
 
 with serving():

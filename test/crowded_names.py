@@ -5,7 +5,8 @@
 import random
 import time
 
-from served import call, join, log_in_as_admin, serving, terms, timed
+from clients import file, join, log_in_as_admin, open_round, wait_for_lock
+from served import call, serving, timed
 
 EXISTING, PUBLISHERS, CLAIMS = 20_000, 60, 50
 rng = random.Random(1)
@@ -56,13 +57,12 @@ def main():
     deadline, paths = time.time() + 15, {}
     for crowd in CROWDS:
         released = names[crowd][EXISTING:]
-        paths[crowd] = "/rounds/" + call("POST", "/rounds", terms(released, CLAIMS, deadline), admin)["id"]
+        paths[crowd] = open_round(released, CLAIMS, deadline, admin)
         for number, publisher in enumerate(publishers):
-            claims = [{"name": name} for name in released[number::PUBLISHERS]]
-            call("PUT", f"{paths[crowd]}/claims", {"claims": claims}, publisher)
+            assert file(paths[crowd], released[number::PUBLISHERS], publisher) == 204
 
-    time.sleep(max(deadline - time.time(), 0) + 3)
     for crowd in CROWDS:
+        wait_for_lock(paths[crowd], admin)
         expect_usual_speed("closing", crowd, "POST", f"{paths[crowd]}/close")
 
 

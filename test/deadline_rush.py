@@ -6,16 +6,18 @@ import hashlib
 import random
 import time
 
-from served import (
-    PASSWORD, call, end_of, extension, has_ended, join_many, keep_busy, listing, log_in_as_admin, long_imports, send,
-    serving, sleep_until, terms,
+from busy import keep_busy, long_imports
+from clients import (
+    claims_of, close_round, join_many, log_in_as_admin, open_round, send_extension, send_list, set_identity,
+    wait_for_lock,
 )
+from served import PASSWORD, end_of, has_ended, send, serving, sleep_until
 
 rng = random.Random(1)
 
 
 def open_rounds(admin, deadline):
-    return ["/rounds/" + call("POST", "/rounds", terms(["react"], 1, deadline), admin)["id"] for _ in range(2)]
+    return [open_round(["react"], 1, deadline, admin) for _ in range(2)]
 
 
 def rush_of_publishers():
@@ -24,20 +26,20 @@ def rush_of_publishers():
     imports, deadline = long_imports(admin), time.time() + 6
     path, other = open_rounds(admin, deadline)
     with keep_busy(imports):
-        lists = [send("PUT", f"{path}/claims", listing(["react"]), it) for it in publishers]
-        extending = send("PUT", f"{other}/deadline", extension(deadline + 3600), admin)
+        lists = [send_list(path, ["react"], it) for it in publishers]
+        extending = send_extension(other, deadline + 3600, admin)
     assert time.time() < deadline, "the script itself was late"
     sleep_until(deadline + 1)
-    late = send("PUT", f"{path}/claims", listing(["react"]), latecomer)
+    late = send_list(path, ["react"], latecomer)
     endings = collections.Counter(end_of(it) for it in lists), end_of(extending), end_of(late)
     assert endings == ({204: 2000}, 200, "too_late"), endings
 
-    time.sleep(3)
-    seed = call("POST", f"{path}/close", None, admin)["seed"]
+    wait_for_lock(path, admin)
+    seed = close_round(path, admin)
     publishers.sort(key=lambda it: hashlib.sha256(f"{seed}:{it['id']}".encode()).digest())
-    told = [call("GET", f"{path}/claims", member=it)["claims"][0]["outcome"] for it in publishers]
+    outcomes = [claims_of(path, it)[0]["outcome"] for it in publishers]
     beaten = {"type": "rival", "name": "react", "publisher": publishers[0]["id"], "decided_by": "lot"}
-    assert told == [{"type": "awarded"}] + [beaten] * 1999
+    assert outcomes == [{"type": "awarded"}] + [beaten] * 1999
 
 
 # Strangers send more of these kinds of request than can wait. Each has to get an idle server's answer,
@@ -45,7 +47,7 @@ def rush_of_publishers():
 def crowd_of(kinds):
     admin = log_in_as_admin()
     bo, *strangers = join_many(200)
-    call("PUT", f"/members/{bo['name']}/identity", {"identity": "bo.dev"}, admin)
+    set_identity(bo, "bo.dev", admin)
     imports, deadline = long_imports(admin), time.time() + 6
     path, other = open_rounds(admin, deadline)
 
@@ -55,20 +57,20 @@ def crowd_of(kinds):
             login = {"name": f"new{number}", "password": PASSWORD}
             return send("POST", "/join", login), 200
         count = {"small": 0, "middling": 30, "large": 49}[kind]
-        body = listing(["react"] + ["koa"] * count, "e" * 2000 if count else None)
-        return send("PUT", f"{path}/claims", body, rng.choice(strangers)), "not_released" if count else 204
+        names, evidence = ["react"] + ["koa"] * count, "e" * 2000 if count else None
+        return send_list(path, names, rng.choice(strangers), evidence), "not_released" if count else 204
 
     with keep_busy(imports):
         crowd = [request(rng.choice(kinds), number) for number in range(1700)]
         time.sleep(1)
-        known = [send("PUT", f"{path}/claims", listing(["react"]), bo)]
-        known += [send("PUT", f"{other}/deadline", extension(deadline + 3600), admin)]
+        known = [send_list(path, ["react"], bo)]
+        known += [send_extension(other, deadline + 3600, admin)]
         at_once = [has_ended(connection) for connection, _ in crowd]
     assert time.time() < deadline, "the script itself was late"
 
     # The extension may still be waiting, but it came first.
     sleep_until(deadline + 0.2)
-    known += [send("PUT", f"{other}/claims", listing(["react"]), bo)]
+    known += [send_list(other, ["react"], bo)]
     endings = collections.Counter()
     for (connection, usual), is_prompt in zip(crowd, at_once):
         ending = end_of(connection)

@@ -8,7 +8,8 @@ import random
 import sys
 import time
 
-from served import call, join, log_in_as_admin, serving, terms, timed
+from clients import claims_of, close_round, join, log_in_as_admin, open_round, wait_for_lock
+from served import call, serving, timed
 
 NAMES, LENGTH, CLAIMS, QUOTA = 20_000, 64, 50, 5
 PUBLISHERS = int(sys.argv[1]) if len(sys.argv) > 1 else 60
@@ -60,7 +61,7 @@ def check(round_path, seed, publishers, existing):
 
     held = collections.Counter(winners.values())
     assert max(held.values()) == QUOTA
-    filed = {it["id"]: call("GET", f"{round_path}/claims", member=it)["claims"] for it in publishers}
+    filed = {it["id"]: claims_of(round_path, it) for it in publishers}
     strength = {
         (id, claim["name"]): (GRADES.index(claim["grade"]), hashlib.sha256(f"{seed}:{id}".encode()).digest(), rank)
         for id, claims in filed.items()
@@ -100,7 +101,7 @@ def main(server):
 
     deadline = time.time() + 15 + PUBLISHERS * 0.015
     with timed("opening"):
-        round_path = "/rounds/" + call("POST", "/rounds", terms(released, QUOTA, deadline), admin)["id"]
+        round_path = open_round(released, QUOTA, deadline, admin)
     for number, publisher in enumerate(publishers):
         claims = [{"name": name} for name in rng.sample(released[: PUBLISHERS * 10], CLAIMS)]
 
@@ -110,7 +111,7 @@ def main(server):
         call("PUT", f"{round_path}/claims", {"claims": claims}, publisher)
     assert sorted(every_item(f"{round_path}/names")) == sorted(released)
 
-    time.sleep(max(deadline - time.time(), 0) + 3)
+    wait_for_lock(round_path, admin)
     with timed("grading a whole list"):
         graded = call("PUT", f"{round_path}/evidence/{publishers[0]['id']}", {"grade": "weak"}, admin)
     assert graded == {"changed": CLAIMS}
@@ -118,7 +119,7 @@ def main(server):
         path = f"{round_path}/evidence/{item['publisher']}/{item['name']}"
         call("PUT", path, {"grade": rng.choice(GRADES)}, admin)
     with timed("closing"):
-        seed = call("POST", f"{round_path}/close", None, admin)["seed"]
+        seed = close_round(round_path, admin)
 
     # The result is really on the disk.
     server.restart()

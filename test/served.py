@@ -2,9 +2,7 @@
 # is a free port.
 import concurrent.futures
 import contextlib
-import datetime
 import http.client
-import itertools
 import json
 import os
 import pathlib
@@ -18,7 +16,6 @@ import time
 import types
 
 PASSWORD = "a long password"
-spare_numbers = itertools.count(1_000_000)
 
 # Some scripts hold thousands of connections.
 resource.setrlimit(resource.RLIMIT_NOFILE, (resource.getrlimit(resource.RLIMIT_NOFILE)[1],) * 2)
@@ -122,63 +119,13 @@ def timed(step):
     print(f"{step}: {watch.seconds:.2f} s", flush=True)
 
 
-def log_in_as_admin():
-    return call("POST", "/login", {"name": "root", "password": PASSWORD})
-
-
-def join(number):
-    # The server limits the sign-ups from one address.
-    login = {"name": f"p{number}", "password": PASSWORD}
-    return call("POST", "/join", login, address=f"127.{number // 100_000}.0.{1 + number % 100_000 // 500}")
-
-
 def in_parallel(work, items):
     with concurrent.futures.ThreadPoolExecutor(8) as pool:
         return list(pool.map(work, items))
 
 
-def join_many(count):
-    return in_parallel(join, range(count))
-
-
-def new_admin(number, admin):
-    member = join(number)
-    call("PUT", f"/members/{member['name']}/role", {"role": "admin"}, admin)
-    return member
-
-
-def extension(deadline):
-    return {"deadline": datetime.datetime.fromtimestamp(deadline, datetime.timezone.utc).isoformat()}
-
-
-def terms(names, quota, deadline):
-    return {"title": "Spring", "quota": quota, "names": names, **extension(deadline)}
-
-
-def listing(names, evidence=None):
-    return {"claims": [{"name": name, "evidence": evidence} for name in names]}
-
-
 def sleep_until(moment):
     time.sleep(max(moment - time.time(), 0))
-
-
-# Each of these takes a few seconds. The store takes its callers in turn, so each has its own admin.
-def long_imports(admin):
-    return [({"names": costly_names()}, new_admin(next(spare_numbers), admin)) for _ in range(2)]
-
-
-def costly_names():
-    return ["".join(random.choices("mw", k=64)) for _ in range(20_000)]
-
-
-# Keeps other writes waiting until the end of the block, and for some time after it.
-@contextlib.contextmanager
-def keep_busy(imports):
-    importing = [send("POST", "/registry/add", body, admin) for body, admin in imports]
-    time.sleep(0.3)
-    yield
-    assert not all(has_ended(it) for it in importing), "nothing had to wait"
 
 
 def has_ended(connection):

@@ -8,7 +8,8 @@ import random
 import sys
 import time
 
-from served import call, join, log_in_as_admin, serving, terms, timed
+from clients import close_round, file, join, log_in_as_admin, open_round, remove_identity, set_identity, wait_for_lock
+from served import call, serving, timed
 
 ACCOUNTS, CLAIMS, QUOTA = 10, 50, 50
 IDENTITIES, UNVERIFIED = map(int, sys.argv[1:]) if len(sys.argv) > 1 else (12, 100)
@@ -40,40 +41,39 @@ def main(server):
     for identity, team in teams.items():
         for member in team:
             member["identity"] = identity
-            call("PUT", f"/members/{member['name']}/identity", {"identity": identity}, admin)
+            set_identity(member, identity, admin)
     with timed("listing identities"):
         listed = call("GET", "/identities?limit=1000", None, admin)["items"]
     assert listed == [{"identity": it, "members": sorted(m["name"] for m in teams[it])} for it in sorted(teams)[:1000]]
 
     names = ["".join(rng.choices("abcdefghjk", k=64)) for _ in range(min(IDENTITIES * 60, 20_000))]
     deadline = time.time() + 10 + len(members) * 0.01
-    opening = {**terms(names, QUOTA, deadline), "verified_only": True}
     with timed("opening"):
-        path = "/rounds/" + call("POST", "/rounds", opening, admin)["id"]
+        path = open_round(names, QUOTA, deadline, admin, verified_only=True)
     for member in members:
         member["list"] = rng.sample(names, CLAIMS)
-        evidence = {} if "identity" in member else {"evidence": "I wrote it."}
-        call("PUT", f"{path}/claims", {"claims": [{"name": it, **evidence} for it in member["list"]]}, member)
+        evidence = None if "identity" in member else "I wrote it."
+        assert file(path, member["list"], member, evidence) == 204
 
-    time.sleep(max(deadline - time.time(), 0) + 3)
+    wait_for_lock(path, admin)
     with timed("listing evidence"):
         assert call("GET", f"{path}/evidence", None, admin) == {"items": [], "next": None}
 
     # The identities at the lock are really on the disk.
     for member in members[:ACCOUNTS]:
-        call("DELETE", f"/members/{member['name']}/identity", None, admin)
+        remove_identity(member, admin)
     server.restart()
 
     with timed("closing"):
-        seed = call("POST", f"{path}/close", None, admin)["seed"]
+        seed = close_round(path, admin)
     expected = expected_outcomes(seed, teams)
     endings = collections.Counter()
     for member in members:
-        told = call("GET", f"{path}/claims", member=member)
-        assert told.get("identity") == member.get("identity")
-        types = [claim["outcome"]["type"] for claim in told["claims"]]
-        assert types == [expected.get((member["id"], name), "unverified") for name in member["list"]]
-        endings.update(types)
+        filed = call("GET", f"{path}/claims", member=member)
+        assert filed.get("identity") == member.get("identity")
+        outcomes = [claim["outcome"]["type"] for claim in filed["claims"]]
+        assert outcomes == [expected.get((member["id"], name), "unverified") for name in member["list"]]
+        endings.update(outcomes)
     print(dict(endings))
     assert len(endings) == 4
 
