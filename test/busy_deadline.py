@@ -2,30 +2,15 @@
 # Lets a round's deadline pass while admins' imports keep every other write waiting. Each request
 # has to be judged by when it was sent, as on an idle server. A scene can't show that, since a change
 # takes none of its simulated time.
-import math
 import random
-import select
 import time
 
+from busy import imports_lasting, keep_busy
 from clients import file, join, log_in_as_admin, new_admin, open_round, send_extension, send_list, told
-from served import call, end_of, send, serving, sleep_until, timed
+from served import call, end_of, send, serving, sleep_until
 
 NAMES, PUBLISHERS = ["vue", "react", "ember"], 40
 rng = random.Random(1)
-
-
-def long_import():
-    return {"names": [rng.randbytes(32).hex() for _ in range(20_000)]}
-
-
-# Returns as many imports as it takes this machine about that long to save. The store takes its
-# callers in turn, so each has an admin of its own.
-def imports_lasting(seconds, admin):
-    sample = long_import()
-    with timed("an import") as watch:
-        call("POST", "/registry/add", sample, admin)
-    count = math.ceil(seconds / watch.seconds)
-    return [(long_import(), new_admin(1000 + number, admin)) for number in range(count)]
 
 
 def random_list():
@@ -56,14 +41,13 @@ def main():
         return [send_list(round_path, later, it) for it, _, later, when in plans if when == in_time]
 
     sleep_until(deadline - 4)
-    importing = [send("POST", "/registry/add", body, importer) for body, importer in imports]
-    sleep_until(deadline - 2.5)
-    early_close = send("POST", f"{round_path}/close", None, admin)
-    timely = send_lists(True)
-    timely_extension = send_extension(extended, deadline + 3600, admin)
-    sleep_until(deadline + 0.1)
-    late = send_lists(False) + [send_extension(missed, deadline + 3600, admin)]
-    assert len(select.select([it.sock for it in importing], [], [], 0)[0]) < len(importing), "nothing had to wait"
+    with keep_busy(imports) as importing:
+        sleep_until(deadline - 2.5)
+        early_close = send("POST", f"{round_path}/close", None, admin)
+        timely = send_lists(True)
+        timely_extension = send_extension(extended, deadline + 3600, admin)
+        sleep_until(deadline + 0.1)
+        late = send_lists(False) + [send_extension(missed, deadline + 3600, admin)]
 
     # The store doesn't take writes in the order that they came, so this may get ahead of the lists.
     while (ending := ends_of([send("POST", f"{round_path}/close", None, eager_admin)])) == {"too_early"}:

@@ -104,6 +104,12 @@ def end_of(connection):
     return status if status < 300 else reply["error"]
 
 
+def has_ended(connection):
+    poller = select.poll()
+    poller.register(connection.sock, select.POLLIN)
+    return bool(poller.poll(0))
+
+
 def call(method, path, body=None, member=None, address=None):
     status, reply = receive(send(method, path, body, member, address))
     assert status < 300, (method, path, status, reply)
@@ -126,9 +132,3 @@ def in_parallel(work, items):
 
 def sleep_until(moment):
     time.sleep(max(moment - time.time(), 0))
-
-
-def has_ended(connection):
-    poller = select.poll()
-    poller.register(connection.sock, select.POLLIN)
-    return bool(poller.poll(0))
