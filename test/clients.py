@@ -64,8 +64,8 @@ def listing(names, evidence=None):
     return {"claims": [{"name": name, "evidence": evidence} for name in names]}
 
 
-def send_list(path, names, member, evidence=None):
-    return send("PUT", f"{path}/claims", listing(names, evidence), member)
+def send_list(path, names, member, evidence=None, key=None):
+    return send("PUT", f"{path}/claims", listing(names, evidence), member, key=key)
 
 
 # Sends a list, and returns its status.

@@ -77,15 +77,17 @@ def connect(address=None):
     return connection
 
 
-# Sends a request, and returns the connection that its reply will come on.
-def send(method, path, body=None, member=None, address=None):
-    return send_on(connect(address), method, path, None if body is None else json.dumps(body), member)
+# Sends a request, and returns the connection that its reply will come on. `key` is for idempotency.
+def send(method, path, body=None, member=None, address=None, key=None):
+    return send_on(connect(address), method, path, None if body is None else json.dumps(body), member, key)
 
 
-def send_on(connection, method, path, text, member):
+def send_on(connection, method, path, text, member, key=None):
     headers = {"Content-Type": "application/json"}
     if member:
         headers["Authorization"] = f"Bearer {member['token']}"
+    if key:
+        headers["Idempotency-Key"] = key
     connection.request(method, path, text, headers)
     return connection
 
