@@ -68,8 +68,8 @@ Ann gets `react`, Cy is told `quota_full`, and Sock `unverified`.
 | `PUT /rounds/:id/claims` | signed in | Replaces your list with `{claims: [{name, evidence?}]}`, first choice first. An empty list withdraws |
 | `GET /rounds/:id/claims` | signed in | Your claims, with their `grade` and, once closed, their `outcome`. In a verified round, your `identity` is beside `claims` |
 | `GET /rounds/:id/evidence` | moderator | After the deadline, the claims that have evidence. `?ungraded=true` shows those that are waiting |
-| `PUT /rounds/:id/evidence/:publisher/:name` | moderator | Takes `{grade}`: `strong`, `moderate`, `weak` or `unproven`. `:publisher` is an id |
-| `PUT /rounds/:id/evidence/:publisher` | moderator | Gives `{grade}` to all of that publisher's ungraded evidence, and returns how many `changed`, which is 0 for an unknown id |
+| `PUT /rounds/:id/evidence/:account/:name` | moderator | Takes `{grade}`: `strong`, `moderate`, `weak` or `unproven`. `:account` is an id |
+| `PUT /rounds/:id/evidence/:account` | moderator | Gives `{grade}` to all of that publisher's ungraded evidence, and returns how many `changed`, which is 0 for an unknown id |
 | `POST /rounds/:id/close` | admin | Settles the round, once the deadline has passed and all evidence is graded |
 | `GET /rounds/:id/results` | anyone | Each tangle of claimed lookalikes, with its `names` and `awards`. In a verified round, each award has its `identity` |
 

@@ -5,7 +5,7 @@ import server/private_rows { Private }
 import server/verbs
 import ./state { Claim, ClaimKey, Evidence, Review, State, Verified }
 
-// Each role includes those before it. Whoever signs up is a publisher.
+// Each role includes those before it. Whoever signs up has the first.
 pub table Role | level: Int {
   publisher    | 0
   moderator    | 1
@@ -61,11 +61,11 @@ pub fn unseal(state: State, id: Str, role: Int) -> Unsealed {
   Unsealed { round: id }
 }
 
-pub fn Unsealed.read(self, state: State, publisher: Str, name: Str) -> Claim? {
-  claim result == state.filed(@round, publisher, name)
+pub fn Unsealed.read(self, state: State, account: Str, name: Str) -> Claim? {
+  claim result == state.filed(@round, account, name)
 
-  stored = try state.claims.get((@round, publisher, name))
-  stored.read(private_rows.read_as(publisher))
+  stored = try state.claims.get((@round, account, name))
+  stored.read(private_rows.read_as(account))
 }
 
 pub fn Unsealed.read_identity(self, state: State, account: Str) -> Verified? {
@@ -107,33 +107,33 @@ pub fn admit_grader(state: State, id: Str, moderator: Str, role: Int) -> Grader 
 pub data Submission { evidence: Evidence, review: Review? }
 
 // To a moderator, a claim with no evidence is just like one that was never made, and so is one that
-// doesn't count.
-pub fn Grader.read_evidence(self, state: State, publisher: Str, name: Str) -> Submission? {
-  if not state.counts(@unsealed.round, publisher) { return none }
-  filed = try @unsealed.read(state, publisher, name)
+// takes no part.
+pub fn Grader.read_evidence(self, state: State, account: Str, name: Str) -> Submission? {
+  if not state.takes_part(@unsealed.round, account) { return none }
+  filed = try @unsealed.read(state, account, name)
   Submission { evidence: try filed.evidence, review: filed.review }
 }
 
-pub fn Grader.set_review(self, edit state: State, publisher: Str, name: Str, take review: Review) {
-  claim state.claims.differs_only_at((old state).claims, (@unsealed.round, publisher, name))
+pub fn Grader.set_review(self, edit state: State, account: Str, name: Str, take review: Review) {
+  claim state.claims.differs_only_at((old state).claims, (@unsealed.round, account, name))
   claim if succeeds {
-    is_reviewed(old state, state, (@unsealed.round, publisher, name), old review)
+    is_reviewed(old state, state, (@unsealed.round, account, name), old review)
   }
 
-  var filed = error.found(@unsealed.read(state, publisher, name))
-  if filed.evidence is none or not state.counts(@unsealed.round, publisher) {
+  var filed = error.found(@unsealed.read(state, account, name))
+  if filed.evidence is none or not state.takes_part(@unsealed.round, account) {
     fail error.not_found()
   }
 
   filed.review = review
-  state.claims.put((@unsealed.round, publisher, name), Private(publisher, filed))
+  state.claims.put((@unsealed.round, account, name), Private(account, filed))
 }
 
 // Returns how many claims were waiting for a grade, and so were given this one.
-pub fn Grader.review_ungraded(self, edit state: State, publisher: Str, review: Review) -> Int {
+pub fn Grader.review_ungraded(self, edit state: State, account: Str, review: Review) -> Int {
   claim if succeeds {
     every key: ClaimKey {
-      if key.0 == @unsealed.round and key.1 == publisher and is_ungraded(old state, key) {
+      if key.0 == @unsealed.round and key.1 == account and is_ungraded(old state, key) {
         is_reviewed(old state, state, key, review)
       } else {
         identical(state.claims.row(key), (old state).claims.row(key))
@@ -141,31 +141,31 @@ pub fn Grader.review_ungraded(self, edit state: State, publisher: Str, review: R
     }
   }
 
-  waiting = @ungraded(state, publisher)
+  waiting = @ungraded(state, account)
   for done, (_, _, name) in waiting {
     invariant every key in waiting[..done] { is_reviewed(old state, state, key, review) }
     invariant every key: ClaimKey {
       waiting[..done].has(key) or identical(state.claims.row(key), (old state).claims.row(key))
     }
 
-    @set_review(edit state, publisher, name, review)
+    @set_review(edit state, account, name, review)
   }
 
   waiting.size
 }
 
-fn Grader.ungraded(self, state: State, publisher: Str) -> List<ClaimKey> {
+fn Grader.ungraded(self, state: State, account: Str) -> List<ClaimKey> {
   claim every key: ClaimKey {
-    result.has(key) == (key.0 == @unsealed.round and key.1 == publisher and is_ungraded(state, key))
+    result.has(key) == (key.0 == @unsealed.round and key.1 == account and is_ungraded(state, key))
   }
 
-  state.claims.all().under((@unsealed.round, publisher)).keys().filter(key => {
-    @read_evidence(state, publisher, key.2) is some(submitted) and submitted.review is none
+  state.claims.all().under((@unsealed.round, account)).keys().filter(key => {
+    @read_evidence(state, account, key.2) is some(submitted) and submitted.review is none
   })
 }
 
 spec fn is_ungraded(state: State, key: ClaimKey) -> Bool {
-  state.counts(key.0, key.1)
+  state.takes_part(key.0, key.1)
     and state.filed(key.0, key.1, key.2) is some(filed)
     and filed.grade() is none
 }

@@ -1,4 +1,4 @@
-// The routes by which a publisher files their claims and learns how they ended.
+// The routes by which an account files its claims and learns how they ended.
 import error
 import json { Json }
 import server/http { Request, Response, SignedIn }
@@ -40,7 +40,7 @@ fn file(
   filing: Filing,
   body: http.Body,
 ) -> Response {
-  // The rules allow for a list's wait, so it's this that holds a publisher to the deadline itself.
+  // The rules allow for a list's wait, so it's this that holds a list to the deadline itself.
   claim before replace_claims(state, round_id, _, _) {
     state.rounds.row(round_id) is some(round)
       and any Inbox.receive(_) returned it { it.arrived < round.deadline }
@@ -80,18 +80,17 @@ fn file(
   })
 }
 
-fn replace_claims(edit state: State, id: Str, publisher: Str, choices: [Choice]) {
+fn replace_claims(edit state: State, id: Str, account: Str, choices: [Choice]) {
   // Each choice is stored with its place in the list as its rank, and no earlier claim is left.
   claim if succeeds {
     every rank, choice in choices {
-      state.filed(id, publisher, choice.name) == some(Claim { rank, evidence: choice.evidence })
+      state.filed(id, account, choice.name) == some(Claim { rank, evidence: choice.evidence })
     }
   }
 
   claim if succeeds {
     every name: Text {
-      state.claims.row((id, publisher, name)) is none
-        or any choice in choices { choice.name == name }
+      state.claims.row((id, account, name)) is none or any choice in choices { choice.name == name }
     }
   }
 
@@ -101,21 +100,21 @@ fn replace_claims(edit state: State, id: Str, publisher: Str, choices: [Choice])
   }
 
   claim every key: ClaimKey {
-    (key.0 == id and key.1 == publisher)
+    (key.0 == id and key.1 == account)
       or identical(state.claims.row(key), (old state).claims.row(key))
   }
 
-  _ = state.claims.remove_range(:under((id, publisher)))
+  _ = state.claims.remove_range(:under((id, account)))
   for rank, Choice { name, evidence } in choices {
     if not state.released.has((id, name)) {
       fail about_name(rank, error.bad_request("isn't in this round", "not_released"))
     }
 
-    if state.claims.has((id, publisher, name)) {
+    if state.claims.has((id, account, name)) {
       fail about_name(rank, error.bad_request("is listed twice", "repeated_name"))
     }
 
-    state.claims.insert((id, publisher, name), Private(publisher, Claim { rank, evidence }))
+    state.claims.insert((id, account, name), Private(account, Claim { rank, evidence }))
   }
 }
 

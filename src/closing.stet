@@ -1,4 +1,4 @@
-// Closes a round: settles its claims, and saves the awards and what each publisher is told.
+// Closes a round: settles its claims, and saves the awards and what each account is told.
 import error
 import server/http { Request, Response }
 import server/verbs { Verbs }
@@ -28,7 +28,7 @@ fn close(caller: Admin, request: Request, id: Str) -> Response {
 
     // If an ungraded claim counted as unproven, whichever the moderators reached first would win.
     ungraded = state.claims.all_with_key(it => it.ungraded, id).keys()
-    waiting = ungraded.count(((_, account, _)) => state.counts(id, account))
+    waiting = ungraded.count(((_, account, _)) => state.takes_part(id, account))
     if waiting > 0 {
       fail error.conflict("claims still to be graded: {waiting}", "ungraded")
     }
@@ -45,10 +45,10 @@ fn settle_round(edit state: State, id: Str, round: Round, unsealed: Unsealed) {
   proved require state.rounds.row(id)?.verified_only == some(round.verified_only)
 
   // Every claim has an outcome, and it's true.
-  claim every publisher: Text {
+  claim every account: Text {
     every name: Text {
-      if (old state).claims.row((id, publisher, name)) is not none {
-        outcomes.is_truthful(old state, state, id, round, publisher, name)
+      if (old state).claims.row((id, account, name)) is not none {
+        outcomes.is_truthful(old state, state, id, round, account, name)
       }
     }
   }
@@ -66,12 +66,12 @@ fn settle_round(edit state: State, id: Str, round: Round, unsealed: Unsealed) {
     }
   }
 
-  // The public result names a publisher only beside a name that they were awarded.
+  // The public result names an account only beside a name that it was awarded.
   claim every key: (Text, Text) {
     identical(state.tangles.row(key), (old state).tangles.row(key))
       or (key.0 == id
         and state.tangles.row(key) is some(tangle)
-        and every (name, publisher) in tangle.winners { state.is_awarded(id, publisher, name) })
+        and every (name, account) in tangle.winners { state.is_awarded(id, account, name) })
   }
 
   // Other rounds' outcomes are left alone.
@@ -110,11 +110,11 @@ fn settle_round(edit state: State, id: Str, round: Round, unsealed: Unsealed) {
 spec fn is_sound_award(state: State, id: Str, round: Round, name: Str) -> Bool {
   state.registry.row(name) is some(:awarded(award))
     and award.round == id
-    and state.claims.row((id, award.publisher, name)) is not none
-    and state.counts(id, award.publisher)
+    and state.claims.row((id, award.account, name)) is not none
+    and state.takes_part(id, award.account)
     and if round.verified_only {
       award.identity is some(identity)
-        and state.verified_in(id, award.publisher)?.identity == some(identity)
+        and state.verified_in(id, award.account)?.identity == some(identity)
     } else {
       award.identity is none
     }
@@ -127,21 +127,22 @@ fn gather_bids(state: State, id: Str, round: Round, unsealed: Unsealed) -> List<
   require unsealed.round == id
   proved require state.rounds.row(id)?.verified_only == some(round.verified_only)
   claim every bid in result { is_bid_for(bid, state, id, round) }
-  claim every publisher: Text {
+  claim every account: Text {
     every name: Text {
-      if state.claims.row((id, publisher, name)) is not none and state.counts(id, publisher) {
-        any bid in result { bid.account == publisher and bid.name == name }
+      if state.claims.row((id, account, name)) is not none and state.takes_part(id, account) {
+        any bid in result { bid.account == account and bid.name == name }
       }
     }
   }
 
   var keys = state.claims.all().under(id).keys()
-  if round.verified_only { keys.retain(key => state.counts(id, key.1)) }
+  if round.verified_only { keys.retain(key => state.takes_part(id, key.1)) }
   keys.map(((_, account, name)) => {
-    filed = unsealed.read(state, account, name) else panic("a claim belongs to its publisher")
+    filed = unsealed.read(state, account, name) else panic("a claim belongs to its account")
     grade = filed.grade() else panic("every claim has been graded")
     (publisher, account_name): (Text, Text) = if round.verified_only {
-      verified = unsealed.read_identity(state, account) else panic("an account that counts has one")
+      verified =
+        unsealed.read_identity(state, account) else panic("an account that takes part has one")
       (verified.identity, verified.account_name)
     } else {
       (account, "")
@@ -152,12 +153,12 @@ fn gather_bids(state: State, id: Str, round: Round, unsealed: Unsealed) -> List<
   })
 }
 
-// Returns the account and the rank of each claim that doesn't count.
+// Returns the account and the rank of each claim that takes no part.
 fn gather_unverified(state: State, id: Str, unsealed: Unsealed) -> List<(Text, Size)> {
   require unsealed.round == id
   claim every account: Text {
     every name: Text {
-      if state.filed(id, account, name) is some(filed) and not state.counts(id, account) {
+      if state.filed(id, account, name) is some(filed) and not state.takes_part(id, account) {
         result.has((account, filed.rank))
       }
     }
@@ -165,15 +166,15 @@ fn gather_unverified(state: State, id: Str, unsealed: Unsealed) -> List<(Text, S
 
   claim every account: Text {
     every name: Text {
-      if state.claims.row((id, account, name)) is not none and not state.counts(id, account) {
+      if state.claims.row((id, account, name)) is not none and not state.takes_part(id, account) {
         state.filed(id, account, name) is not none
       }
     }
   }
 
-  keys = state.claims.all().under(id).keys().filter(key => not state.counts(id, key.1))
+  keys = state.claims.all().under(id).keys().filter(key => not state.takes_part(id, key.1))
   keys.map(((_, account, name)) => {
-    filed = unsealed.read(state, account, name) else panic("a claim belongs to its publisher")
+    filed = unsealed.read(state, account, name) else panic("a claim belongs to its account")
     (account, filed.rank)
   })
 }
@@ -194,12 +195,15 @@ fn find_taken(state: State, names: [Text]) -> Taken {
 
 fn award_for(bid: Bid, id: Str, round: Round) -> Award {
   identity: Text? = if round.verified_only { bid.publisher } else { none }
-  Award { round: id, publisher: bid.account, identity }
+  Award { round: id, account: bid.account, identity }
 }
 
 // From here on, an awarded name is an existing name to every other round.
 fn save_awards(edit state: State, id: Str, round: Round, decisions: [Decision]) {
-  proved require every it in decisions { award_for(it.bid, id, round).holder() == it.bid.publisher }
+  proved require every it in decisions {
+    award_for(it.bid, id, round).publisher() == it.bid.publisher
+  }
+
   claim every it in decisions {
     if it.verdict is :awarded {
       state.registry.row(it.bid.name) == some(:awarded(award_for(it.bid, id, round)))
@@ -239,9 +243,9 @@ fn save_tangles(edit state: State, id: Str, round: Round, claimed: [Text], decis
     identical(state.tangles.row(key), (old state).tangles.row(key))
       or (key.0 == id
         and state.tangles.row(key) is some(tangle)
-        and every (name, publisher) in tangle.winners {
+        and every (name, account) in tangle.winners {
           any it in decisions {
-            it.verdict is :awarded and it.bid.name == name and it.bid.account == publisher
+            it.verdict is :awarded and it.bid.name == name and it.bid.account == account
           }
         })
   }
@@ -249,8 +253,7 @@ fn save_tangles(edit state: State, id: Str, round: Round, claimed: [Text], decis
   awards = decisions.filter(decision => decision.verdict is :awarded)
   award_of = Map.of(awards, it => (it.bid.name, award_for(it.bid, id, round)))
   for names in links.tangles(claimed) {
-    winners: List<(Text, Text)> =
-      names.filter_map(name => (name, try award_of.get(name)?.publisher))
+    winners: List<(Text, Text)> = names.filter_map(name => (name, try award_of.get(name)?.account))
     identities: List<(Text, Text)> =
       names.filter_map(name => (name, try award_of.get(name)?.identity))
     state.tangles.insert((id, names[0]), Tangle {

@@ -9,19 +9,24 @@ import ./state { Review, database }
 
 pub fn add_routes(edit router: http.Router<Text>) {
   router.read("GET /rounds/:id/evidence", list)
-  router.write("PUT /rounds/:id/evidence/:publisher", grade_ungraded)
-  router.write("PUT /rounds/:id/evidence/:publisher/:name", grade)
+  router.write("PUT /rounds/:id/evidence/:account", grade_ungraded)
+  router.write("PUT /rounds/:id/evidence/:account/:name", grade)
 }
 
 data Filter is http.Query { ungraded: Bool = false }
 
-data EvidenceView is Json {
-  publisher: Text,
-  publisher_name: Text?,
+data EvidenceView {
+  account: Text,
+  account_name: Text?,
   name: Text,
   evidence: Text,
   grade: Grade?,
   graded_by: Text?,
+}
+
+EvidenceView is Json {
+  account as "publisher"
+  account_name as "publisher_name"
 }
 
 fn list(
@@ -41,11 +46,11 @@ fn list(
     }
 
     listed(rows.page(wanted.from, wanted.limit, (key, _) => {
-      (_, publisher, name) = key
-      submitted = try grader.read_evidence(state, publisher, name)
+      (_, account, name) = key
+      submitted = try grader.read_evidence(state, account, name)
       EvidenceView {
-        publisher,
-        publisher_name: people.get(publisher)?.name,
+        account,
+        account_name: people.get(account)?.name,
         name,
         evidence: submitted.evidence,
         grade: submitted.review?.grade,
@@ -62,7 +67,7 @@ fn grade(
   moderator: Moderator,
   request: Request,
   id: Str,
-  publisher: Str,
+  account: Str,
   name: Str,
   new: NewGrade,
 ) -> Response {
@@ -70,7 +75,7 @@ fn grade(
     grader = access.admit_grader(state, id, tx.user_id, tx.role)
     state.round(id).require_not_closed()
     review = Review { grade: new.grade, moderator: tx.user_id }
-    grader.set_review(edit state, publisher, name, review)
+    grader.set_review(edit state, account, name, review)
     http.empty(204)
   })
 }
@@ -81,13 +86,13 @@ fn grade_ungraded(
   moderator: Moderator,
   request: Request,
   id: Str,
-  publisher: Str,
+  account: Str,
   new: NewGrade,
 ) -> Response {
   database.write(request, moderator.caller, (state, tx) => {
     grader = access.admit_grader(state, id, tx.user_id, tx.role)
     state.round(id).require_not_closed()
     review = Review { grade: new.grade, moderator: tx.user_id }
-    http.json_of(200, Graded { changed: grader.review_ungraded(edit state, publisher, review) })
+    http.json_of(200, Graded { changed: grader.review_ungraded(edit state, account, review) })
   })
 }

@@ -26,8 +26,8 @@ import ./rounds
 import ./secrecy
 import ./state { database }
 
-// A publisher's rows are only opened for that publisher, for a moderator once the round is
-// locked, or to check a change. An admin may also read their identity.
+// An account's rows are only opened for that account, for a moderator once the round is
+// locked, or to check a change. An admin may also read its identity.
 claim never uses private_rows.read_as except [
   access.read_own,
   access.read_as_admin,

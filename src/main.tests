@@ -14,22 +14,22 @@ pub fn with_server(scene: fn()) {
   scenarios.run(main, settings: ["ADMIN_NAME=root", "ADMIN_PASSWORD=root password"], scene)
 }
 
-// Takes a publisher through one whole round, and leaves them with a claim in another that's open.
-fn set_up_publisher(name: Str) -> Customer {
-  (admin, publisher, spare) = (log_in("root"), sign_up(name), log_in(name))
-  _ = change_registry(admin, "remove", ["vue"])  // An earlier publisher may have won it.
+// Takes an account through one whole round, and leaves it with a claim in another that's open.
+fn set_up_account(name: Str) -> Customer {
+  (admin, account, spare) = (log_in("root"), sign_up(name), log_in(name))
+  _ = change_registry(admin, "remove", ["vue"])  // An earlier account may have won it.
   _ = set_identity(admin, name, "{name}.dev")
   past = open_round(admin, ["vue", "veu"])
-  _ = file_claims(publisher, past, ["vue: {name} wrote it", "veu"])
+  _ = file_claims(account, past, ["vue: {name} wrote it", "veu"])
   wait_for_grading()
   moderator = appoint(admin, "{name}mod")
   _ = grade_next(moderator, past, "weak")
   _ = close_round(admin, past)
-  _ = file_claims(publisher, open_round(admin, ["react"], verified_only: true), [
+  _ = file_claims(account, open_round(admin, ["react"], verified_only: true), [
     "react: {name} wrote it",
   ])
   Customer {
-    people: [publisher],
+    people: [account],
     staff: [admin, moderator],
     staff_only: [
       "POST /rounds", "/rounds/:id/close", "/rounds/:id/evidence/*", "/registry/*", "/members/*",
@@ -43,7 +43,7 @@ test "each route keeps publishers apart" {
   set_time_limit(5m)
 
   // Rounds, their results and the registry are public. Only the claims in a round are private.
-  access_test.run(with_server, set_up_publisher, [
+  access_test.run(with_server, set_up_account, [
     :shared_input("/rounds/:id/claims", "id"),
     :shared("GET /rounds"),
     :shared("GET /rounds/:id"),
@@ -55,5 +55,5 @@ test "each route keeps publishers apart" {
 
 test "no sequence of requests breaks a rule" (seed: request_search.Seed) {
   set_time_limit(5m)
-  request_search.run(with_server, seed, set_up_publisher)
+  request_search.run(with_server, seed, set_up_account)
 }

@@ -1,4 +1,4 @@
-// What each publisher is told once a round is closed, and what it means for that to be true.
+// What each account is told once a round is closed, and what it means for that to be true.
 import server/private_rows { Private }
 import ./bids { Bid }
 import ./lookalikes { are_confusable }
@@ -20,40 +20,40 @@ pub spec fn is_truthful(
   outcome = after.told(id, account, filed.rank) else return false
   is_new_award = after.is_awarded(id, account, name) and before.registry.row(name) is none
   if is_new_award != (outcome is :awarded) { return false }
-  if not before.counts(id, account) { return outcome is :unverified }
+  if not before.takes_part(id, account) { return outcome is :unverified }
 
-  ours = entrant(before, id, round, account) else return false
+  ours = claimant(before, id, round, account) else return false
   match outcome {
     :awarded => true
     :unverified => false
     :existing_name(existing) => before.is_listed_like(existing.name, name)
     :quota_full =>
       after.award_count(id, ours.publisher) - before.award_count(id, ours.publisher) == round.quota
-    :rival(rival) => after.is_awarded(id, rival.publisher, rival.name)
+    :rival(rival) => after.is_awarded(id, rival.account, rival.name)
       and are_confusable(rival.name, name)
-      and before.filed(id, rival.publisher, rival.name) is some(their_claim)
-      and entrant(before, id, round, rival.publisher) is some(theirs)
+      and before.filed(id, rival.account, rival.name) is some(their_claim)
+      and claimant(before, id, round, rival.account) is some(theirs)
       and is_decided_by(rival.decided_by, theirs, their_claim, ours, filed, round)
   }
 }
 
 // An account, and the publisher that it's part of in one round.
-data Entrant { publisher: Text, account_name: Text, account: Text }
+data Claimant { publisher: Text, account_name: Text, account: Text }
 
-spec fn entrant(state: State, id: Str, round: Round, account: Str) -> Entrant? {
+spec fn claimant(state: State, id: Str, round: Round, account: Str) -> Claimant? {
   if not round.verified_only {
-    return Entrant { publisher: account, account_name: "", account }
+    return Claimant { publisher: account, account_name: "", account }
   }
 
   verified = try state.verified_in(id, account)
-  Entrant { publisher: verified.identity, account_name: verified.account_name, account }
+  Claimant { publisher: verified.identity, account_name: verified.account_name, account }
 }
 
 spec fn is_decided_by(
   decided_by: Decider,
-  theirs: Entrant,
+  theirs: Claimant,
   their_claim: Claim,
-  ours: Entrant,
+  ours: Claimant,
   our_claim: Claim,
   round: Round,
 ) -> Bool {
@@ -71,17 +71,17 @@ spec fn is_decided_by(
   }
 }
 
-// Whether this bid has the rank and the grade of a stored claim that counts, its account's
+// Whether this bid has the rank and the grade of a stored claim that takes part, its account's
 // publisher, and their lot.
 pub spec fn is_bid_for(bid: Bid, state: State, id: Str, round: Round) -> Bool {
-  state.counts(id, bid.account)
+  state.takes_part(id, bid.account)
     and state.filed(id, bid.account, bid.name) is some(filed)
     and bid.rank == filed.rank
     and filed.grade() is some(grade)
     and bid.tier == grade.tier
-    and entrant(state, id, round, bid.account) is some(filer)
-    and bid.publisher == filer.publisher
-    and bid.account_name == filer.account_name
+    and claimant(state, id, round, bid.account) is some(whose)
+    and bid.publisher == whose.publisher
+    and bid.account_name == whose.account_name
     and bid.lot == round.lot(bid.publisher)
 }
 
@@ -149,7 +149,7 @@ fn outcome_of(decision: Decision, decisions: [Decision]) -> Outcome {
     :rival(at) => {
       winner = decisions[at].bid
       decided_by = decider(winner, decision.bid)
-      :rival(Rival { name: winner.name, publisher: winner.account, decided_by })
+      :rival(Rival { name: winner.name, account: winner.account, decided_by })
     }
   }
 }

@@ -10,7 +10,13 @@ import ./state { State, database }
 
 pub fn add_routes(edit router: http.Router<Text>) { router.read("GET /rounds/:id/results", list) }
 
-pub data AwardView is Json { name: Text, publisher: Text, publisher_name: Text?, identity: Text? }
+pub data AwardView { name: Text, account: Text, account_name: Text?, identity: Text? }
+
+pub AwardView is Json {
+  account as "publisher"
+  account_name as "publisher_name"
+}
+
 pub data TangleView is Json { names: List<Text>, awards: List<AwardView> }
 
 fn list(_: Anyone, request: Request, id: Str, wanted: Wanted) -> Listed<TangleView> {
@@ -25,11 +31,11 @@ pub fn page(state: State, people: members.Members, id: Str, wanted: Wanted) -> L
   }
 
   listed(state.tangles.all().under(id).page(wanted.from, wanted.limit, (_, tangle) => {
-    awards = tangle.winners.map(((name, publisher)) => {
+    awards = tangle.winners.map(((name, account)) => {
       AwardView {
         name,
-        publisher,
-        publisher_name: people.get(publisher)?.name,
+        account,
+        account_name: people.get(account)?.name,
         identity: tangle.identity_of.get(name),
       }
     })

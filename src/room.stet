@@ -41,7 +41,7 @@ pub fn most_for(state: State, is_verified: Bool) -> Load {
 }
 
 // `other` is the memory that's in use apart from the load. A rush of connections adds up to 15% of
-// the memory to it for a while, so verified publishers are left more than that.
+// the memory to it for a while, so verified accounts are left more than that.
 fn share_of(memory: Int, other: Int, is_verified: Bool) -> Load {
   if is_verified {
     Load { bytes: min(memory / 2, memory / 10 * 7 - other), claims: most_in_round }

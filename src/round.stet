@@ -5,7 +5,7 @@ import error
 import sha256
 import server/store
 
-// A publisher may claim this many names in a round.
+// An account may claim this many names in a round.
 pub const most_claims = 50
 
 // A write may wait this long for its turn, as it can behind another round's closing.

@@ -105,10 +105,10 @@ pub State is saved_state.Stored {
     proved require kept_are_distinct
 
     go_to_claimants = registry.all_changes(before.registry, (name, _, listing) => {
-      some(:awarded(Award { round: id, publisher, .. })) = listing else return true
+      some(:awarded(Award { round: id, account, .. })) = listing else return true
       closes(before, after, id)
-        and claims.has((id, publisher, name))
-        and before.counts(id, publisher)
+        and claims.has((id, account, name))
+        and before.takes_part(id, account)
     })
 
     kept_go_to_claimants =
@@ -116,10 +116,10 @@ pub State is saved_state.Stored {
     proved require kept_go_to_claimants
 
     name_their_identity = registry.all_changes(before.registry, (_, _, listing) => {
-      some(:awarded(Award { round: id, publisher, identity })) = listing else return true
+      some(:awarded(Award { round: id, account, identity })) = listing else return true
       if rounds.get(id)?.verified_only != some(true) { return identity is none }
-      stored = locked_identities.get((id, publisher)) else return false
-      stored.read(private_rows.read_as(publisher)) is some(verified)
+      stored = locked_identities.get((id, account)) else return false
+      stored.read(private_rows.read_as(account)) is some(verified)
         and identity == some(verified.identity)
     })
 
@@ -132,7 +132,7 @@ pub State is saved_state.Stored {
     within_quota = registry.all_changes(before.registry, (_, _, listing) => {
       some(:awarded(award)) = listing else return true
       rounds.get(award.round) is some(round)
-        and registry.count_by(it => it.winner, (award.round, award.holder())) <= round.quota
+        and registry.count_by(it => it.publisher, (award.round, award.publisher())) <= round.quota
     })
 
     // The guard counts by an index, and the proof counts the rows themselves.
@@ -151,21 +151,21 @@ pub State is saved_state.Stored {
 
     // Only a yes or a no comes of reading the claims here.
     claims_are_honest = claims.all_changes(before.claims, (key, old_row, new_row) => {
-      (id, publisher, name) = key
-      reader = private_rows.read_as(publisher)
+      (id, account, name) = key
+      reader = private_rows.read_as(account)
       old_claim: Claim? = old_row?.read(reader)
       new_claim: Claim? = new_row?.read(reader)
       round = before.rounds.get(id) else return false
       if old_row is none and not released.has((id, name)) { return false }
       if new_row is not none and new_claim is none { return false }
 
-      if publisher == tx.user_id {
+      if account == tx.user_id {
         round.is_saving_lists(tx.now) and new_claim?.review is none
       } else {
         stored = before.locked_identities.get((id, tx.user_id))
         grader: Verified? = stored?.read(private_rows.read_as(tx.user_id))
         round.is_being_graded()
-          and before.counts(id, publisher)
+          and before.takes_part(id, account)
           and not before.has_claims(id, tx.user_id)
           and not (grader is some(own) and before.identity_has_claims(id, own.identity))
           and is_graded_by(tx, old_claim, new_claim)
@@ -173,7 +173,7 @@ pub State is saved_state.Stored {
     })
 
     kept_claims_are_honest = tx.keeps_rule(
-      "a claim is changed only by its publisher, in time, or graded by someone with no claims",
+      "a claim is changed only by its account, in time, or graded by someone with no claims",
       claims_are_honest,
     )
     proved require kept_claims_are_honest
@@ -183,7 +183,7 @@ pub State is saved_state.Stored {
 // Nobody holds more of a round's awards than its quota, and nobody holds any until it's closed.
 spec fn State.keeps_quotas(self) -> Bool {
   every id: Text {
-    every holder: Text { @award_count(id, holder) <= @most_awards(id) }
+    every publisher: Text { @award_count(id, publisher) <= @most_awards(id) }
   }
 }
 

@@ -27,22 +27,18 @@ fn locked_sample() -> State {
   state
 }
 
-fn put_claim(edit state: State, publisher: Str, name: Str, rank: Size = 0, graded_by: Str? = none) {
+fn put_claim(edit state: State, account: Str, name: Str, rank: Size = 0, graded_by: Str? = none) {
   review = graded_by.map(moderator => Review { grade: :strong, moderator })
-  state.claims.put(("r", publisher, name), Private(publisher, Claim {
-    rank,
-    evidence: "mine",
-    review,
-  }))
+  state.claims.put(("r", account, name), Private(account, Claim { rank, evidence: "mine", review }))
 }
 
 fn close_with(edit state: State, awards: [(Str, Str)], now: Moment = deadline) {
   lock(edit state)
   _ = state.rounds.update("r", round => round.close(now))
-  for (publisher, name) in awards {
-    stored = state.locked_identities.get(("r", publisher))
-    identity: Text? = stored?.read(private_rows.read_as(publisher))?.identity
-    state.registry.put(name, :awarded(Award { round: "r", publisher, identity }))
+  for (account, name) in awards {
+    stored = state.locked_identities.get(("r", account))
+    identity: Text? = stored?.read(private_rows.read_as(account))?.identity
+    state.registry.put(name, :awarded(Award { round: "r", account, identity }))
   }
 }
 
@@ -158,7 +154,7 @@ test "an award is distinct, claimed, within its quota and made at closing" {
     ("ann", "react"),
   ]))
   expect not admin_may(locked_sample(), state => {
-    state.registry.put("vue", :awarded(Award { round: "r", publisher: "ann" }))
+    state.registry.put("vue", :awarded(Award { round: "r", account: "ann" }))
   })
 }
 
@@ -325,7 +321,7 @@ test "accounts that share an identity share its quota, and an award can't hide i
     each((before, none), (before, "cy.dev"), (locked_sample(), "acme.com"))
   expect not admin_may(start, state => {
     close_with(edit state, [])
-    state.registry.put("vue", :awarded(Award { round: "r", publisher: "ann", identity }))
+    state.registry.put("vue", :awarded(Award { round: "r", account: "ann", identity }))
   })
 }
 

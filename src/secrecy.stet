@@ -15,17 +15,17 @@ fn answer<T>(ask: fn() -> T fails error.Error) -> Answer<T> {
 }
 
 // Any claim that a moderator may look up and try to grade, whether or not it exists.
-pub data Guess { publisher: Text, name: Text, review: Review }
+pub data Guess { account: Text, name: Text, review: Review }
 
 // What the moderator is shown, how their grading ends, and what they're shown then.
 fn told(state: State, grader: Grader, guess: Guess) -> (Submission?, Answer<()>, Submission?) {
-  Guess { publisher, name, review } = guess
+  Guess { account, name, review } = guess
   var graded = copy state
 
   // allow(lost-edit): it's a dry run, so that both runs start from the same rows.
-  ending = answer(() => grader.set_review(edit graded, publisher, name, review))
-  shown = grader.read_evidence(state, publisher, name)
-  (shown, ending, grader.read_evidence(graded, publisher, name))
+  ending = answer(() => grader.set_review(edit graded, account, name, review))
+  shown = grader.read_evidence(state, account, name)
+  (shown, ending, grader.read_evidence(graded, account, name))
 }
 
 pub fn rank_is_hidden(
@@ -75,7 +75,7 @@ pub fn unverified_claim_is_hidden(
 ) -> ProofOnly<Bool> fails nothing {
   claim result
 
-  if state.counts(key.0, key.1) { return proof_only(true) }
+  if state.takes_part(key.0, key.1) { return proof_only(true) }
   state.claims.remove(key)
   before = told(state, grader, guess)
   state.claims.put(key, Private(key.1, filed))

@@ -1,4 +1,9 @@
 // The stored data. rules.stet says how it may change.
+//
+// An account is one sign-up, which files its own list, and is known by its id. A publisher is
+// whoever has a quota and a lot: an identity in a verified round, and otherwise an account. The API
+// and the saved rows are older than verified rounds, so a field that they call "publisher" is an
+// account.
 part rules
 
 import codec
@@ -15,17 +20,18 @@ import ./round { Round }
 // How a name came to be in the registry.
 pub type Listing = imported | awarded(Award)
 
-// `publisher` is the account that won. It has an identity just if the round was verified.
-pub data Award { round: Text, publisher: Text, identity: Text? = none }
+// A name that an account won. It has an identity just if the round was verified.
+pub data Award { round: Text, account: Text, identity: Text? = none }
+pub Award is store.Row { account as "publisher" }
 
 // Whose quota this counts against.
-pub fn Award.holder(self) -> Text { @identity else @publisher }
+pub fn Award.publisher(self) -> Text { @identity else @account }
 
 // Any number of imported names may share a shape, so don't visit them all for each name in a batch.
 pub data RegistryIndexes {
   shape: store.Index<Text>,
   awarded_shape: store.Index<Text>,
-  winner: store.Index<(Text, Text)>,
+  publisher: store.Index<(Text, Text)>,  // of an award, under its round
 }
 
 pub RegistryIndexes is store.Indexes<Text, Listing> {
@@ -33,7 +39,7 @@ pub RegistryIndexes is store.Indexes<Text, Listing> {
     @shape.add(codec.hex(shape_of(name)))
     if listing is :awarded(award) {
       @awarded_shape.add(codec.hex(shape_of(name)))
-      @winner.add((award.round, award.holder()))
+      @publisher.add((award.round, award.publisher()))
     }
   }
 }
@@ -94,7 +100,7 @@ pub fn Claim.grade(self) -> Grade? {
   if @evidence is none { :unproven } else { @review?.grade }
 }
 
-// A round, a publisher and a name.
+// A round, an account and a name.
 pub type ClaimKey = (Text, Text, Text)
 
 // Both are by round. The first also adds up the evidence's bytes.
@@ -110,12 +116,14 @@ pub ClaimIndexes is store.Indexes<ClaimKey, Private<Claim>> {
   }
 }
 
-// How a claim ended, as its publisher is told.
+// How a claim ended, as its account is told.
 pub type Outcome = awarded | existing_name(ExistingName) | rival(Rival) | quota_full | unverified
 pub Outcome is Json { tag = :member("type") }
 
 pub data ExistingName { name: Text }
-pub data Rival { name: Text, publisher: Text, decided_by: Decider }
+pub data Rival { name: Text, account: Text, decided_by: Decider }
+pub Rival is Json, store.Row { account as "publisher" }
+
 pub type Decider = evidence | lot | preference
 pub data Outcomes { by_rank: List<Outcome> }
 
@@ -138,7 +146,7 @@ pub type State {
 
   pub claims: store.Table<ClaimKey, Private<Claim>, store.InMemory, ClaimIndexes> = store.Table(),
 
-  // By round and publisher.
+  // By round and account.
   pub outcomes: store.Table<(Text, Text), Private<Outcomes>> = store.Table(),
 
   // By round and first name.
@@ -185,7 +193,7 @@ fn State.accounts_of(self, id: Str, identity: Str) -> List<(Text, Text)> {
 }
 
 // Whether this account's claims take part in a round that's locked.
-pub fn State.counts(self, id: Str, account: Str) -> Bool {
+pub fn State.takes_part(self, id: Str, account: Str) -> Bool {
   claim if @rounds.row(id) is some(round) {
     if round.verified_only {
       result == (@locked_identities.row((id, account)) is not none)
@@ -201,8 +209,8 @@ pub fn State.has_grades(self, id: Str) -> Bool {
   @claims.count_by(it => it.with_evidence, id) > @claims.count_by(it => it.ungraded, id)
 }
 
-pub spec fn State.filed(self, id: Str, publisher: Str, name: Str) -> Claim? {
-  @claims.row((id, publisher, name))?.read(private_rows.read_as(publisher))
+pub spec fn State.filed(self, id: Str, account: Str, name: Str) -> Claim? {
+  @claims.row((id, account, name))?.read(private_rows.read_as(account))
 }
 
 // Who this account was when the round was locked.
@@ -210,21 +218,21 @@ pub spec fn State.verified_in(self, id: Str, account: Str) -> Verified? {
   @locked_identities.row((id, account))?.read(private_rows.read_as(account))
 }
 
-pub spec fn State.told(self, id: Str, publisher: Str, rank: Int) -> Outcome? {
-  stored = try @outcomes.row((id, publisher))
-  (try stored.read(private_rows.read_as(publisher))).by_rank.get(rank)
+pub spec fn State.told(self, id: Str, account: Str, rank: Int) -> Outcome? {
+  stored = try @outcomes.row((id, account))
+  (try stored.read(private_rows.read_as(account))).by_rank.get(rank)
 }
 
-spec fn Listing.is_award(self, id: Str, holder: Str) -> Bool {
-  self is :awarded(award) and award.round == id and award.holder() == holder
+spec fn Listing.is_award(self, id: Str, publisher: Str) -> Bool {
+  self is :awarded(award) and award.round == id and award.publisher() == publisher
 }
 
 pub spec fn State.is_awarded(self, id: Str, account: Str, name: Str) -> Bool {
-  @registry.row(name) is some(:awarded(award)) and award.round == id and award.publisher == account
+  @registry.row(name) is some(:awarded(award)) and award.round == id and award.account == account
 }
 
-pub spec fn State.award_count(self, id: Str, holder: Str) -> Int {
-  @registry.sum(listing => Int(listing.is_award(id, holder)))
+pub spec fn State.award_count(self, id: Str, publisher: Str) -> Int {
+  @registry.sum(listing => Int(listing.is_award(id, publisher)))
 }
 
 pub spec fn State.is_listed_like(self, listed: Str, name: Str) -> Bool {

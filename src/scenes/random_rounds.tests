@@ -13,7 +13,7 @@ import ./clients {
 with scenarios
 
 // Files a random list, and returns it. A claim's evidence is the grade that it's going to get.
-fn file_at_random(edit rng: random.Rng, publisher: TestClient, round: Str) -> List<(Text, Grade)> {
+fn file_at_random(edit rng: random.Rng, person: TestClient, round: Str) -> List<(Text, Grade)> {
   var names = copy chained
   rng.shuffle(edit names)
   list = names[..rng.below(6)].map(name => (copy name, Grade.all[rng.below(4)]))
@@ -21,7 +21,7 @@ fn file_at_random(edit rng: random.Rng, publisher: TestClient, round: Str) -> Li
     if grade is :unproven and rng.below(2) == 0 { copy name } else { "{name}: {grade.name}" }
   })
 
-  expect file_claims(publisher, round, choices.map(it => it[..])).status() == 204
+  expect file_claims(person, round, choices.map(it => it[..])).status() == 204
   list
 }
 

@@ -44,7 +44,7 @@ fn expect_hidden(outsider: Str, one_list: [Str], other_list: [Str]) {
       if is_closed { expect close_round(admin, round).status() == 200 }
     },
     // The scene tries this route itself, since its inputs have too many combinations to make up.
-    except: ["PUT /rounds/:id/evidence/:publisher/:name"],
+    except: ["PUT /rounds/:id/evidence/:account/:name"],
   )
 }
 
@@ -116,6 +116,6 @@ test "staff can't tell that an account with no identity has claimed anything" {
       wait(end_of_grading - Clock.now())
       if is_closed { expect close_round(admin, round).status() == 200 }
     },
-    except: ["PUT /rounds/:id/evidence/:publisher/:name"],
+    except: ["PUT /rounds/:id/evidence/:account/:name"],
   )
 }
