@@ -21,6 +21,14 @@ pub fn require_admin(role: Int) {
   if role < Role.admin.level { fail error.forbidden() }
 }
 
+// Whether an account has an identity now. When the server is full or busy, strangers are refused
+// first.
+pub type Standing = stranger | verified
+
+pub fn standing_of(state: State, account: Str) -> Standing {
+  if state.identities.has(account) { :verified } else { :stranger }
+}
+
 // Nobody vouches for their own account.
 pub fn require_other_admin(caller: Str, role: Int, account: Str) {
   require_admin(role)

@@ -21,12 +21,12 @@ pub fn add_routes(edit router: http.Router<Text>) {
 
 // server/members limits how often these two are called.
 fn join(_: Anyone<NoLimit>, request: Request, body: http.Body) -> Response {
-  _seat = lobby.enter(:guest, body)
+  _seat = lobby.enter(:login, body)
   members.sign_up_by_name(request, database)
 }
 
 fn log_in(_: Anyone<NoLimit>, request: Request, body: http.Body) -> Response {
-  _seat = lobby.enter(:guest, body)
+  _seat = lobby.enter(:login, body)
   members.log_in_by_name(request, database)
 }
 

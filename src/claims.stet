@@ -49,8 +49,8 @@ fn file(
   // No list is saved while an earlier one could still overwrite it.
   claim before replace_claims(_, _, _, _) { inbox.Receipt.wait_for_turn returned _ }
 
-  is_verified = database.state().identities.has(caller.id)
-  _seat = lobby.enter(if is_verified { :known } else { :stranger }, body)
+  standing = access.standing_of(database.state(), caller.id)
+  _seat = lobby.enter(:list(standing), body)
 
   // The whole list is here by now. The change may get its turn much later.
   receipt = Inbox.receive(:lists(id, caller.id))
@@ -58,7 +58,7 @@ fn file(
 
   // An idempotency key takes memory too, and could be sent with any number of lists that add
   // nothing.
-  most = room.most_for(database.state(), is_verified)
+  most = room.most_for(database.state(), standing)
   var author = rules.caller(caller)
   if room.load_of(database.state(), id).bytes > most.bytes {
     author = author.ignore_idempotency_key()

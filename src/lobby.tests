@@ -10,3 +10,14 @@ test "the lobby is full when either its seats or its bytes are, until someone le
     expect Lobby.take_seat(0, most) is none
   }
 }
+
+test "with 512 MiB, each errand has the slots and the memory that README.md gives it" {
+  (errand, seats, mebibytes) = each(
+    (Errand.list(:stranger), 2048, 128),
+    (Errand.login, 2304, 144),
+    (Errand.list(:verified), 2560, 160),
+    (Errand.extension, 2560, 160),
+  )
+
+  expect limits_for(errand, 6 * 512, 512 << 20) == Limits { seats, bytes: mebibytes << 20 }
+}

@@ -2,11 +2,16 @@
 // set aside from when it's filed until its round is closed. The store refuses writes, and stops
 // large requests, once 3/4 of the memory is in use.
 import runtime
+import ./access { Standing }
+import ./fractions { Fraction }
 import ./state { State }
 
 // Keeping, grading and settling a claim were measured at up to this, though 1,500 is usual. It's
 // most when each wins a long name, or an identity's 500 are all alike.
 const claim_bytes = 5000
+
+// A long row may take up to this many times the size of its evidence.
+const evidence_copies = 2
 
 // Closing this many fits in its route's limits on memory and time.
 const most_in_round = 1_800_000
@@ -16,11 +21,24 @@ pub data Load {
   claims: Int,  // in one round
 }
 
+// How far one account's list may take the load.
+data Share {
+  alone: Fraction,       // of the memory
+  with_other: Fraction,  // of the memory, together with all else that's in use
+  claims: Fraction,      // of `most_in_round`
+}
+
+// A rush of connections adds up to 15% of the memory to what's in use for a while, so verified
+// accounts are left more than that.
+table share_for(standing: Standing) -> Share {
+  :stranger => Share { alone: Fraction(1, 3), with_other: Fraction(1, 2), claims: Fraction(2, 3) }
+  :verified => Share { alone: Fraction(1, 2), with_other: Fraction(7, 10), claims: Fraction(1, 1) }
+}
+
 fn unclosed(state: State) -> List<Text> { state.rounds.all_by(it => it.unclosed_deadline).keys() }
 
-// A long row may take up to twice its size.
 fn evidence_bytes(state: State) -> Int {
-  2 * unclosed(state).sum(id => state.claims.sum_by(it => it.with_evidence, id))
+  evidence_copies * unclosed(state).sum(id => state.claims.sum_by(it => it.with_evidence, id))
 }
 
 pub fn load_of(state: State, id: Str) -> Load {
@@ -32,21 +50,20 @@ pub fn load_of(state: State, id: Str) -> Load {
 }
 
 // Returns the most that one account's list may bring the load to.
-pub fn most_for(state: State, is_verified: Bool) -> Load {
+pub fn most_for(state: State, standing: Standing) -> Load {
   memory = runtime.read(:memory_limit) else Int.max_value()
   in_use = runtime.read(:memory_long_lived) else 0
 
   // Evidence is in use already, and is also part of the load.
-  share_of(memory, in_use - evidence_bytes(state), is_verified)
+  limits_for(standing, memory, in_use - evidence_bytes(state))
 }
 
-// `other` is the memory that's in use apart from the load. A rush of connections adds up to 15% of
-// the memory to it for a while, so verified accounts are left more than that.
-fn share_of(memory: Int, other: Int, is_verified: Bool) -> Load {
-  if is_verified {
-    Load { bytes: min(memory / 2, memory / 10 * 7 - other), claims: most_in_round }
-  } else {
-    Load { bytes: min(memory / 3, memory / 2 - other), claims: most_in_round / 3 * 2 }
+// `other` is the memory that's in use apart from the load.
+fn limits_for(standing: Standing, memory: Int, other: Int) -> Load {
+  share = share_for(standing)
+  Load {
+    bytes: min(share.alone.of(memory), share.with_other.of(memory) - other),
+    claims: share.claims.of(most_in_round),
   }
 }
 

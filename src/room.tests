@@ -19,9 +19,16 @@ test "the load is that of every round that isn't closed, with its evidence" {
 }
 
 test "with 16 GB or more, a round takes a million claims from strangers, but not two" {
-  most = share_of(each(16_000_000_000, 23 << 30, 1 << 40), 1 << 30, is_verified: false)
+  most = limits_for(:stranger, each(16_000_000_000, 23 << 30, 1 << 40), 1 << 30)
   expect fits(load_with(0), load_with(1_000_000), most)
   expect not fits(load_with(0), load_with(2_000_000), most)
+}
+
+test "each standing has the shares that README.md gives it" {
+  expect limits_for(:stranger, 3000, 0) == Load { bytes: 1000, claims: 1_200_000 }
+  expect limits_for(:verified, 3000, 0) == Load { bytes: 1500, claims: 1_800_000 }
+  expect limits_for(:stranger, 3000, 1000).bytes == 1500 - 1000
+  expect limits_for(:verified, 3000, 1000).bytes == 2100 - 1000
 }
 
 type Mebibytes = Int where 64 <= it <= 100_000
@@ -30,13 +37,13 @@ test "whatever strangers are allowed, the longest verified list fits after it" (
   memory: Mebibytes,
   other: u32,
 ) {
-  theirs = share_of(memory << 20, other, is_verified: false)
+  theirs = limits_for(:stranger, memory << 20, other)
   after = Load { bytes: theirs.bytes + 50 * (claim_bytes + 4000), claims: theirs.claims + 50 }
-  expect fits(theirs, after, share_of(memory << 20, other, is_verified: true))
+  expect fits(theirs, after, limits_for(:verified, memory << 20, other))
 }
 
 test "a list that adds nothing fits, however little room there is" (before: u32, removed: u8) {
-  most = share_of(256 << 20, 250 << 20, is_verified: each(false, true))
+  most = limits_for(each(Standing.all), 256 << 20, 250 << 20)
   expect fits(load_with(Int(before) + removed), load_with(before), most)
   expect not fits(load_with(before), load_with(Int(before) + 1), most)
 }

@@ -115,7 +115,7 @@ fn extend(
       and any Inbox.receive(_) returned it { it.arrived < round.deadline }
   }
 
-  _seat = lobby.enter(:known, body)
+  _seat = lobby.enter(:extension, body)
 
   // Like a list, this meets the deadline by when it arrived, and holds off the lock while it waits.
   receipt = Inbox.receive(:extensions(id))
