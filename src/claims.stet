@@ -10,7 +10,7 @@ import ./bids { Grade }
 import ./inbox { Inbox }
 import ./lobby
 import ./names { Name }
-import ./room
+import ./room { Load }
 import ./round { Round, longest_wait, most_claims }
 import ./state { Claim, ClaimKey, Evidence, Outcome, State, database }
 
@@ -51,33 +51,32 @@ fn file(
 
   standing = access.standing_of(database.state(), caller.id)
   _seat = lobby.enter(:list(standing), body)
-
-  // The whole list is here by now. The change may get its turn much later.
-  receipt = Inbox.receive(:lists(id, caller.id))
-  receipt.wait_for_turn()
-
-  // An idempotency key takes memory too, and could be sent with any number of lists that add
-  // nothing.
+  receipt = inbox.wait_in_line(:lists(id, caller.id))
   most = room.most_for(database.state(), standing)
-  var author = rules.caller(caller)
-  if room.load_of(database.state(), id).bytes > most.bytes {
-    author = author.ignore_idempotency_key()
-  }
-
-  database.write(request, author, (state, tx) => {
-    round = state.round(id)
-    if round.phase(receipt.arrived) is not :claiming or not round.is_saving_lists(tx.now) {
-      fail error.conflict("the deadline has passed", "too_late")
-    }
-
+  database.write(request, actor_of(caller, id, most), (state, tx) => {
+    require_in_time(state.round(id), receipt.arrived, tx.now)
     before = room.load_of(state, id)
     replace_claims(edit state, id, tx.user_id, filing.claims)
-    if not room.fits(before, room.load_of(state, id), most) {
-      fail error.new(507, "there's no room for this list", "memory")
-    }
 
+    // This comes last, so that a list that's late or wrong is told so. A refusal saves nothing.
+    room.require_fit(before, room.load_of(state, id), most)
     http.empty(204)
   })
+}
+
+// An idempotency key takes memory too, and could be sent with any number of lists that add nothing.
+// So it's ignored while the account's share is overdrawn.
+fn actor_of(caller: SignedIn<Text>, id: Str, most: Load) -> rules.Actor<Text> {
+  actor = rules.caller(caller)
+  is_overdrawn = room.load_of(database.state(), id).bytes > most.bytes
+  if is_overdrawn { actor.ignore_idempotency_key() } else { actor }
+}
+
+// A list is judged by when it arrived, though its turn to be saved may come much later.
+fn require_in_time(round: Round, arrived: Moment, now: Moment) {
+  if round.phase(arrived) is not :claiming or not round.is_saving_lists(now) {
+    fail error.conflict("the deadline has passed", "too_late")
+  }
 }
 
 fn replace_claims(edit state: State, id: Str, account: Str, choices: [Choice]) {

@@ -1,6 +1,6 @@
-// The lists of claims that have arrived, and are waiting for their turn in the store. A list meets
-// a deadline by when it arrived, so a round isn't locked until those that did are saved. An
-// extension of the deadline counts as a list here.
+// The requests that have a deadline to meet, and are waiting for their turn in the store: lists of
+// claims, and extensions. Each meets a deadline by when it arrived, so a round isn't locked until
+// those that did are saved.
 import error
 import tasks
 
@@ -10,7 +10,7 @@ pub locked port Inbox = Waiting { receive, release, ahead_of, caught_up_to }
 // only its first is given to the store.
 pub type Line = lists(round: Text, account: Text) | extensions(round: Text)
 
-// A list is waiting until this is dropped, however its request ends.
+// A request is waiting until this is dropped, however it ends.
 pub unique type Receipt { number: Int, pub readonly arrived: Moment } cleanup Inbox.release(number)
 
 data Arrival { time: Moment, line: Line }
@@ -26,7 +26,7 @@ const released = tasks.Notify.new()
 
 pub fn Waiting.new() -> Waiting { Waiting {} }
 
-// The clock is read under the lock, so that `caught_up_to` can't miss a list that came before it.
+// The clock is read under the lock, so that `caught_up_to` can't miss an earlier request.
 fn Waiting.receive(edit self, take line: Line) -> Receipt {
   @received += 1
   arrived = Clock.now()
@@ -60,6 +60,14 @@ fn Waiting.last_before(self, number: Int, line: Line) -> Int? {
   numbers.get(numbers.partition_point(it => it < number) - 1)
 }
 
+// Notes that a request has arrived, and returns once it's that request's turn. All of its body has
+// to be here already.
+pub fn wait_in_line(take line: Line) -> Receipt {
+  receipt = Inbox.receive(line)
+  receipt.wait_for_turn()
+  receipt
+}
+
 // Returns once all that were ahead of this one have been saved or refused.
 pub fn Receipt.wait_for_turn(self) {
   while Inbox.ahead_of(@number) is some(ahead) {
@@ -69,7 +77,8 @@ pub fn Receipt.wait_for_turn(self) {
   }
 }
 
-// Every list that arrived before this moment has been saved or refused. It's never in the future.
+// Every request that arrived before this moment has been saved or refused. It's never in the
+// future.
 pub fn Waiting.caught_up_to(self) -> Moment {
   var earliest = Clock.now()
   for _, arrival in @arrivals { earliest = min(earliest, arrival.time) }

@@ -1,5 +1,6 @@
-// Locks each round once its deadline has passed and every list that met it is saved. The clock can
-// be set back, but a lock is saved, and nothing that shows or grades evidence works without one.
+// Locks each round once its deadline has passed, and every list or extension that met it is saved.
+// The clock can be set back, but a lock is saved, and nothing that shows or grades evidence works
+// without one.
 import tasks
 import server/http
 import server/rules

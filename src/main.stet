@@ -46,7 +46,7 @@ claim never uses access.Unsealed.read except [
 // Nor are moderators told whose identity is which.
 claim never uses access.Unsealed.read_identity except [access.admit_grader, closing.close]
 
-// No round is locked while a list that met its deadline is waiting.
+// No round is locked while a list or an extension that met its deadline is waiting.
 claim before locking.lock_due(_, now) {
   any inbox.Waiting.caught_up_to(_) returned moment { now <= moment }
 }

@@ -1,6 +1,7 @@
 // How many claims there's room for. A claim takes far more memory to settle than to keep, so that's
 // set aside from when it's filed until its round is closed. The store refuses writes, and stops
 // large requests, once 3/4 of the memory is in use.
+import error
 import runtime
 import ./access { Standing }
 import ./fractions { Fraction }
@@ -68,6 +69,15 @@ fn limits_for(standing: Standing, memory: Int, other: Int) -> Load {
 }
 
 // A list that adds nothing always fits, even if others have taken the load past its share.
-pub fn fits(before: Load, after: Load, most: Load) -> Bool {
+fn fits(before: Load, after: Load, most: Load) -> Bool {
   after.bytes <= max(before.bytes, most.bytes) and after.claims <= max(before.claims, most.claims)
+}
+
+// The store's own 507 tells a caller the same.
+const no_room: Literal = "there's no room to save it"
+
+pub fn require_fit(before: Load, after: Load, most: Load) {
+  if not fits(before, after, most) {
+    fail error.with_client_message(error.new(507, "{no_room}", "memory"), no_room)
+  }
 }

@@ -118,8 +118,7 @@ fn extend(
   _seat = lobby.enter(:extension, body)
 
   // Like a list, this meets the deadline by when it arrived, and holds off the lock while it waits.
-  receipt = Inbox.receive(:extensions(id))
-  receipt.wait_for_turn()
+  receipt = inbox.wait_in_line(:extensions(id))
   database.write(request, caller, (state, tx) => {
     access.require_admin(tx.role)
     round = state.round(id)
