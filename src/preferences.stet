@@ -4,7 +4,7 @@
 // A bid leads once no lookalike is left ahead of it. Another publisher's is ahead if it's stronger,
 // and its own publisher's if it's ranked higher. These steps are repeated, and none is ever undone:
 // 1. A publisher who is sure of enough places to fill their quota gives up all that they ranked
-//    lower. README.md says how those are counted.
+//    lower.
 // 2. A leading bid wins if the quota has room for it and for all that are left above it. Its
 //    lookalikes then lose.
 // 3. If neither applies, some bids are waiting for each other in a circle, whose strongest wins.
@@ -27,11 +27,11 @@ fn Fate.is_out(self) -> Bool { self is :blocked | :lost_to(_) | :given_up }
 // `bids` go from the strongest to the weakest, and `fates` says which are blocked from the start.
 pub fn resolve(bids: [Bid], links: Links, quota: Size, take fates: List<Fate>) -> List<Fate> {
   var contest = Contest(bids, links, quota, fates)
-  contest.review_pending()
+  contest.take_pending_steps()
   for bid in 0..bids.size {
     while contest.fates[bid] is :undecided {
       contest.award(contest.strongest_in_circle(bid))
-      contest.review_pending()
+      contest.take_pending_steps()
     }
   }
 
@@ -85,11 +85,11 @@ fn Contest.new(bids: [Bid], links: Links, quota: Size, take fates: List<Fate>) -
   Contest { links, quota, fates, publisher_of, choices, higher_lookalikes, queues, pending }
 }
 
-// Everyone is reviewed before any step is taken, since the count of a publisher's sure places can
-// go down when a rival drops out, and it mustn't matter who is looked at first.
-fn Contest.review_pending(edit self) {
+// Everyone's steps are worked out before any is taken, since the count of a publisher's sure places
+// can go down when a rival drops out, and it mustn't matter who is looked at first.
+fn Contest.take_pending_steps(edit self) {
   while not @pending.is_empty() {
-    steps = replace(edit @pending, Set()).keys().flat_map(publisher => @review(publisher))
+    steps = replace(edit @pending, Set()).keys().flat_map(publisher => @steps_for(publisher))
     for (bid, fate) in steps {
       if fate is :won { @award(bid) } else if @fates[bid] is :undecided { @drop(bid, fate) }
     }
@@ -97,48 +97,99 @@ fn Contest.review_pending(edit self) {
 }
 
 // Returns the bids of one publisher that steps 1 and 2 decide.
-fn Contest.review(self, publisher: Size) -> List<(Size, Fate)> {
+fn Contest.steps_for(self, publisher: Size) -> List<(Size, Fate)> {
   room = @quota - @choices[publisher].count(bid => @fates[bid] is :won)
+  left = @undecided(@choices[publisher])
 
-  // Each of the `sure` bids stands for one more award, however any circle ends. It can only lose to
-  // a lookalike in its own list, and no bid could knock out two of them.
-  var sure = List<Size>(), counted = Set<Size>(), steps = List<(Size, Fate)>()
-  for above, bid in @choices[publisher].filter(it => @fates[it] is :undecided) {
-    if sure.size == room {
-      steps.push((bid, :given_up))
-      continue
-    }
-
-    higher = @higher_lookalikes[bid].filter(it => @fates[it] is :undecided)
-    at_risk = higher.filter(it => it > bid and sure.has(it))
-    if not at_risk.is_empty() {
-      // If this bid won a circle, it would fill one place for all the choices that it knocked out.
-      sure.retain(it => not at_risk[1..].has(it))
-      counted.add(bid)
-    } else if not higher.any(it => counted.has(it)) and @strongest_near(bid) == bid {
-      sure.push(bid)
-      counted.extend(higher + [bid])
-      if higher.is_empty() and above < room { steps.push((bid, :won)) }
-    }
+  var steps = List<(Size, Fate)>()
+  for bid in left.first_items(room) {
+    if @leads(bid) { steps.push((bid, :won)) }
   }
 
+  for bid in left[@count_needed(left, room)..] { steps.push((bid, :given_up)) }
   steps
 }
 
-fn Contest.leads(self, bid: Size) -> Bool {
-  @higher_lookalikes[bid].all(it => @fates[it].is_out()) and @strongest_near(bid) == bid
+fn Contest.undecided(self, bids: [Size]) -> List<Size> {
+  bids.filter(bid => @fates[bid] is :undecided)
 }
 
-// Returns the strongest that's left of this bid and other publishers' lookalikes of it.
-fn Contest.strongest_near(self, bid: Size) -> Size {
-  var strongest = bid
-  for node in @links.neighbors[@links.node_of[bid]] {
-    if @queues[node].last_where(it => @publisher_of[it] != @publisher_of[bid]) is some(rival) {
-      strongest = min(strongest, rival)
+// Returns how far down these choices a publisher has to go to be sure of `room` more awards, which
+// may be all the way.
+fn Contest.count_needed(self, choices: [Size], room: Int) -> Size {
+  if choices.size <= room { return choices.size }
+  var places = SurePlaces {}
+  for at, bid in choices {
+    if places.count() == room { return at }
+    higher = @undecided(@higher_lookalikes[bid])
+    displaced = places.displaced_by(bid, higher)
+    if not displaced.is_empty() {
+      places.merge(bid, displaced)
+    } else if not places.has_counted_any(higher) and not @has_stronger_rival(bid) {
+      places.add(bid, higher)
     }
   }
 
+  choices.size
+}
+
+// The awards that one publisher will get however any circle ends, as they're counted down the list.
+// Below, `higher` is a bid's higher lookalikes that are left, from the first down.
+type SurePlaces {
+  // One bid stands for each place. It can only lose to a lookalike in its own list, and no bid
+  // could knock out two of them.
+  bids: List<Size> = [],
+
+  // All the bids that might fill one of those places. Their lower lookalikes make no further place.
+  counted: Set<Size> = Set(),
+}
+
+fn SurePlaces.count(self) -> Size { @bids.size }
+
+fn SurePlaces.has_counted_any(self, higher: [Size]) -> Bool { higher.any(it => @counted.has(it)) }
+
+// No other publisher can beat this bid, so either it or one of its higher lookalikes wins.
+fn SurePlaces.add(edit self, bid: Size, higher: [Size]) {
+  @bids.push(bid)
+  @counted.add(bid)
+  @counted.extend(higher)
+}
+
+// Returns the places that this bid would knock out if it won a circle: those that are weaker.
+fn SurePlaces.displaced_by(self, bid: Size, higher: [Size]) -> List<Size> {
+  higher.filter(it => it > bid and @bids.has(it))
+}
+
+// A circle's winner would fill one place for all that it displaced, so they count as one. The first
+// of them stands for it.
+fn SurePlaces.merge(edit self, winner: Size, displaced: [Size]) {
+  first = displaced[0]
+  @bids.retain(it => it == first or not displaced.has(it))
+  @counted.add(winner)
+}
+
+fn Contest.leads(self, bid: Size) -> Bool {
+  @higher_lookalikes[bid].all(it => @fates[it].is_out()) and not @has_stronger_rival(bid)
+}
+
+// A rival is another publisher's lookalike that's left.
+fn Contest.has_stronger_rival(self, bid: Size) -> Bool {
+  @links.neighbors[@links.node_of[bid]].any(node => @rival_at(node, bid) is some(it) and it < bid)
+}
+
+// Returns the strongest of this bid and its rivals.
+fn Contest.strongest_near(self, bid: Size) -> Size {
+  var strongest = bid
+  for node in @links.neighbors[@links.node_of[bid]] {
+    if @rival_at(node, bid) is some(rival) { strongest = min(strongest, rival) }
+  }
+
   strongest
+}
+
+// Returns the strongest of this bid's rivals in one node.
+fn Contest.rival_at(self, node: Size, bid: Size) -> Size? {
+  @queues[node].last_where(it => @publisher_of[it] != @publisher_of[bid])
 }
 
 fn Contest.award(edit self, bid: Size) {
@@ -199,7 +250,7 @@ fn Contest.strongest_in_circle(self, start: Size) -> Size {
 // An undecided bid waits for the strongest that's ahead of it. If none is stronger than itself, it
 // waits for all that it would displace, or else for a higher choice that doesn't yet lead.
 fn Contest.awaited_by(self, bid: Size) -> List<Size> {
-  lookalikes = @higher_lookalikes[bid].filter(it => @fates[it] is :undecided)
+  lookalikes = @undecided(@higher_lookalikes[bid])
   strongest = min(@strongest_near(bid), lookalikes.min() else bid)
   if strongest < bid { return [strongest] }
   if not lookalikes.is_empty() { return lookalikes }

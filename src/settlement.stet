@@ -59,8 +59,8 @@ pub spec fn is_truly_blocked(decisions: [Decision], at: Int, taken: Taken) -> Bo
   }
 }
 
-// Goes down the bids, and awards each proposed winner that nothing blocks. It then finds the
-// losers' rivals, which may have come after them.
+// Goes down the bids, and awards each proposed winner that nothing blocks. A loser's rival may come
+// after it, so a second pass then finds out why each one lost.
 fn decide(bids: [Bid], links: Links, fates: [Fate], quota: Size, taken: Taken) -> List<Decision> {
   proved require links.describes(bids.map(bid => bid.name))
   claim result.size == bids.size and every at, decision in result { decision.bid == bids[at] }
@@ -97,7 +97,7 @@ fn decide(bids: [Bid], links: Links, fates: [Fate], quota: Size, taken: Taken) -
     } else if fates[at] is :won and is_free {
       :awarded
     } else {
-      :quota_full
+      :quota_full  // Until the second pass, this is a placeholder that only means "lost".
     }
 
     if verdict is :awarded {
@@ -108,6 +108,8 @@ fn decide(bids: [Bid], links: Links, fates: [Fate], quota: Size, taken: Taken) -
     decisions.push(Decision { bid, verdict })
   }
 
+  // Each placeholder gives way to a rival if there is one. It only stays if the quota really is
+  // full.
   for at, bid in bids {
     if decisions[at].verdict is not :quota_full { continue }
     near = awards_near[links.node_of[at]]
