@@ -4,12 +4,13 @@ import server/http { Request, Response }
 import server/verbs { Verbs }
 import ./access { Admin, Unsealed }
 import ./bids { Bid }
+import ./gathering { Gathered }
 import ./links
 import ./outcomes { is_bid_for }
 import ./round { Round }
 import ./rounds
 import ./settlement { Decision, Taken, award_count }
-import ./state { Award, ExistingName, Outcome, Outcomes, Rival, State, Tangle, Decider, database }
+import ./state { Award, State, Tangle, database }
 
 pub fn add_routes(edit router: http.Router<Text>) {
   // A whole round is settled in one change, so it's never half closed, and no name can enter the
@@ -79,8 +80,7 @@ fn settle_round(edit state: State, id: Str, round: Round, unsealed: Unsealed) {
     key.0 == id or state.outcomes.row(key) == (old state).outcomes.row(key)
   }
 
-  bids = gather_bids(state, id, round, unsealed)
-  unverified = if round.verified_only { gather_unverified(state, id, unsealed) } else { [] }
+  Gathered { bids, unverified } = gathering.gather(state, id, round, unsealed)
   names = Set.of(bids.map(bid => bid.name)).keys().sorted()
   taken = find_taken(state, names)
   decisions = settlement.settle(bids, round.quota, taken)
@@ -121,62 +121,6 @@ spec fn is_sound_award(state: State, id: Str, round: Round, name: Str) -> Bool {
     and every other: Text {
       if state.is_listed_like(other, name) { other == name }
     }
-}
-
-fn gather_bids(state: State, id: Str, round: Round, unsealed: Unsealed) -> List<Bid> {
-  require unsealed.round == id
-  proved require state.rounds.row(id)?.verified_only == some(round.verified_only)
-  claim every bid in result { is_bid_for(bid, state, id, round) }
-  claim every account: Text {
-    every name: Text {
-      if state.claims.row((id, account, name)) is not none and state.takes_part(id, account) {
-        any bid in result { bid.account == account and bid.name == name }
-      }
-    }
-  }
-
-  var keys = state.claims.all().under(id).keys()
-  if round.verified_only { keys.retain(key => state.takes_part(id, key.1)) }
-  keys.map(((_, account, name)) => {
-    filed = unsealed.read(state, account, name) else panic("a claim belongs to its account")
-    grade = filed.grade() else panic("every claim has been graded")
-    (publisher, account_name): (Text, Text) = if round.verified_only {
-      verified =
-        unsealed.read_identity(state, account) else panic("an account that takes part has one")
-      (verified.identity, verified.account_name)
-    } else {
-      (account, "")
-    }
-
-    lot = round.lot(publisher)
-    Bid { tier: grade.tier, lot, publisher, rank: filed.rank, account_name, account, name }
-  })
-}
-
-// Returns the account and the rank of each claim that takes no part.
-fn gather_unverified(state: State, id: Str, unsealed: Unsealed) -> List<(Text, Size)> {
-  require unsealed.round == id
-  claim every account: Text {
-    every name: Text {
-      if state.filed(id, account, name) is some(filed) and not state.takes_part(id, account) {
-        result.has((account, filed.rank))
-      }
-    }
-  }
-
-  claim every account: Text {
-    every name: Text {
-      if state.claims.row((id, account, name)) is not none and not state.takes_part(id, account) {
-        state.filed(id, account, name) is not none
-      }
-    }
-  }
-
-  keys = state.claims.all().under(id).keys().filter(key => not state.takes_part(id, key.1))
-  keys.map(((_, account, name)) => {
-    filed = unsealed.read(state, account, name) else panic("a claim belongs to its account")
-    (account, filed.rank)
-  })
 }
 
 fn find_taken(state: State, names: [Text]) -> Taken {

@@ -85,9 +85,11 @@ pub spec fn is_bid_for(bid: Bid, state: State, id: Str, round: Round) -> Bool {
     and bid.lot == round.lot(bid.publisher)
 }
 
-// `unverified` has the account and the rank of each claim that took no part.
-pub fn save(edit state: State, id: Str, decisions: [Decision], unverified: [(Text, Size)]) {
-  claim every (account, rank) in unverified { state.told(id, account, rank) == some(:unverified) }
+// A claim that took no part, since its account had no identity at a verified round's lock.
+pub data UnverifiedClaim { account: Text, rank: Size }
+
+pub fn save(edit state: State, id: Str, decisions: [Decision], unverified: [UnverifiedClaim]) {
+  claim every it in unverified { state.told(id, it.account, it.rank) == some(:unverified) }
   claim every it in decisions {
     state.told(id, it.bid.account, it.bid.rank) == some(outcome_of(it, decisions))
   }
@@ -107,14 +109,14 @@ pub fn save(edit state: State, id: Str, decisions: [Decision], unverified: [(Tex
     by_account.get_or_insert(account, []).push((rank, outcome_of(decision, decisions)))
   }
 
-  for done, (account, rank) in unverified {
+  for done, UnverifiedClaim { account, rank } in unverified {
     invariant every it in decisions {
       by_account.get(it.bid.account) is some(own)
         and own.has((it.bid.rank, outcome_of(it, decisions)))
     }
 
     invariant every it in unverified[..done] {
-      by_account.get(it.0) is some(own) and own.has((it.1, :unverified))
+      by_account.get(it.account) is some(own) and own.has((it.rank, :unverified))
     }
 
     by_account.get_or_insert(account, []).push((rank, :unverified))
