@@ -31,13 +31,11 @@ pub fn page(state: State, people: members.Members, id: Str, wanted: Wanted) -> L
   }
 
   listed(state.tangles.all().under(id).page(wanted.from, wanted.limit, (_, tangle) => {
-    awards = tangle.winners.map(((name, account)) => {
-      AwardView {
-        name,
-        account,
-        account_name: people.get(account)?.name,
-        identity: tangle.identity_of.get(name),
-      }
+    awards = tangle.list_winners().map(it => AwardView {
+      name: it.name,
+      account: it.account,
+      account_name: people.get(it.account)?.name,
+      identity: it.identity,
     })
 
     TangleView { names: tangle.names, awards }

@@ -127,11 +127,33 @@ pub Rival is Json, store.Row { account as "publisher" }
 pub type Decider = evidence | lot | preference
 pub data Outcomes { by_rank: List<Outcome> }
 
-// Claimed names that a chain of lookalikes joins. Each winner is a name and its account.
+// Claimed names that a chain of lookalikes joins.
+//
+// A winner is saved in two parts, since `winners` already held pairs before there were identities,
+// and those rows still have to open. Only the two functions below need to know that.
 pub data Tangle {
   names: List<Text>,
-  winners: List<(Text, Text)>,
+  winners: List<(Text, Text)>,           // each name that was awarded, and its account
   identity_of: Map<Text, Text> = Map(),  // by name, for each winner in a verified round
+}
+
+pub data Winner { name: Str, account: Str, identity: Str? }
+
+pub fn Tangle.new(take names: List<Text>, winners: [Winner]) -> Tangle {
+  claim every (name, account) in result.winners {
+    any it in winners { it.name == name and it.account == account }
+  }
+
+  identities: List<(Text, Text)> = winners.filter_map(it => (it.name, try it.identity))
+  Tangle {
+    names,
+    winners: winners.map(it => (it.name, it.account)),
+    identity_of: Map.of_pairs(identities),
+  }
+}
+
+pub fn Tangle.list_winners(self) -> List<Winner> {
+  @winners.map(((name, account)) => Winner { name, account, identity: @identity_of.get(name) })
 }
 
 pub type State {
